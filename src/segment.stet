@@ -1,0 +1,48 @@
+// One delimited segment, such as NAD+CA+MSK:172:20', kept exactly as it arrived.
+
+// The defaults are EDIFACT's. `release` is the escape character.
+pub data Delimiters {
+  component: u8 = ':',
+  element: u8 = '+',
+  decimal: u8 = '.',
+  release: u8? = '?',
+  terminator: u8 = '\'',
+}
+
+// True if no delimiter can be mistaken for another, or for part of a code or a number. That lets
+// the filter write codes and totals without escaping them.
+pub fn Delimiters.are_usable(self) -> Bool {
+  var marks: List<u8> = [@component, @element, @decimal, @terminator]
+  if @release is some(release) { marks.push(release) }
+
+  @decimal is '.' | ','
+    and Set.of(marks).size == marks.size
+    and marks.all(mark => mark < 128 and not (mark.is_letter() or mark.is_digit()))
+    and not marks.has(' ')
+    and not marks.has('\r')
+    and (@terminator == '\n' or not marks.has('\n'))
+}
+
+// Where a segment is in the input. Both count from 1.
+pub data Place { segment: Int = 1, line: Int = 1 }
+
+pub fn Place.describe(self) -> Text { "segment {@segment} (line {@line})" }
+
+pub data Segment {
+  lead: List<u8> = [],    // What comes before a batch's first segment, such as a UNA advice.
+  body: List<u8> = [],    // The tag and the values, with their escapes.
+  ending: List<u8> = [],  // The terminator, and any white space after it.
+  delimiters: Delimiters = Delimiters {},
+  place: Place = Place {},
+}
+
+pub fn Segment.bytes(self) -> List<u8> {
+  claim result == @lead + @body + @ending
+
+  var bytes = List<u8>()
+  bytes.reserve(@lead.size + @body.size + @ending.size)
+  bytes.extend(@lead)
+  bytes.extend(@body)
+  bytes.extend(@ending)
+  bytes
+}

@@ -1,0 +1,112 @@
+// Splits input into segments a byte at a time, so that it doesn't matter how the input arrives.
+import ./damage { Damage }
+import ./segment { Delimiters, Place, Segment }
+
+const byte_order_mark: [u8] = "\u{FEFF}".bytes
+const advice_size = 9  // UNA, and six characters.
+
+type State =
+  | before  // The segment's tag hasn't begun.
+  | advice  // Inside a UNA advice, whose characters aren't delimiters yet.
+  | inside
+  | escaped  // Just after a release character.
+  | after    // Past the terminator.
+
+pub type Splitter {
+  pub readonly held: Segment,
+  state: State = :before,
+  line: Int = 1,
+  may_have_advice: Bool = true,
+}
+
+pub fn Splitter.new(delimiters: Delimiters) -> Splitter {
+  Splitter { held: Segment { delimiters } }
+}
+
+// A UNA advice holds for one batch. Call this between batches to go back to the usual delimiters,
+// and to allow another advice.
+pub fn Splitter.expect_batch(edit self, delimiters: Delimiters) {
+  @held.delimiters = delimiters
+  @may_have_advice = true
+}
+
+// True if the held segment is complete, and `byte` begins the next one.
+pub fn Splitter.ends_before(self, byte: u8) -> Bool { @state is :after and not byte.is_space() }
+
+pub fn Splitter.take_segment(edit self) -> Segment {
+  @state = :before
+  @may_have_advice = false
+  place = Place { segment: @held.place.segment + 1, line: @line }
+  next = Segment { delimiters: @held.delimiters, place }
+  replace(edit @held, next)
+}
+
+pub fn Splitter.push(edit self, byte: u8) {
+  require not @ends_before(byte)
+
+  match @state {
+    :before => if byte.is_space() {
+      @held.lead.push(byte)
+    } else {
+      @held.place.line = @line
+      @push_inside(byte)
+    }
+    :advice => @push_advice(byte)
+    :inside => @push_inside(byte)
+    :escaped => {
+      @held.body.push(byte)
+      @state = :inside
+    }
+    :after => @held.ending.push(byte)
+  }
+
+  if byte == '\n' { @line += 1 }
+}
+
+fn Splitter.push_inside(edit self, byte: u8) {
+  if byte == @held.delimiters.terminator {
+    @held.ending.push(byte)
+    @state = :after
+    return
+  }
+
+  // This is what a lost terminator looks like, and it could join two lines' boxes.
+  if byte is '\n' | '\r' { fail Damage { place: @held.place, reason: :line_break } }
+
+  @held.body.push(byte)
+  @state = if @held.delimiters.release == byte { :escaped } else { :inside }
+  if @may_have_advice {
+    if @held.body == "UNA".bytes { @state = :advice }
+    if @held.body == byte_order_mark { @move_body_to_lead() }
+  }
+}
+
+fn Splitter.push_advice(edit self, byte: u8) {
+  @held.body.push(byte)
+  if @held.body.size < advice_size { return }
+
+  @held.delimiters = advised_delimiters(@held.body)
+    else fail Damage { place: @held.place, reason: :bad_advice }
+  @may_have_advice = false
+  @move_body_to_lead()
+}
+
+fn Splitter.move_body_to_lead(edit self) {
+  @held.lead.append(replace(edit @held.body, []))
+  @state = :before
+}
+
+// A space in place of the release character means that there's none.
+fn advised_delimiters(advice: [u8]) -> Delimiters? {
+  [_, _, _, component, element, decimal, escape, _, terminator] = advice else return none
+  release: u8? = if escape == ' ' { none } else { escape }
+  delimiters = Delimiters { component, element, decimal, release, terminator }
+  if delimiters.are_usable() { delimiters } else { none }
+}
+
+// Returns the last segment, or none if the input had only white space.
+pub fn Splitter.finish(edit self) -> Segment? {
+  if @state is :after { return @take_segment() }
+  if @state is :before and @held.lead.trim().is_empty() { return none }
+  fail Damage { place: @held.place, reason: :cut_short }
+}
