@@ -1,3 +1,4 @@
+import ./pattern { Pattern }
 import ./segment { Delimiters, Segment }
 import ./splitter { Splitter }
 
@@ -11,3 +12,10 @@ pub fn split(input: [u8], delimiters: Delimiters = Delimiters {}) -> List<Segmen
   if splitter.finish() is some(last) { segments.push(last) }
   segments
 }
+
+pub fn segment(text: Str) -> Segment {
+  [only] = split(text) else panic("the text has one segment")
+  only
+}
+
+pub fn pattern(text: Str) -> Pattern { Pattern.parse(text) else panic("the pattern is valid") }

@@ -46,3 +46,43 @@ pub fn Segment.bytes(self) -> List<u8> {
   bytes.extend(@ending)
   bytes
 }
+
+// Where a value is in its segment. Both count from 0, and the tag is element 0.
+pub data Position { element: Size = 0, component: Size = 0 }
+
+// Returns a value with its escapes still in it. One that the segment leaves out is empty.
+pub fn Segment.raw_value(self, position: Position) -> [u8] {
+  element = piece(@body, @delimiters.element, @delimiters.release, position.element)
+  piece(element, @delimiters.component, @delimiters.release, position.component)
+}
+
+// True if a value is exactly `text`, once its escapes are removed.
+pub fn Segment.value_is(self, position: Position, text: [u8]) -> Bool {
+  raw = @raw_value(position)
+  var at = 0
+  for byte in text {
+    if at < raw.size and @delimiters.release == raw[at] { at += 1 }
+    if raw.get(at) != byte { return false }
+    at += 1
+  }
+
+  at == raw.size
+}
+
+// Cuts `bytes` at each separator that isn't escaped, and returns one of the pieces.
+fn piece(bytes: [u8], separator: u8, release: u8?, index: Size) -> [u8] {
+  var start = 0, passed = 0, is_escaped = false
+  for at, byte in bytes {
+    if is_escaped {
+      is_escaped = false
+    } else if release == byte {
+      is_escaped = true
+    } else if byte == separator {
+      if passed == index { return bytes[start..at] }
+      passed += 1
+      start = at + 1
+    }
+  }
+
+  if passed == index { bytes[start..] } else { bytes[..0] }
+}

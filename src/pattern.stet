@@ -1,0 +1,81 @@
+// A layout describes segments by patterns, such as NAD+CA+{line} or UNT+{segments}+*.
+//
+// A pattern's codes decide which segments it matches. A pattern can also rewrite a segment, and
+// then it's a list of what may be written: a value that it doesn't mention is left out.
+import ./segment { Position, Segment }
+
+// What a name in braces can stand for.
+pub type Name = line | position | unit | weight | segments | children | containers
+
+pub type Value = code(Text) | copied | named(Name)
+pub data Part { position: Position, value: Value }
+
+// The parts are in the order of their positions, and the first is the tag.
+pub type Pattern { pub readonly parts: List<Part> }
+
+// Patterns are always written with + and :, whatever delimiters the input has.
+pub fn Pattern.parse(text: Str) -> Pattern? {
+  var parts = List<Part>()
+  for element, element_text in text.split('+').list() {
+    for component, word in element_text.split(':').list() {
+      if word.is_empty() { continue }
+      parts.push(Part { position: Position { element, component }, value: try parse_value(word) })
+    }
+  }
+
+  tag = try parts.first()
+  if tag.position == Position {} and tag.value is :code(_) { Pattern { parts } } else { none }
+}
+
+fn parse_value(word: Str) -> Value? {
+  if word == "*" { return :copied }
+  if word.bytes.all(byte => byte.is_letter() or byte.is_digit()) { return :code(word) }
+  name = try (try word.strip_prefix("\{")).strip_suffix("}")
+  :named(try Name.from_name(name))
+}
+
+pub fn Pattern.names(self) -> List<Name> {
+  @parts.filter_map(part => if part.value is :named(name) { name } else { none })
+}
+
+pub fn Pattern.position_of(self, name: Name) -> Position? {
+  @parts.first_where(part => part.value == :named(name))?.position
+}
+
+pub fn Pattern.matches(self, segment: Segment) -> Bool {
+  @parts.all(part => part.value is not :code(code) or segment.value_is(part.position, code))
+}
+
+// True if this matches every segment that `other` does.
+pub fn Pattern.covers(self, other: Pattern) -> Bool {
+  @parts.all(part => part.value is not :code(_) or other.parts.has(part))
+}
+
+pub fn first_match(patterns: [Pattern], segment: Segment) -> read Pattern? {
+  patterns.first_where(pattern => pattern.matches(segment))
+}
+
+// Makes a segment of the pattern's codes, the values of `source` that it marks with *, and the
+// entries of `named`, which need no escapes. It has the same delimiters and ending as `source`.
+pub fn Pattern.rewrite(self, source: Segment, named: Map<Name, Text> = Map()) -> Segment {
+  values: List<List<u8>> = @parts.map(part => match part.value {
+    :code(code) => copy code.bytes
+    :copied => copy source.raw_value(part.position)
+    :named(name) => copy (named.get(name) else panic("the layout's names were checked")).bytes
+  })
+
+  var body = List<u8>(), reached = Position {}
+  for index, part in @parts {
+    if values[index].is_empty() { continue }  // So no segment ends in separators.
+    if part.position.element > reached.element {
+      body.grow_by(part.position.element - reached.element, source.delimiters.element)
+      reached.component = 0
+    }
+
+    body.grow_by(part.position.component - reached.component, source.delimiters.component)
+    body.extend(values[index])
+    reached = part.position
+  }
+
+  Segment { body, ending: source.ending, delimiters: source.delimiters, place: source.place }
+}
