@@ -1,3 +1,4 @@
+import ./layout { Layout }
 import ./pattern { Pattern }
 import ./segment { Delimiters, Segment }
 import ./splitter { Splitter }
@@ -19,3 +20,16 @@ pub fn segment(text: Str) -> Segment {
 }
 
 pub fn pattern(text: Str) -> Pattern { Pattern.parse(text) else panic("the pattern is valid") }
+
+const baplie_json: Str = embed "../layouts/baplie.json"
+
+// The stowage plan's layout, after each of the replacements.
+pub fn baplie(changes: [(Str, Str)] = []) -> Layout {
+  var text: Text = baplie_json
+  for (from, to) in changes {
+    if not text.contains(from) { panic("the layout has the text to replace") }
+    text = text.replace(from, to)
+  }
+
+  layout.parse(text)
+}

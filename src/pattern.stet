@@ -11,7 +11,17 @@ pub type Value = code(Text) | copied | named(Name)
 pub data Part { position: Position, value: Value }
 
 // The parts are in the order of their positions, and the first is the tag.
-pub type Pattern { pub readonly parts: List<Part> }
+pub type Pattern { source: Text, pub readonly parts: List<Part> }
+
+pub Pattern is Shown {
+  fn text(self) -> Text { @source }
+}
+
+pub Pattern is FromText {
+  misfit = `must be a pattern, such as NAD+CA+{line}`
+
+  fn read(text: Str) -> Pattern? { Pattern.parse(text) }
+}
 
 // Patterns are always written with + and :, whatever delimiters the input has.
 pub fn Pattern.parse(text: Str) -> Pattern? {
@@ -24,7 +34,11 @@ pub fn Pattern.parse(text: Str) -> Pattern? {
   }
 
   tag = try parts.first()
-  if tag.position == Position {} and tag.value is :code(_) { Pattern { parts } } else { none }
+  if tag.position == Position {} and tag.value is :code(_) {
+    Pattern { source: text, parts }
+  } else {
+    none
+  }
 }
 
 fn parse_value(word: Str) -> Value? {

@@ -1,0 +1,23 @@
+{
+  "groups": [
+    { "name": "batch", "opens": "UNB", "closes": "UNZ+{children}+*" },
+    {
+      "name": "voyage",
+      "opens": "UNH",
+      "header": ["BGM", "DTM", "TDT", "LOC+5", "LOC+61", "RFF+VON"],
+      "omit_from_header": ["FTX", "NAD", "CTA", "COM", "RFF", "LOC"],
+      "totals": ["CNT+16:{containers}", "CNT+7:{weight}:KGM", "CNT+7:{weight}"],
+      "omit_from_totals": ["CNT"],
+      "closes": "UNT+{segments}+*"
+    }
+  ],
+  "container": {
+    "opens": "LOC+147",
+    "holds": ["GID", "GDS", "FTX", "MEA", "DIM", "TMP", "RNG", "LOC", "RFF", "EQD", "EQA", "NAD", "DGS"],
+    "once": ["EQD"],
+    "owner": ["NAD+CA+{line}"],
+    "weight": ["MEA+VGM++{unit}:{weight}", "MEA+WT++{unit}:{weight}"],
+    "units": { "KGM": 1, "TNE": 1000 },
+    "slot": { "position": "LOC+147+{position}", "keeps": ["LOC+147+*::*", "EQD+CN++*"] }
+  }
+}

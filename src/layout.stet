@@ -1,0 +1,116 @@
+// The layout: which segments make up each group and container, and which of them may be written.
+// README.md describes each field.
+import json { Json }
+import ./pattern { Name, Pattern }
+import ./segment { Delimiters }
+
+// A pattern that picks out whole segments. A * would suggest that it trims them, so it has none.
+pub type Selector = Pattern
+  where it.parts.all(part => part.value is :code(_)), "can have only codes"
+
+pub type Total = Pattern
+  where not it.names().is_empty() and it.names().all(name => is_total(name)),
+    `must have {children}, {containers} or {weight}, and no other name`
+
+pub type Closer = Pattern
+  where it.names().all(name => is_total(name) or name is :segments),
+    `can have no names but {segments}, {children}, {containers} and {weight}`
+
+pub type Owner = Pattern where it.names() == [Name.line], `must have {line}, and no other name`
+pub type Owners = List<Owner> where not it.is_empty(), "can't be empty"
+
+pub type Weight = Pattern
+  where it.names().filter(name => name is not :unit) == [Name.weight],
+    `must have {weight}, and no other name but {unit}`
+
+pub type Stowage = Pattern
+  where it.names() == [Name.position], `must have {position}, and no other name`
+
+pub type Reduction = Pattern where it.names().is_empty(), "can have only codes and *"
+pub type Factor = Int where it >= 1
+
+fn is_total(name: Name) -> Bool { name is :children | :containers | :weight }
+
+pub data Group {
+  name: Text,
+  opens: Selector,
+  header: List<Selector> = [],
+  omit_from_header: List<Selector> = [],
+  totals: List<Total> = [],
+  omit_from_totals: List<Selector> = [],
+  closes: Closer,
+}
+  // `header` is asked first, so such an entry would look like a protection and be none.
+  where not omit_from_header.any(omitted => header.any(kept => kept.covers(omitted))),
+    "has an entry in omit_from_header that header would keep"
+
+pub data Slot { position: Stowage, keeps: List<Reduction> }
+
+pub data Container {
+  opens: Selector,
+  holds: List<Selector>,
+  once: List<Selector> = [],
+  owner: Owners,
+  weight: List<Weight> = [],
+  units: Map<Text, Factor> = Map(),
+  slot: Slot? = none,
+}
+  where slot is not some(rule) or begins_with(rule.keeps, opens),
+    "has a slot whose first entry in keeps doesn't have the same codes as opens"
+
+fn begins_with(keeps: [Reduction], opens: Pattern) -> Bool {
+  keeps.first() is some(first) and first.covers(opens) and opens.covers(first)
+}
+
+// The groups are listed from the outermost, and the last one holds the containers.
+pub data Layout { delimiters: Delimiters, groups: List<Group>, container: Container }
+  where not groups.is_empty(), "needs at least one group"
+
+// A layout as it's written in its file.
+data Source { delimiters: Marks = Marks {}, groups: List<Group>, container: Container }
+
+type Mark = Text where it.size == 1, "must be one ASCII character"
+
+data Marks {
+  component: Mark = ":",
+  element: Mark = "+",
+  decimal: Mark = ".",
+  release: Mark? = "?",
+  terminator: Mark = "'",
+}
+
+Source is Json
+
+pub data Invalid { message: Text }
+
+pub fn parse(bytes: [u8]) -> Layout {
+  Source { delimiters: marks, groups, container } = json.decode_strict<Source>(bytes) catch e {
+    fail Invalid { message: "{e}" }
+  }
+
+  delimiters = Delimiters {
+    component: marks.component[0],
+    element: marks.element[0],
+    decimal: marks.decimal[0],
+    release: marks.release.map(mark => mark[0]),
+    terminator: marks.terminator[0],
+  }
+
+  if not delimiters.are_usable() {
+    fail Invalid { message: "the delimiters can't be told apart from the data" }
+  }
+
+  if groups.is_empty() {
+    fail Invalid { message: "there has to be at least one group" }
+  }
+
+  if container.weight.is_empty() and groups.any(group => group.totals_weight()) {
+    fail Invalid { message: `a trailer has {weight}, but the container has no weight` }
+  }
+
+  Layout { delimiters, groups, container }
+}
+
+fn Group.totals_weight(self) -> Bool {
+  @closes.names().has(:weight) or @totals.any(total => total.names().has(:weight))
+}

@@ -1,0 +1,52 @@
+import ./helpers { baplie }
+
+fn complaint(from: Str, to: Str) -> Text {
+  _ = baplie([(from, to)]) catch e { return e.message }
+  "none"
+}
+
+fn with_delimiters(marks: Str) -> Layout {
+  baplie([(`"groups"`, `"delimiters": ` + marks + `, "groups"`)])
+}
+
+test "the stowage plan's layout is read" {
+  plan = baplie()
+  expect plan.groups.map(group => group.name) == ["batch", "voyage"]
+  expect plan.delimiters == Delimiters {}
+  expect plan.container.units.get("TNE") == 1000
+}
+
+test "a layout can have its own delimiters, if they're usable" {
+  expect with_delimiters(`{"element": "*", "release": null, "terminator": "\n"}`).delimiters
+    == Delimiters { element: '*', release: none, terminator: '\n' }
+  expect with_delimiters(
+    each(`{"element": ":"}`, `{"element": "é"}`, `{"release": ""}`)
+  ) fails Invalid { .. }
+}
+
+test "a misspelled field is refused, since its rule would be lost" {
+  expect complaint(`"once"`, `"onse"`).contains("onse")
+}
+
+test "a pattern has only the names that make sense where it is" {
+  expect complaint(`"BGM"`, `"B G"`)
+    == `"groups[1].header[0]": must be a pattern, such as NAD+CA+{line}`
+  expect complaint(`"BGM"`, `"BGM+*"`).ends_with("can have only codes")
+  expect complaint(`{containers}`, each("*", `{segments}`)).contains(`must have {children}`)
+  expect complaint(`UNZ+{children}`, `UNZ+{line}`).contains("can have no names but")
+  expect complaint(`{line}`, each("*", `{line}:{line}`)).contains(`must have {line}`)
+  expect complaint(`WT++{unit}:{weight}`, "WT").contains(`must have {weight}`)
+  expect complaint(`{position}`, "*").contains(`must have {position}`)
+  expect complaint("EQD+CN++*", `EQD+{line}`).ends_with("can have only codes and *")
+}
+
+test "a layout that contradicts itself is refused" {
+  expect complaint(`"RFF+VON"`, `"RFF"`).ends_with("that header would keep")
+  expect complaint(`"LOC+147+*::*", `, "").contains("first entry in keeps")
+  expect complaint(`["NAD+CA+{line}"]`, "[]").ends_with("can't be empty")
+  expect complaint(`"MEA+VGM++{unit}:{weight}", "MEA+WT++{unit}:{weight}"`, "")
+    == `a trailer has {weight}, but the container has no weight`
+  expect parse(
+    `{"groups": [], "container": {"opens": "A", "holds": [], "owner": ["A+{line}"]}}`
+  ) fails Invalid { message: "there has to be at least one group" }
+}
