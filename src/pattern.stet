@@ -52,8 +52,19 @@ pub fn Pattern.names(self) -> List<Name> {
   @parts.filter_map(part => if part.value is :named(name) { name } else { none })
 }
 
-pub fn Pattern.position_of(self, name: Name) -> Position? {
-  @parts.first_where(part => part.value == :named(name))?.position
+// Returns what a segment has where the pattern has `name`, with its escapes.
+pub fn Pattern.raw_value(self, name: Name, segment: Segment) -> [u8] {
+  segment.raw_value(@position_of(name))
+}
+
+pub fn Pattern.value_is(self, name: Name, segment: Segment, text: [u8]) -> Bool {
+  segment.value_is(@position_of(name), text)
+}
+
+fn Pattern.position_of(self, name: Name) -> Position {
+  part = @parts.first_where(candidate => candidate.value == :named(name))
+    else panic("the layout's names were checked")
+  part.position
 }
 
 pub fn Pattern.matches(self, segment: Segment) -> Bool {

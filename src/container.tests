@@ -1,0 +1,49 @@
+import ./helpers { baplie, split }
+
+const slot_rule = `{ "position": "LOC+147+{position}", "keeps": ["LOC+147+*::*", "EQD+CN++*"] }`
+
+fn owner_of(text: Str) -> Ownership { ownership(baplie().container, ["MSK", "MAEU"], split(text)) }
+
+fn shared(text: Str, changes: [(Str, Str)] = []) -> Text {
+  segments = share(baplie(changes).container, ["MSK"], split(text)).segments
+  segments.flat_map(segment => segment.bytes()).utf8_lossy()
+}
+
+test "a box is ours if every owner that it names is one of our codes" {
+  expect owner_of("LOC+147+1'NAD+CA+MSK:172:20'") == :ours
+  expect owner_of("LOC+147+1'NAD+CA+MAEU'NAD+CZ+CMA'NAD+CA+M?SK'") == :ours
+}
+
+test "a code that only looks like ours is another line's" {
+  code = each("CMA", "MS", "MSKU", "msk", " MSK", "MSK ", "MSK?:172", "CMA:MSK", "CMA+MSK")
+  expect owner_of("LOC+147+1'NAD+CA+{code}'") == :theirs
+}
+
+test "an owner inside a cargo description doesn't count" {
+  expect owner_of("LOC+147+1'FTX+AAA+++?'NAD+CA+MSK'NAD+CA+CMA'") == :theirs
+  expect owner_of("LOC+147+1'FTX+AAA+++?'NAD+CA+MSK'") == :unclear(:no_owner)
+}
+
+test "ownership is unclear without an owner, with two, or with two boxes run together" {
+  expect owner_of("LOC+147+1'" + each("", "NAD+CZ+MSK'", "NAD+CA'")) == :unclear(:no_owner)
+  expect owner_of("LOC+147+1'NAD+CA+MSK'NAD+CA+{each("CMA", "")}'") == :unclear(:mixed_owners)
+  expect owner_of("LOC+147+1'NAD+CA+CMA'NAD+CA+MSK'") == :unclear(:mixed_owners)
+  expect owner_of("LOC+147+1'EQD+CN+A'NAD+CA+MSK'FTX+AAA+++GOLD'EQD+CN+B'")
+    == :unclear(:several_boxes)
+}
+
+test "our box is kept as it came" {
+  box = "LOC+147+1::5'\nFTX+AAA+++O?'NEIL ?+ SONS?: 5??'\nNAD+CA+MSK+++'\n"
+  expect shared(box) == box
+}
+
+test "any other box is reduced to its slot" {
+  owners = each("NAD+CA+CMA'", "", "NAD+CA+MSK'NAD+CA+CMA'")
+  box = "LOC+147+1?:2::5:GOLD'FTX+AAA+++GOLD'EQD+CN+CMAU1+22G1+++5'NAD+CZ+ANN'{owners}"
+  expect shared(box) == "LOC+147+1?:2::5'EQD+CN++22G1'"
+}
+
+test "it's dropped if it has no position, or if the layout has no slot" {
+  expect shared("LOC+147+::5'EQD+CN+CMAU1+22G1'NAD+CA+CMA'") == ""
+  expect shared("LOC+147+1'NAD+CA+CMA'", [(slot_rule, "null")]) == ""
+}
