@@ -6,6 +6,8 @@ pub table Reason | message: Str {
   bad_advice     | "the UNA advice names delimiters that can't be told apart from the data"
   line_break     | "there's a line break inside the segment"
   cut_short      | "the input ends inside the segment"
+  bad_weight     | "the weight is too large, or isn't a plain number of at most 6 decimal places"
+  unknown_unit   | "the weight's unit isn't one of the layout's units"
 }
 
 pub data Damage { place: Place, reason: Reason }

@@ -1,0 +1,47 @@
+import ./helpers { baplie, split }
+
+fn weighed(text: Str, changes: [(Str, Str)] = []) -> Text {
+  format(of_container(baplie(changes).container, split(text)), '.')
+}
+
+test "a box weighs what its weight segments say" {
+  expect weighed("LOC+147+1'MEA+WT++KGM:024000'MEA+VOL++MTQ:33'") == "24000"
+  expect weighed("MEA+WT++KGM:0.1'MEA+WT++KGM:0.2'") == "0.3"
+  expect weighed("LOC+147+1'") == "0"
+}
+
+test "a box with a declared and a verified weight counts once" {
+  expect weighed("MEA+WT++KGM:20000'MEA+VGM++KGM:20140'") == "20140"
+}
+
+test "units are converted, and one that the layout doesn't have is refused" {
+  expect weighed("MEA+WT++TNE:24.0005'") == "24000.5"
+  expect weighed("MEA+WT++{each("LBR", "")}:5'") fails Damage { reason: :unknown_unit, .. }
+  expect weighed("MEA+WT++:5'", [(`WT++{unit}`, "WT++")]) == "5"
+}
+
+test "the decimal mark is the batch's own" {
+  expect weighed("UNA:+,? 'MEA+WT++KGM:1,500'") == "1.5"
+  expect weighed(each("MEA+WT++KGM:1,500'", "UNA:+,? 'MEA+WT++KGM:1.500'")) fails Damage {
+    reason: :bad_weight,
+    ..,
+  }
+
+  expect format(1_050_000, ',') == "1,05"
+}
+
+test "a weight is never rounded or guessed" {
+  amount = each("", "-1", "1e3", " 1", "1.", ".5", "1.2.3", "0.0000001", "9223372036854.775808")
+  expect weighed("MEA+WT++KGM:{amount}'") fails Damage { reason: :bad_weight, .. }
+  expect weighed("MEA+WT++TNE:999999999999'") fails Damage { reason: :bad_weight, .. }
+  expect weighed("MEA+WT++KGM:0.00000100000'") == "0.000001"
+}
+
+test "the heaviest weights add up without overflow" {
+  expect weighed("MEA+WT++KGM:9223372036854.775807'".repeat(2)) == "18446744073709.551614"
+}
+
+test "a weight reads back as it was written" (weight: Size, has_comma: Bool) {
+  mark: u8 = if has_comma { ',' } else { '.' }
+  expect parse(format(weight, mark), mark) == weight
+}
