@@ -2,12 +2,28 @@
 // can't give away a line's cargo.
 import ./segment { Place }
 
-pub table Reason | message: Str {
-  bad_advice     | "the UNA advice names delimiters that can't be told apart from the data"
-  line_break     | "there's a line break inside the segment"
-  cut_short      | "the input ends inside the segment"
-  bad_weight     | "the weight is too large, or isn't a plain number of at most 6 decimal places"
-  unknown_unit   | "the weight's unit isn't one of the layout's units"
+// Each `group` is a name from the layout.
+pub type Reason =
+  | bad_advice
+  | line_break
+  | cut_short
+  | bad_weight
+  | unknown_unit
+  | outside(group: Text)
+  | misplaced(group: Text)
+  | no_trailer(group: Text)
+
+pub fn Reason.message(self) -> Text {
+  match self {
+    :bad_advice => "the UNA advice names delimiters that can't be told apart from the data"
+    :line_break => "there's a line break inside the segment"
+    :cut_short => "the input ends inside the segment"
+    :bad_weight => "the weight is too large, or isn't a plain number of at most 6 decimal places"
+    :unknown_unit => "the weight's unit isn't one of the layout's units"
+    :outside(group) => "the segment is outside any {group}"
+    :misplaced(group) => "the layout doesn't allow the segment at this point in the {group}"
+    :no_trailer(group) => "the input ends here, before the trailer that closes the {group}"
+  }
 }
 
 pub data Damage { place: Place, reason: Reason }

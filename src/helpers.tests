@@ -1,3 +1,5 @@
+import ./container { LineCode }
+import ./filter { Filter, Warning }
 import ./layout { Layout }
 import ./pattern { Pattern }
 import ./segment { Delimiters, Segment }
@@ -32,4 +34,18 @@ pub fn baplie(changes: [(Str, Str)] = []) -> Layout {
   }
 
   layout.parse(text)
+}
+
+pub data Filtered { output: Text, warnings: List<Warning> }
+
+// Returns MSK's share of the input, which is fed to the filter `chunk_size` bytes at a time.
+pub fn filtered(input: [u8], rules: Layout = baplie(), chunk_size: Int = 4096) -> Filtered {
+  codes: List<LineCode> = ["MSK"]
+  var filter = Filter(rules, codes), output = List<u8>(), warnings = List<Warning>()
+  for chunk in input.chunks(chunk_size) {
+    filter.feed(chunk, bytes => output.extend(bytes), warning => warnings.push(warning))
+  }
+
+  filter.finish(bytes => output.extend(bytes), warning => warnings.push(warning))
+  Filtered { output: output.utf8_lossy(), warnings }
 }

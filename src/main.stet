@@ -36,7 +36,7 @@ fn main() -> u8 {
   options = cli.read<Options>("carrier-share") catch e { return cli.report(e) }
   run(options) catch failure {
     return match failure {
-      Damage(damage) => report(1, "{damage.place.describe()}: {damage.reason.message}")
+      Damage(damage) => report(1, "{damage.place.describe()}: {damage.reason.message()}")
       io.Error(error) => report(2, "{error}")
     }
   }

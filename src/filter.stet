@@ -1,0 +1,138 @@
+// Follows the input through the layout's groups, and passes one line's share of it to the writer.
+import ./container { Doubt, LineCode }
+import ./damage { Damage }
+import ./layout { Group, Layout }
+import ./pattern { Pattern, first_match }
+import ./segment { Place, Segment }
+import ./splitter { Splitter }
+import ./weight
+import ./writer { Writer }
+
+// How far the input has got in the innermost open group.
+type Stage = header | body | totals
+
+// What a segment is for, given where it comes.
+type Step =
+  | open_group
+  | open_container
+  | add_to_container
+  | add_to_header
+  | omit_from_header
+  | add_total(read Pattern)
+  | omit_from_totals
+  | close_group(read Pattern)
+
+// A container whose ownership was unclear. It's for the operator, and not for the line.
+pub data Warning { place: Place, doubt: Doubt }
+
+pub type Filter {
+  layout: read Layout,
+  codes: [LineCode],
+  splitter: Splitter,
+  stage: Stage = :body,
+  container: List<Segment> = [],  // This is empty unless a container is open.
+  writer: Writer,
+}
+
+pub fn Filter.new(layout: Layout, codes: [LineCode]) -> Filter {
+  Filter { layout, codes, splitter: Splitter(layout.delimiters), writer: Writer() }
+}
+
+// Reads the next piece of input, which may end anywhere.
+pub fn Filter.feed<E>(edit self, input: [u8], write: fn([u8]) fails E, warn: fn(Warning)) {
+  for byte in input {
+    if @splitter.ends_before(byte) {
+      @accept(@splitter.take_segment(), warn)
+      @flush(write)
+    }
+
+    @splitter.push(byte)
+  }
+}
+
+pub fn Filter.finish<E>(edit self, write: fn([u8]) fails E, warn: fn(Warning)) {
+  last = @splitter.finish() else return
+  place = last.place
+  @accept(last, warn)
+  @flush(write)
+  if @writer.depth() > 0 {
+    fail Damage { place, reason: :no_trailer(@layout.groups[@writer.depth() - 1].name) }
+  }
+}
+
+fn Filter.flush<E>(edit self, write: fn([u8]) fails E) {
+  for entry in @writer.take_ready() { write(entry.segment.bytes()) }
+}
+
+fn Filter.accept(edit self, take segment: Segment, warn: fn(Warning)) {
+  // This comes first, so that a container isn't written if what ends it is damage.
+  step = step_for(@layout, @writer.depth(), @stage, not @container.is_empty(), segment)
+  if step is not :add_to_container { @settle_container(warn) }
+
+  @stage = match step {
+    :open_group | :add_to_header | :omit_from_header => :header
+    :open_container | :add_to_container | :close_group(_) => :body
+    :add_total(_) | :omit_from_totals => :totals
+  }
+
+  match step {
+    :open_group => @writer.open_group(segment)
+    :open_container | :add_to_container => @container.push(segment)
+    :add_to_header => @writer.add_to_header(segment)
+    :add_total(total) => @writer.add_total(total, segment)
+    :omit_from_header | :omit_from_totals => {}
+    :close_group(closer) => {
+      @writer.close_group(closer, segment)
+      if @writer.depth() == 0 { @splitter.expect_batch(@layout.delimiters) }
+    }
+  }
+}
+
+fn Filter.settle_container(edit self, warn: fn(Warning)) {
+  place = @container.first()?.place else return
+  share = container.share(@layout.container, @codes, replace(edit @container, []))
+  if share.ownership is :unclear(doubt) { warn(Warning { place, doubt }) }
+
+  // It's the share that's weighed, so a total tells nothing about what was left out.
+  share_weight = weight.of_container(@layout.container, share.segments)
+  @writer.add_container(take share.segments, share_weight)
+}
+
+// Segments that shape a group are tried first, so `holds` can list LOC though LOC+147 opens the
+// next container. A segment that the layout doesn't expect is refused, since it may be a damaged
+// opener, and what follows it may be another line's.
+fn step_for(
+  layout: Layout,
+  depth: Int,
+  stage: Stage,
+  in_container: Bool,
+  segment: Segment,
+) -> Step {
+  if depth == 0 {
+    if layout.groups[0].opens.matches(segment) { return :open_group }
+    fail Damage { place: segment.place, reason: :outside(layout.groups[0].name) }
+  }
+
+  group = layout.groups[depth - 1]
+  child = layout.groups.get(depth)
+  if (child?.opens else layout.container.opens).matches(segment) {
+    if stage is :totals { fail misplaced(group, segment) }  // The totals would be wrong.
+    return if child is none { :open_container } else { :open_group }
+  }
+
+  if group.closes.matches(segment) { return :close_group(group.closes) }
+  if first_match(group.totals, segment) is some(total) { return :add_total(total) }
+  if in_container and is_listed(layout.container.holds, segment) { return :add_to_container }
+  if stage is :header and is_listed(group.header, segment) { return :add_to_header }
+  if stage is :header and is_listed(group.omit_from_header, segment) { return :omit_from_header }
+  if is_listed(group.omit_from_totals, segment) { return :omit_from_totals }
+  fail misplaced(group, segment)
+}
+
+fn misplaced(group: Group, segment: Segment) -> Damage {
+  Damage { place: segment.place, reason: :misplaced(group.name) }
+}
+
+fn is_listed(patterns: [Pattern], segment: Segment) -> Bool {
+  first_match(patterns, segment) is not none
+}

@@ -1,0 +1,86 @@
+import ./helpers { baplie, filtered }
+
+const ours = "LOC+147+1'FTX+AAA+++TEA'MEA+WT++KGM:10'EQD+CN+MSKU1+22G1'NAD+CA+MSK'"
+const theirs = "LOC+147+2'FTX+AAA+++GOLD'MEA+WT++KGM:700'EQD+CN+CMAU1+45G1'NAD+CA+CMA'"
+const their_slot = "LOC+147+2'EQD+CN++45G1'"
+const unstowed = "LOC+147'FTX+AAA+++GOLD'MEA+WT++KGM:700'NAD+CA+CMA'"
+
+fn batch(voyage: Str) -> Text { "UNB+A'UNH+7'{voyage}UNT+0+7'UNZ+0+B'" }
+fn output(input: Str) -> Text { filtered(input).output }
+
+test "boxes are kept, reduced or dropped, and the trailers follow" {
+  expect output(batch("BGM'{theirs}{ours}{unstowed}CNT+16:3'CNT+7:1410:KGM'"))
+    == "UNB+A'UNH+7'BGM'{their_slot}{ours}CNT+16:2'CNT+7:10:KGM'UNT+12+7'UNZ+1+B'"
+}
+
+test "a message that's all ours and adds up comes out byte for byte" {
+  input = "\u{FEFF}UNA:+.? '\r\nUNB+A'\r\nUNH+7'{ours}\n\nCNT+7:10'UNT+8+7' UNZ+1+B?+'\n"
+  expect filtered(input, chunk_size: each(1, 2, 7, 4096)).output == input
+}
+
+test "a voyage with nothing for us is left out, and so is such a batch" {
+  empty = "UNH+1'BGM'{unstowed}CNT+16:1'UNT+8+1'"
+  expect output("UNB+A'{empty}UNH+2'{ours}UNT+7+2'{empty}UNZ+3+B'")
+    == "UNB+A'UNH+2'{ours}UNT+7+2'UNZ+1+B'"
+  expect output(each("UNA:+.? 'UNB+A'{empty}UNZ+1+B'", "UNB+A'UNZ+0+B'", "")) == ""
+}
+
+test "a header's customers and remarks, and totals that can't be recomputed, are left out" {
+  expect output(batch("FTX+AAA+++GOLD'RFF+VON:1'NAD+CZ+ANN'RFF+BM:2'{ours}CNT+8:700'"))
+    == "UNB+A'UNH+7'RFF+VON:1'{ours}UNT+8+7'UNZ+1+B'"
+}
+
+test "a slot's weight counts only if it's written" {
+  rules = baplie([(`"EQD+CN++*"`, `"EQD+CN++*", "MEA+WT++*:*"`)])
+  expect filtered(batch("{ours}{theirs}{unstowed}CNT+7:0'"), rules).output.contains("CNT+7:710'")
+  expect output(batch("{ours}{theirs.replace("700", "HEAVY")}CNT+7:0'")).contains("CNT+7:10'")
+}
+
+test "an advice holds for its own batch only" {
+  advised = "UNA>|,! ~UNB|A~UNH|7~LOC|147|1~MEA|WT||KGM>1,5~NAD|CA|MSK~CNT|7>1,5~UNT|6|7~UNZ|1|B~"
+  plain = "UNB+A'UNH+7'{ours}UNT+7+7'UNZ+1+B'"
+  expect output(advised + plain + advised) == advised + plain + advised
+}
+
+test "a box that has run into ours takes ours with it, and the operator is told" {
+  result = filtered(batch("{ours}FTX+AAA+++GOLD'EQD+CN+CMAU1+45G1'"))
+  expect result.output == "UNB+A'UNH+7'LOC+147+1'EQD+CN++22G1'EQD+CN++45G1'UNT+5+7'UNZ+1+B'"
+  expect result.warnings == [Warning { place: Place { segment: 3 }, doubt: :several_boxes }]
+}
+
+test "a segment with no place is refused" {
+  voyage = each(
+    "XYZ'",
+    "{ours}LXC+147+2'",
+    "{ours}BGM'",
+    "EQD+CN+1'",
+    "{ours}UNH+8'",
+    "'",
+    "{ours}CNT+16:1'{ours}",
+    "{ours}CNT+8:1'NAD+CA+CMA'",
+    "{ours}UNZ+1+B'",
+  )
+  expect output(batch(voyage)) fails Damage { reason: :misplaced("voyage"), .. }
+  expect output("UNB+A'{ours}") fails Damage { reason: :misplaced("batch"), .. }
+  expect output(batch(ours) + "UNH+8'") fails Damage {
+    place: Place { segment: 10, line: 1 },
+    reason: :outside("batch"),
+  }
+}
+
+test "input that's cut off anywhere is refused" {
+  input = "UNA:+.? '" + batch(ours + theirs)
+  for size in 1..input.size { expect output(input[..size]) fails Damage { .. } }
+  expect output("UNB+A'UNH+7'{ours}") fails Damage { reason: :no_trailer("voyage"), .. }
+}
+
+test "a box isn't written until the segment after it shows that it's whole" {
+  rules = baplie()
+  codes: List<LineCode> = ["MSK"]
+  var filter = Filter(rules, codes), written = List<u8>()
+  filter.feed("UNB+A'UNH+7'{ours}LOC+147+2", bytes => written.extend(bytes), _ => {})
+  expect written.is_empty()
+
+  filter.feed("'F", bytes => written.extend(bytes), _ => {})
+  expect written == "UNB+A'UNH+7'{ours}".bytes
+}
