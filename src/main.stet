@@ -1,31 +1,49 @@
-// carrier-share [FILE]
+// carrier-share --layout FILE --line CODE [--out FILE] [FILE]
 import cli
 import io
 import system
+import ./container { LineCode }
 import ./damage { Damage }
-import ./segment { Delimiters }
-import ./splitter { Splitter }
+import ./filter { Filter, Warning }
+import ./layout
 
-// Copies cargo messages, a segment at a time.
+// Filters cargo messages down to one shipping line's boxes.
 data Options {
+  layout: cli.File,       // the JSON file that describes the messages
+  line: LineCodes,        // a code by which the messages name the line
+  out: cli.File?,         // save the share here, whole or not at all, instead of printing it
   file: cli.FileOrDash?,  // the messages, or else standard input
 }
 
-Options is cli.Cli { file as "FILE" }
+type LineCodes = List<LineCode> where not it.is_empty()
+
+Options is cli.Cli { line as "--line CODE", file as "FILE" }
+
+type OverwritesInput {}
 
 fn run(options: Options) {
-  var input = io.reader_or_stdin(options.file?.path())
-  var splitter = Splitter(Delimiters {})
-  io.with_stdout(write => {
-    while input.next() is some(chunk) {
-      for byte in chunk {
-        if splitter.ends_before(byte) { write(splitter.take_segment().bytes()) }
-        splitter.push(byte)
-      }
-    }
+  layout_path = options.layout.path()
+  input_path = options.file?.path()
+  out_path = options.out?.path()
+  if out_path is some(out) {
+    // That would destroy every other line's data.
+    if input_path is some(path) and io.is_same_file(out, path) { fail OverwritesInput {} }
+    if io.is_same_file(out, layout_path) { fail OverwritesInput {} }
+  }
 
-    if splitter.finish() is some(last) { write(last.bytes()) }
+  rules = layout.parse(io.read(layout_path))
+  var input = io.reader_or_stdin(input_path), filter = Filter(rules, options.line)
+  io.save_or_print(out_path, write => {
+    while input.next() is some(chunk) { filter.feed(chunk, write, warn) }
+    filter.finish(write, warn)
   })
+}
+
+fn warn(warning: Warning) {
+  io.print_error(
+    "carrier-share: {warning.place.describe()}: "
+      + "the box is treated as another line's, since {warning.doubt.message}"
+  )
 }
 
 fn report(exit_code: u8, message: Str) -> u8 {
@@ -37,6 +55,8 @@ fn main() -> u8 {
   run(options) catch failure {
     return match failure {
       Damage(damage) => report(1, "{damage.place.describe()}: {damage.reason.message()}")
+      layout.Invalid(invalid) => report(2, "the layout is invalid: {invalid.message}")
+      OverwritesInput(_) => report(2, "--out names one of the input files")
       io.Error(error) => report(2, "{error}")
     }
   }

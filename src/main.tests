@@ -1,15 +1,95 @@
 // These tests run the real main on a simulated machine.
-import server/scenarios { CommandResult, run_command }
+import server/scenarios { CommandResult, check_all_or_nothing, read_file, run_command }
+
+const baplie: Str = embed "../layouts/baplie.json"
+const stowage: Str = embed "../examples/stowage.edi"
+const for_msk = "--layout baplie.json --line MSK"
+
+const msk_share = """
+  UNA:+.? '
+  UNB+UNOA:2+SGSIN+LINES+270107:0900+B1'
+  UNH+V1+BAPLIE:D:95B:UN:SMDG22'
+  BGM++PLAN1+9'
+  TDT+20+012W+++CMA:172:20+++9000001:146:11:STRAITS STAR'
+  LOC+5+SGSIN:139:6'
+  LOC+147+0100282::5'
+  FTX+AAA+++O?'NEIL?'S TEA?: GREEN ?+ BLACK'
+  MEA+VGM++KGM:18250'
+  EQD+CN+MSKU1234565+22G1+++5'
+  NAD+CA+MSK:172:20'
+  LOC+147+0140284::5'
+  EQD+CN++45R1'
+  LOC+147+0180186::5'
+  EQD+CN++42G1'
+  CNT+16:3'
+  CNT+7:18250:KGM'
+  UNT+16+V1'
+  UNZ+1+B1'
+
+  """
+
+const warning = "carrier-share: segment 18 (line 19): "
+  + "the box is treated as another line's, since it names no owner\n"
 
 fn with_tool(scene: fn()) {
-  scenarios.run(main, autostart: false, files: [("in", "A'B'")], scene)
+  scenarios.run(
+    main,
+    autostart: false,
+    files: [("baplie.json", baplie), ("in", stowage), ("old", "the last share")],
+    scene,
+  )
 }
 
-test "segments are copied, and damage is reported" with scenarios {
+test "a share is read from a file or standard input, and printed or saved" with scenarios {
   with_tool(() => {
-    expect run_command("in") == CommandResult { stdout: "A'B'" }
-    expect run_command("", input: "A").stderr
-      == "carrier-share: segment 1 (line 1): the input ends inside the segment\n"
-    expect run_command("missing").exit_code == 2
+    printed = CommandResult { stdout: msk_share, stderr: warning }
+    expect run_command("{for_msk} in") == printed
+    expect run_command(for_msk, input: stowage) == printed
+    expect run_command("{for_msk} -", input: stowage) == printed
+    expect run_command("{for_msk} in --out old") == CommandResult { stderr: warning }
+    expect read_file("old") == msk_share
   })
+}
+
+test "a line can have several codes" with scenarios {
+  with_tool(() => {
+    expect run_command("{for_msk} --line CMA in").stdout.contains("CNT+7:39650:KGM'")
+  })
+}
+
+test "damaged input exits with 1, quotes nothing, and saves nothing" with scenarios {
+  with_tool(() => {
+    damaged = stowage.replace("NAD+CZ+LIM PHARMA", "NAD+CZ+LIM'S PHARMA")
+    complaint = "carrier-share: segment 17 (line 17): "
+      + "the layout doesn't allow the segment at this point in the voyage\n"
+    expect run_command("{for_msk} --out old", input: damaged)
+      == CommandResult { exit_code: 1, stderr: complaint }
+    expect read_file("old") == "the last share"
+
+    printed = run_command(for_msk, input: damaged)
+    expect printed.exit_code == 1 and not printed.stdout.contains("UNT")
+  })
+}
+
+test "a wrong command line, layout or file exits with 2" with scenarios {
+  with_tool(() => {
+    for arguments in [
+      "--layout baplie.json in",
+      "--layout baplie.json --line '' in",
+      "--line MSK in",
+      "--layout in --line MSK in",
+      "{for_msk} missing",
+      "{for_msk} in --out ./in",
+      "{for_msk} in --out baplie.json",
+    ] {
+      result = run_command(arguments)
+      expect result.exit_code == 2 and result.stdout == ""
+    }
+
+    expect read_file("in") == stowage and read_file("baplie.json") == baplie
+  })
+}
+
+test "whatever fails, the saved share is the old one or the new one" with scenarios {
+  with_tool(() => check_all_or_nothing("{for_msk} in --out old"))
 }

@@ -1,30 +1,21 @@
 #!/bin/sh
-# Tests the output and exit codes of the built program, $PROGRAM. It runs in an empty folder.
+# Runs the built program, $PROGRAM, on the example. It starts in an empty folder.
 set -eu
+project=$(dirname "$0")/..
 
-# Runs a command, saves what it prints in the files out and err, and checks its exit code.
-expect_exit() {
-  expected_code=$1
-  shift
-  code=0
-  "$@" > out 2> err || code=$?
-  if [ "$code" != "$expected_code" ]; then
-    echo "$*: expected exit code $expected_code, but got $code: $(cat err)"
-    exit 1
-  fi
-}
+share() { "$PROGRAM" --layout "$project/layouts/baplie.json" "$@"; }
 
-expect_text() {
-  grep -qF -- "$2" "$1" || { echo "expected '$2' in $1, but got: $(cat "$1")"; exit 1; }
-}
+share --line MSK "$project/examples/stowage.edi" > printed
+grep -qF "O?'NEIL?'S TEA?: GREEN ?+ BLACK'" printed
+grep -qF "CNT+7:18250:KGM'" printed
+if grep -E 'PHARMA|VACCINES|MACHINE|CMAU|TGHU' printed; then exit 1; fi
 
-printf "A'B'" > in
-printf "A'B'" > expected
-expect_exit 0 "$PROGRAM" in
-diff expected out
+# A share is a valid input, and filtering it again changes nothing.
+cat printed | share --line MSK --out saved
+cmp printed saved
 
-expect_exit 2 "$PROGRAM" missing
-expect_text err 'no such file or folder'
-
-expect_exit 0 "$PROGRAM" --help
-expect_text out usage
+# Input that stops early fails, and leaves the last share alone.
+code=0
+head -n 12 "$project/examples/stowage.edi" | share --line CMA --out saved || code=$?
+[ "$code" = 1 ]
+cmp printed saved
