@@ -22,14 +22,23 @@ type Step =
   | omit_from_totals
   | close_group(read Pattern)
 
-// A container whose ownership was unclear. It's for the operator, and not for the line.
-pub data Warning { place: Place, doubt: Doubt }
+// Something that the operator should know, and that the share doesn't show.
+pub data Warning { place: Place, concern: Concern }
+pub type Concern = unclear_owner(Doubt) | miscounted
+
+pub fn Concern.message(self) -> Text {
+  match self {
+    :unclear_owner(doubt) => "the box is treated as another line's, since {doubt.message}"
+    :miscounted => "the trailer's segment count is wrong, so the input may be damaged"
+  }
+}
 
 pub type Filter {
   layout: read Layout,
   codes: [LineCode],
   splitter: Splitter,
   stage: Stage = :body,
+  opened_at: List<Place> = [],    // Where each open group began.
   container: List<Segment> = [],  // This is empty unless a container is open.
   writer: Writer,
 }
@@ -76,22 +85,38 @@ fn Filter.accept(edit self, take segment: Segment, warn: fn(Warning)) {
   }
 
   match step {
-    :open_group => @writer.open_group(segment)
+    :open_group => {
+      @opened_at.push(segment.place)
+      @writer.open_group(segment)
+    }
     :open_container | :add_to_container => @container.push(segment)
     :add_to_header => @writer.add_to_header(segment)
     :add_total(total) => @writer.add_total(total, segment)
     :omit_from_header | :omit_from_totals => {}
-    :close_group(closer) => {
-      @writer.close_group(closer, segment)
-      if @writer.depth() == 0 { @splitter.expect_batch(@layout.delimiters) }
-    }
+    :close_group(closer) => @close_group(closer, segment, warn)
   }
+}
+
+fn Filter.close_group(edit self, closer: Pattern, segment: Segment, warn: fn(Warning)) {
+  // The count is about to be replaced, which would hide this sign that segments were lost.
+  opened = @opened_at.pop() else panic("only an open group is closed")
+  count = segment.place.segment - opened.segment + 1
+  if is_miscounted(closer, segment, count) {
+    warn(Warning { place: segment.place, concern: :miscounted })
+  }
+
+  @writer.close_group(closer, segment)
+  if @writer.depth() == 0 { @splitter.expect_batch(@layout.delimiters) }
+}
+
+fn is_miscounted(closer: Pattern, segment: Segment, count: Int) -> Bool {
+  closer.names().has(:segments) and closer.raw_value(:segments, segment).parse_digits(10) != count
 }
 
 fn Filter.settle_container(edit self, warn: fn(Warning)) {
   place = @container.first()?.place else return
   share = container.share(@layout.container, @codes, replace(edit @container, []))
-  if share.ownership is :unclear(doubt) { warn(Warning { place, doubt }) }
+  if share.ownership is :unclear(doubt) { warn(Warning { place, concern: :unclear_owner(doubt) }) }
 
   // It's the share that's weighed, so a total tells nothing about what was left out.
   share_weight = weight.of_container(@layout.container, share.segments)

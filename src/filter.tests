@@ -45,7 +45,17 @@ test "an advice holds for its own batch only" {
 test "a box that has run into ours takes ours with it, and the operator is told" {
   result = filtered(batch("{ours}FTX+AAA+++GOLD'EQD+CN+CMAU1+45G1'"))
   expect result.output == "UNB+A'UNH+7'LOC+147+1'EQD+CN++22G1'EQD+CN++45G1'UNT+5+7'UNZ+1+B'"
-  expect result.warnings == [Warning { place: Place { segment: 3 }, doubt: :several_boxes }]
+  expect result.warnings == [
+    Warning { place: Place { segment: 3 }, concern: :unclear_owner(:several_boxes) },
+    Warning { place: Place { segment: 10 }, concern: :miscounted },
+  ]
+}
+
+test "a wrong segment count is repaired, and the operator is told" {
+  count = each("7", "007", "6", "8", "", "X")
+  result = filtered("UNA:+.? 'UNB+A'UNH+7'{ours}UNT+{count}+7'UNZ+1+B'")
+  expect result.output.contains("UNT+7+7'")
+  expect result.warnings.size == if count.ends_with("7") { 0 } else { 1 }
 }
 
 test "a segment with no place is refused" {

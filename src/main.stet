@@ -40,10 +40,7 @@ fn run(options: Options) {
 }
 
 fn warn(warning: Warning) {
-  io.print_error(
-    "carrier-share: {warning.place.describe()}: "
-      + "the box is treated as another line's, since {warning.doubt.message}"
-  )
+  io.print_error("carrier-share: {warning.place.describe()}: {warning.concern.message()}")
 }
 
 fn report(exit_code: u8, message: Str) -> u8 {
