@@ -1,4 +1,4 @@
-import ./helpers { baplie, filtered }
+import ./helpers { Filtered, baplie, filtered }
 
 const ours = "LOC+147+1'FTX+AAA+++TEA'MEA+WT++KGM:10'EQD+CN+MSKU1+22G1'NAD+CA+MSK'"
 const theirs = "LOC+147+2'FTX+AAA+++GOLD'MEA+WT++KGM:700'EQD+CN+CMAU1+45G1'NAD+CA+CMA'"
@@ -93,4 +93,44 @@ test "a box isn't written until the segment after it shows that it's whole" {
 
   filter.feed("'F", bytes => written.extend(bytes), _ => {})
   expect written == "UNB+A'UNH+7'{ours}".bytes
+}
+
+const coprar: Str = embed "../layouts/coprar.json"
+const load_list: Str = embed "../examples/load-list.edi"
+
+test "a layout can have more groups, and no slots" {
+  expected = """
+    UNB+UNOA:2+SGSIN+LINES+270107:0900+B2'
+    UNG+COPRAR+SGSIN+LINES+270107:0900+G1'
+    UNH+V2+COPRAR:D:95B:UN'
+    BGM+45+LOAD2+9'
+    TDT+20+044E+1++MSK:172:20+++9000002:146:11:KEPPEL DAWN'
+    EQD+CN+MSKU1234565+22G1:102:5++2+5'
+    FTX+AAA+++TEA'
+    NAD+CF+MSK:160:20'
+    CNT+16:1'
+    UNT+8+V2'
+    UNE+1+G1'
+    UNZ+1+B2'
+
+    """
+  expect filtered(load_list, layout.parse(coprar)) == Filtered { output: expected, warnings: [] }
+}
+
+test "a layout can have its own tags and delimiters, and totals at any depth" {
+  rules = layout.parse("""
+    \{
+      "delimiters": \{ "element": "|", "release": "\\\\", "terminator": "\\n" },
+      "groups": [
+        \{ "name": "file", "opens": "FILE", "closes": "EOF+\{segments}+\{containers}+\{weight}" },
+        \{ "name": "call", "opens": "CALL", "closes": "END+\{weight}" }
+      ],
+      "container": \{
+        "opens": "BOX", "holds": ["NOTE"], "owner": ["BOX+\{line}"], "weight": ["BOX++\{weight}"]
+      }
+    }
+    """)
+  call = "CALL\nBOX|MSK|1.25\nNOTE|A\\|B\\\nC\n"
+  expect filtered("FILE\n{call}BOX|CMA|9\nEND\n{call}END\nEOF\n", rules).output
+    == "FILE\n{call}END|1.25\n{call}END|1.25\nEOF|10|2|2.5\n"
 }

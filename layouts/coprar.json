@@ -1,0 +1,21 @@
+{
+  "groups": [
+    { "name": "batch", "opens": "UNB", "closes": "UNZ+{children}+*" },
+    { "name": "functional group", "opens": "UNG", "closes": "UNE+{children}+*" },
+    {
+      "name": "voyage",
+      "opens": "UNH",
+      "header": ["BGM", "DTM", "TDT", "LOC+9", "LOC+11", "RFF+VON", "NAD+CA"],
+      "omit_from_header": ["FTX", "NAD", "CTA", "COM", "RFF", "LOC"],
+      "totals": ["CNT+16:{containers}"],
+      "omit_from_totals": ["CNT"],
+      "closes": "UNT+{segments}+*"
+    }
+  ],
+  "container": {
+    "opens": "EQD",
+    "holds": ["RFF", "EQN", "TMD", "DTM", "LOC", "MEA", "DIM", "TMP", "RNG", "SEL", "FTX", "DGS", "EQA", "TDT", "NAD"],
+    "once": ["LOC+11", "LOC+147"],
+    "owner": ["NAD+CF+{line}"]
+  }
+}
