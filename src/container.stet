@@ -14,27 +14,36 @@ pub table Doubt | message: Str {
 
 pub type Ownership = ours | theirs | unclear(Doubt)
 
-// A later segment can contradict an earlier one, so this needs all of a container's segments.
-pub fn ownership(rules: layout.Container, codes: [LineCode], segments: [Segment]) -> Ownership {
-  var names_us = false, names_another = false, has_blank = false
-  for segment in segments {
-    for owner in rules.owner {
-      if not owner.matches(segment) { continue }
-      if names_one_of(owner, codes, segment) {
-        names_us = true
-      } else if owner.raw_value(:line, segment).is_empty() {
-        has_blank = true
-      } else {
-        names_another = true
-      }
+spec fn is_clearly_ours(rules: layout.Container, codes: [LineCode], segments: [Segment]) -> Bool {
+  (any segment in segments { names_an_owner(rules, segment) })
+    and (every segment in segments { names_only_us(rules, codes, segment) })
+    and (every once in rules.once { segments.count(segment => once.matches(segment)) <= 1 })
+}
+
+spec fn names_an_owner(rules: layout.Container, segment: Segment) -> Bool {
+  any owner in rules.owner { owner.matches(segment) }
+}
+
+spec fn names_only_us(rules: layout.Container, codes: [LineCode], segment: Segment) -> Bool {
+  every owner in rules.owner {
+    if owner.matches(segment) {
+      any code in codes { owner.value_is(:line, segment, code) }
     }
   }
+}
 
-  if not names_us {
-    return if names_another { :theirs } else { :unclear(:no_owner) }
+// A later segment can contradict an earlier one, so this needs all of a container's segments.
+pub fn ownership(rules: layout.Container, codes: [LineCode], segments: [Segment]) -> Ownership {
+  claim (result is :ours) == is_clearly_ours(rules, codes, segments)
+
+  if not any_owner(rules, segments, (owner, segment) => names_one_of(owner, codes, segment)) {
+    is_named = any_owner(rules, segments, (owner, segment) => owner.has_value(:line, segment))
+    return if is_named { :theirs } else { :unclear(:no_owner) }
   }
 
-  if names_another or has_blank { return :unclear(:mixed_owners) }
+  if any_owner(rules, segments, (owner, segment) => not names_one_of(owner, codes, segment)) {
+    return :unclear(:mixed_owners)
+  }
 
   // If a container's opening segment is lost, its cargo runs on from the container before it.
   if rules.once.any(once => segments.count(segment => once.matches(segment)) > 1) {
@@ -44,14 +53,40 @@ pub fn ownership(rules: layout.Container, codes: [LineCode], segments: [Segment]
   :ours
 }
 
+// True if any of the segments that state an owner passes the test.
+fn any_owner(
+  rules: layout.Container,
+  segments: [Segment],
+  passes: fn(layout.Owner, Segment) -> Bool,
+) -> Bool {
+  segments.any(
+    segment => rules.owner.any(owner => owner.matches(segment) and passes(owner, segment))
+  )
+}
+
 fn names_one_of(owner: layout.Owner, codes: [LineCode], segment: Segment) -> Bool {
   codes.any(code => owner.value_is(:line, segment, code))
+}
+
+spec fn is_reduction(written: Segment, slot: layout.Slot, segments: [Segment]) -> Bool {
+  any source in segments {
+    any kept in slot.keeps { kept.matches(source) and written == kept.rewrite(source) }
+  }
 }
 
 // What's written of a container. It has no segments if the container is dropped.
 pub data Share { ownership: Ownership, segments: List<Segment> }
 
 pub fn share(rules: layout.Container, codes: [LineCode], take segments: List<Segment>) -> Share {
+  claim if is_clearly_ours(rules, codes, old segments) { result.segments == old segments }
+
+  // Of any other box, nothing is written but what the layout's slot keeps.
+  claim if not is_clearly_ours(rules, codes, old segments) {
+    every written in result.segments {
+      rules.slot is some(slot) and is_reduction(written, slot, old segments)
+    }
+  }
+
   verdict = ownership(rules, codes, segments)
   if verdict is :ours { return Share { ownership: verdict, segments } }
   if rules.slot is some(slot) and is_stowed(slot, segments) {
@@ -63,11 +98,13 @@ pub fn share(rules: layout.Container, codes: [LineCode], take segments: List<Seg
 
 fn is_stowed(slot: layout.Slot, segments: [Segment]) -> Bool {
   segments.any(segment => {
-    slot.position.matches(segment) and not slot.position.raw_value(:position, segment).is_empty()
+    slot.position.matches(segment) and slot.position.has_value(:position, segment)
   })
 }
 
 fn reduce(slot: layout.Slot, segments: [Segment]) -> List<Segment> {
+  claim every written in result { is_reduction(written, slot, segments) }
+
   var reduced = List<Segment>()
   for segment in segments {
     if first_match(slot.keeps, segment) is some(kept) { reduced.push(kept.rewrite(segment)) }

@@ -2,7 +2,7 @@
 //
 // A pattern's codes decide which segments it matches. A pattern can also rewrite a segment, and
 // then it's a list of what may be written: a value that it doesn't mention is left out.
-import ./segment { Position, Segment }
+import ./segment { Delimiters, Position, Segment }
 
 // What a name in braces can stand for.
 pub type Name = line | position | unit | weight | segments | children | containers
@@ -57,6 +57,10 @@ pub fn Pattern.raw_value(self, name: Name, segment: Segment) -> [u8] {
   segment.raw_value(@position_of(name))
 }
 
+pub fn Pattern.has_value(self, name: Name, segment: Segment) -> Bool {
+  not @raw_value(name, segment).is_empty()
+}
+
 pub fn Pattern.value_is(self, name: Name, segment: Segment, text: [u8]) -> Bool {
   segment.value_is(@position_of(name), text)
 }
@@ -83,24 +87,59 @@ pub fn first_match(patterns: [Pattern], segment: Segment) -> read Pattern? {
 // Makes a segment of the pattern's codes, the values of `source` that it marks with *, and the
 // entries of `named`, which need no escapes. It has the same delimiters and ending as `source`.
 pub fn Pattern.rewrite(self, source: Segment, named: Map<Name, Text> = Map()) -> Segment {
-  values: List<List<u8>> = @parts.map(part => match part.value {
+  body = @join(@values(source, named), source.delimiters)
+  Segment { body, ending: source.ending, delimiters: source.delimiters, place: source.place }
+}
+
+// A value that the pattern doesn't mark with * has no effect at all on what's written.
+pub proof fn only_starred_values_are_copied(pattern: Pattern, a: Segment, b: Segment) {
+  require a.delimiters == b.delimiters, a.ending == b.ending
+  require every part in pattern.parts {
+    match part.value {
+      :code(_) => true
+      :copied => a.raw_value(part.position) == b.raw_value(part.position)
+      :named(_) => false  // A slot's patterns have no names.
+    }
+  }
+
+  claim if pattern.rewrite(a) returns from_a {
+    if pattern.rewrite(b) returns from_b {
+      from_a.lead == from_b.lead and from_a.body == from_b.body and from_a.ending == from_b.ending
+    }
+  }
+}
+
+fn Pattern.values(self, source: Segment, named: Map<Name, Text>) -> List<List<u8>> {
+  claim result.size == @parts.size
+  claim every index, part in @parts {
+    match part.value {
+      :code(code) => result[index] == code.bytes
+      :copied => result[index] == source.raw_value(part.position)
+      :named(name) => named.get(name) is some(text) and result[index] == text.bytes
+    }
+  }
+
+  @parts.map(part => match part.value {
     :code(code) => copy code.bytes
     :copied => copy source.raw_value(part.position)
     :named(name) => copy (named.get(name) else panic("the layout's names were checked")).bytes
   })
+}
 
+// Puts each value at its part's position.
+fn Pattern.join(self, values: [List<u8>], delimiters: Delimiters) -> List<u8> {
   var body = List<u8>(), reached = Position {}
   for index, part in @parts {
     if values[index].is_empty() { continue }  // So no segment ends in separators.
     if part.position.element > reached.element {
-      body.grow_by(part.position.element - reached.element, source.delimiters.element)
+      body.grow_by(part.position.element - reached.element, delimiters.element)
       reached.component = 0
     }
 
-    body.grow_by(part.position.component - reached.component, source.delimiters.component)
+    body.grow_by(part.position.component - reached.component, delimiters.component)
     body.extend(values[index])
     reached = part.position
   }
 
-  Segment { body, ending: source.ending, delimiters: source.delimiters, place: source.place }
+  body
 }

@@ -18,6 +18,10 @@ pub type Splitter {
   line: Int = 1,
   may_have_advice: Bool = true,
 }
+  claim @state is :after or @held.ending.is_empty()
+  claim if @state is :before { @held.body.is_empty() }
+
+spec fn bytes_of(segment: Segment) -> [u8] { segment.lead + segment.body + segment.ending }
 
 pub fn Splitter.new(delimiters: Delimiters) -> Splitter {
   Splitter { held: Segment { delimiters } }
@@ -34,6 +38,8 @@ pub fn Splitter.expect_batch(edit self, delimiters: Delimiters) {
 pub fn Splitter.ends_before(self, byte: u8) -> Bool { @state is :after and not byte.is_space() }
 
 pub fn Splitter.take_segment(edit self) -> Segment {
+  claim result == old @held and bytes_of(@held).size == 0
+
   @state = :before
   @may_have_advice = false
   place = Place { segment: @held.place.segment + 1, line: @line }
@@ -43,6 +49,9 @@ pub fn Splitter.take_segment(edit self) -> Segment {
 
 pub fn Splitter.push(edit self, byte: u8) {
   require not @ends_before(byte)
+
+  // No byte is lost, changed or moved, whatever is escaped.
+  claim if succeeds { bytes_of(@held) == bytes_of(old @held) + [byte] }
 
   match @state {
     :before => if byte.is_space() {
@@ -64,6 +73,8 @@ pub fn Splitter.push(edit self, byte: u8) {
 }
 
 fn Splitter.push_inside(edit self, byte: u8) {
+  proved require @state is :before | :inside
+
   if byte == @held.delimiters.terminator {
     @held.ending.push(byte)
     @state = :after
@@ -82,6 +93,8 @@ fn Splitter.push_inside(edit self, byte: u8) {
 }
 
 fn Splitter.push_advice(edit self, byte: u8) {
+  proved require @state is :advice
+
   @held.body.push(byte)
   if @held.body.size < advice_size { return }
 
@@ -92,6 +105,8 @@ fn Splitter.push_advice(edit self, byte: u8) {
 }
 
 fn Splitter.move_body_to_lead(edit self) {
+  proved require @state is not :after
+
   @held.lead.append(replace(edit @held.body, []))
   @state = :before
 }
