@@ -16,7 +16,7 @@ fn Entry.opens_at(self, depth: Int) -> Bool {
 }
 
 // What's been written of one group, starting with its opening segment.
-data Tally { segments: Int = 0, children: Int = 0, containers: Int = 0, weight: Millionths = 0 }
+data Tally { segments: Int, children: Int = 0, containers: Int = 0, weight: Millionths = 0 }
 
 fn Tally.count(edit self, depth: Size, entry: Entry) {
   @segments += 1
@@ -30,7 +30,29 @@ fn Tally.count(edit self, depth: Size, entry: Entry) {
 type Header { opener: Segment, rest: List<Segment> = [] }
 
 // The open groups, from the outermost, are those that have begun and then those that are waiting.
-pub type Writer { begun: List<Tally> = [], waiting: List<Header> = [], ready: List<Entry> = [] }
+pub type Writer {
+  begun: List<Tally> = [],
+  waiting: List<Header> = [],
+  ready: List<Entry> = [],
+  taken: ProofOnly<List<Entry>> = proof_only([]),
+}
+  // The numbers that go into a group's trailers always match what's been written of it.
+  claim every depth, tally in @begun { is_tally_of(tally, depth, @taken + @ready) }
+
+spec fn is_tally_of(tally: Tally, depth: Int, written: [Entry]) -> Bool {
+  if not (1 <= tally.segments <= written.size) { return false }
+  group = written[written.size - tally.segments..]
+  group[0].role is :opens_group(own)
+    and own == depth
+    and group.count(entry => entry.opens_at(depth)) == 1
+    and tally.children == group.count(entry => entry.opens_at(depth + 1))
+    and tally.containers == group.count(entry => entry.role is :opens_container(_, _))
+    and tally.weight == group.sum(entry => weight_of(entry))
+}
+
+spec fn weight_of(entry: Entry) -> Int {
+  if entry.role is :opens_container(_, added) { added } else { 0 }
+}
 
 pub fn Writer.new() -> Writer { Writer {} }
 
@@ -38,17 +60,30 @@ pub fn Writer.new() -> Writer { Writer {} }
 pub fn Writer.depth(self) -> Int { @begun.size + @waiting.size }
 
 // Removes and returns what's been written since the last call.
-pub fn Writer.take_ready(edit self) -> List<Entry> { replace(edit @ready, []) }
+pub fn Writer.take_ready(edit self) -> List<Entry> {
+  claim result == old @ready and @ready.is_empty()
 
-pub fn Writer.open_group(edit self, take opener: Segment) { @waiting.push(Header { opener }) }
+  @taken = proof_only(@taken + @ready)
+  replace(edit @ready, [])
+}
+
+pub fn Writer.open_group(edit self, take opener: Segment) {
+  claim @ready == old @ready and @waiting == old @waiting + [Header { opener: old opener }]
+
+  @waiting.push(Header { opener })
+}
 
 pub fn Writer.add_to_header(edit self, take segment: Segment) {
+  claim @ready == old @ready
+
   if @waiting.is_empty() { panic("a header ends before its group's first container") }
   @waiting[@waiting.size - 1].rest.push(segment)
 }
 
 // Writes a container, after any headers that were waiting for one.
 pub fn Writer.add_container(edit self, take segments: List<Segment>, weight: Millionths) {
+  claim if (old segments).is_empty() { @ready == old @ready and @waiting == old @waiting }
+
   if segments.is_empty() { return }
   for header in replace(edit @waiting, []) { @begin_group(header) }
   for index, segment in take segments {
@@ -58,22 +93,37 @@ pub fn Writer.add_container(edit self, take segments: List<Segment>, weight: Mil
 
 fn Writer.begin_group(edit self, take header: Header) {
   Header { opener, rest } = take header
-  depth = @begun.size
-  @begun.push(Tally {})
-  @write(opener, :opens_group(depth))
+  @write(opener, :opens_group(@begun.size))
+  @begun.push(Tally { segments: 1 })
   for segment in take rest { @write(segment, :plain) }
 }
 
 // Recomputes one of the innermost group's totals, unless nothing in that group survived.
 pub fn Writer.add_total(edit self, pattern: Pattern, source: Segment) {
+  claim wrote_trailer_if_begun(old self, self, pattern, source)
+
   if @waiting.is_empty() { @write_trailer(pattern, source) }
 }
 
 // Closes the innermost group, or forgets it if nothing in it survived.
 pub fn Writer.close_group(edit self, pattern: Pattern, source: Segment) {
+  claim wrote_trailer_if_begun(old self, self, pattern, source)
+
   if @waiting.pop() is not none { return }
   @write_trailer(pattern, source)
   _ = @begun.pop()
+}
+
+spec fn wrote_trailer_if_begun(
+  before: Writer,
+  after: Writer,
+  pattern: Pattern,
+  source: Segment,
+) -> Bool {
+  if not before.waiting.is_empty() { return after.ready == before.ready }
+  before.begun.last() is some(tally)
+    and after.ready
+      == before.ready + [Entry { segment: trailer(pattern, source, tally), role: :plain }]
 }
 
 fn Writer.write_trailer(edit self, pattern: Pattern, source: Segment) {
@@ -92,6 +142,14 @@ fn trailer(pattern: Pattern, source: Segment, tally: Tally) -> Segment {
 
 // All output goes through here.
 fn Writer.write(edit self, take segment: Segment, role: Role) {
+  proved require match role {
+    :plain => true
+    :opens_group(depth) | :opens_container(depth, _) => depth == @begun.size
+  }
+
+  claim @ready == old @ready + [Entry { segment: old segment, role }]
+  claim @begun.size == old @begun.size and @waiting == old @waiting and @taken == old @taken
+
   entry = Entry { segment, role }
   for depth in 0..@begun.size { @begun[depth].count(depth, entry) }
   @ready.push(entry)
