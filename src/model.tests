@@ -1,5 +1,6 @@
 // Compares the filter with a model that's written from the spec. The model works on a whole tree
 // of batches, voyages and boxes, parses nothing, and uses none of the filter's code.
+import random
 import ./damage { Damage }
 import ./helpers { baplie, filtered }
 
@@ -126,16 +127,48 @@ fn Batch.share(self) -> Text {
   if shown.is_empty() { "" } else { @around(shown) }
 }
 
-test "the filter agrees with the model" (batches: Batches, chunk: u8) {
+fn compare_with_model(batches: [Batch], chunk_size: Int) {
   input = batches.map(batch => batch.text()).join("")
-  output = filtered(input, chunk_size: Int(chunk) + 1).output
+  output = filtered(input, chunk_size: chunk_size).output
   expect output == batches.map(batch => batch.share()).join("")
   expect not output.contains("SECRET")
   expect filtered(output).output == output
 }
 
+test "the filter agrees with the model" (batches: Batches, chunk: u8) {
+  compare_with_model(batches, Int(chunk) + 1)
+}
+
+// Generated lists are mostly short, so they seldom put several of our boxes on one voyage.
+fn busy_batch(edit rng: random.Rng) -> Batch {
+  var voyages = List<Voyage>()
+  for _ in 0..3 {
+    var crates = List<Crate>()
+    for _ in 0..rng.below(6) { crates.push(random_crate(edit rng)) }
+    voyages.push(Voyage { crates, has_totals: rng.below(4) > 0 })
+  }
+
+  Batch { voyages, has_advice: rng.below(2) == 0, has_line_breaks: rng.below(2) == 0 }
+}
+
+fn random_crate(edit rng: random.Rng) -> Crate {
+  owners: List<List<Owner>> = [[:msk], [:msk], [:msk, :msk], [:cma], [:msk, :cma], [:blank], []]
+  Crate {
+    owners: owners[rng.below(owners.size)],
+    is_stowed: rng.below(3) > 0,
+    is_bundle: rng.below(8) == 0,
+    tenths: if rng.below(8) == 0 { none } else { u16(rng.below(65_536)) },
+    words: [Mark.all[rng.below(Mark.all.size)], Mark.all[rng.below(Mark.all.size)]],
+  }
+}
+
+test "the filter agrees with the model on busy voyages" (seed: u64) {
+  var rng = random.new(seed)
+  compare_with_model([busy_batch(edit rng), busy_batch(edit rng)], rng.below(100) + 1)
+}
+
 // A share is its own share only if it's well formed and its trailers are right.
-test "losing any one segment gives away nothing" (batch: Batch) {
+fn lose_each_segment(batch: Batch) {
   rules = baplie()
   lines = Batch { ..batch, has_line_breaks: true }.text().lines().map(line => "{line}\n")
   for lost in 0..lines.size {
@@ -146,6 +179,13 @@ test "losing any one segment gives away nothing" (batch: Batch) {
     expect not output.contains("SECRET")
     expect filtered(output, rules).output == output
   }
+}
+
+test "losing any one segment gives away nothing" (batch: Batch) { lose_each_segment(batch) }
+
+test "nor does it on busy voyages" {
+  var rng = random.new(each(0..20))
+  lose_each_segment(busy_batch(edit rng))
 }
 
 test "a changed byte leads to a refusal or a well-formed share" (batch: Batch, at: u16, byte: u8) {
