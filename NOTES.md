@@ -5,10 +5,12 @@
   it has no boxes, with every box as a slot. A layout with no `slot` gives it only its own voyages.
 - **Which boxes are reduced, and which are dropped?** Here another line's box becomes a slot if the
   layout describes one and the box has a stowage position. Otherwise it's dropped.
-- **Does "repairing" cover damaged input?** Here it covers what the filtering changes, and numbers in
-  trailers, which are overwritten without being checked. A missing trailer, or a segment that has no
-  place in the layout, is refused: a guess could put one line's cargo in another's box, or make
-  half a message look whole.
+- **Does "repairing" cover damaged input?** A missing trailer, or a segment that has no place in the
+  layout, is refused here: a guess could put one line's cargo in another's box, or make half a
+  message look whole.
+- **Should a wrong count in the input stop the share?** Here wrong numbers in trailers are replaced,
+  and a wrong segment count also gets a warning. Refusing it would be safer, since it can be the only
+  sign of a lost segment, but the spec speaks of repairing counts.
 
 ## Rules that must always hold
 1. Another line's customers and cargo descriptions never appear in my share.
@@ -17,4 +19,19 @@
 4. Every trailer's counts and weight total match the segments that were written.
 5. A header is written only if something beneath it is, and then its trailer is too.
 6. Escaped delimiters inside values survive unchanged.
-7. A share of damaged input never passes for a complete one.
+7. A share of input that was cut short or refused never passes for a complete one.
+
+## Other rules
+- A slot counts as a container in the trailers. Its weight counts only if the slot shows it.
+- A total that the input doesn't have isn't added, and a recomputed number has no leading zeros.
+- A box with no weight segment weighs nothing. A weight that's written has to be an unsigned number
+  below about 9.2 trillion, with the batch's decimal mark and at most 6 places, in one of the
+  layout's units. Otherwise the input is refused. Weights that aren't written aren't read.
+- A segment that opens a child, closes the group or is a total is taken as that, even if `holds` or
+  `header` matches it too.
+- White space after a terminator is kept with its segment. An unescaped line break inside a segment
+  is refused, so a file that's wrapped at a fixed width has to be unwrapped first.
+- Delimiters have to be distinct ASCII characters, and can't be letters, digits, spaces or line
+  breaks, except that the terminator may be a line feed. The decimal mark is a point or a comma.
+- The input may have several batches. Empty input gives an empty share.
+- `--out` can't name the input file or the layout.

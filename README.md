@@ -1,3 +1,89 @@
 # carrier-share
 
-Filters a container terminal's cargo messages down to one shipping line's boxes. See SPEC.md.
+Filters a container terminal's cargo messages down to one shipping line's boxes. The line's own
+boxes are kept byte for byte. Any other box is reduced to an occupied slot, or dropped. A batch or a
+voyage with nothing left in it disappears, and every trailer is recomputed.
+
+It holds only one container and the waiting headers in memory, and filters a 24,000-box ship in
+about a tenth of a second.
+
+## Running it
+Build it with `stet build -o tmp/carrier-share`. Then:
+
+    tmp/carrier-share --layout layouts/baplie.json --line MSK examples/stowage.edi
+    tmp/carrier-share --layout layouts/coprar.json --line MSK --line MAEU --out tmp/msk.edi < examples/load-list.edi
+
+In the first example, MSK's box of tea comes through whole, and CMA's reefer changes like this:
+
+    LOC+147+0140284::5'                 LOC+147+0140284::5'
+    FTX+AAA+++VACCINES'                 EQD+CN++45R1'
+    MEA+VGM++KGM:21400'
+    EQD+CN+CMAU7654327+45R1+++5'
+    NAD+CZ+LIM PHARMA'
+    NAD+CA+CMA:172:20'
+
+A box is the line's only if it names an owner, every owner that it names is exactly one of the
+`--line` codes, and it repeats none of the layout's `once` segments.
+
+It exits with 0 if the share is complete, even if it's empty, with 1 if the input is damaged, and
+with 2 for a wrong option, layout or file. After a failure, what was already printed is incomplete,
+but a file named by `--out` is left as it was. Standard error has a warning for each box whose
+ownership is unclear, and for each wrong segment count in the input. Those are for the terminal's
+operator, and never quote the input.
+
+## Layouts
+A layout is a JSON file. layouts/ has one for BAPLIE stowage plans and one for COPRAR load lists.
+**Check yours against your own messages:** it decides what's safe to show, and a header segment that
+it keeps is kept whole.
+
+It describes segments by patterns, which always use `+` between elements and `:` between components.
+`NAD+CA+{line}` matches a segment that has the codes NAD and CA in those places, whatever else it
+has, and says where the owner is. Where a pattern writes a segment, `*` copies the input's value,
+and everything that the pattern doesn't mention is left out. Every segment of the input has to match
+something that the layout allows at that point, or the input is refused.
+
+| Field | Meaning |
+|-|-|
+| `delimiters` | Optional: `component`, `element`, `decimal`, `release` (the escape, or null) and `terminator`. They default to `:+.?'`, and a UNA advice overrides them for its batch. |
+| `groups` | The nested groups, outermost first. The last one holds the containers. |
+| `container` | What a container is made of. |
+
+| In a group | Meaning |
+|-|-|
+| `name` | What error messages call it. |
+| `opens` | Its first segment. |
+| `header`, `omit_from_header` | Optional: segments before its first child, to keep or else to leave out. |
+| `totals` | Optional: segments after its last child, rewritten with `{children}` (the groups or containers directly in it), `{containers}` or `{weight}`. |
+| `omit_from_totals` | Optional: other segments after its last child, to leave out. |
+| `closes` | Its last segment, rewritten in the same way. It can also have `{segments}`, which counts from `opens` to `closes`, both included. |
+
+| In `container` | Meaning |
+|-|-|
+| `opens`, `holds` | Its first segment, and those that may follow. |
+| `once` | Optional: segments that a box has at most once. A repeat means that two boxes have run together. |
+| `owner` | Segments that name its owner, at `{line}`. |
+| `weight` | Optional: segments that give its `{weight}`, and perhaps a `{unit}`. Only the first of these patterns that a box uses is counted. |
+| `units` | Each unit's size, as a whole number of the totals' unit. |
+| `slot` | Optional: another line's box that has a `position` is rewritten by the patterns in `keeps`, the first of which is for its opening segment. Other such boxes are dropped. |
+
+## What's proved, and what's tested
+Proved, for every input:
+- A container's segments count as the line's exactly when the rule above holds, and then they're all
+  passed on unchanged. Otherwise, nothing is passed on but rewrites by the slot's `keeps`, and a
+  value that isn't marked `*` has no effect on a rewrite.
+- For each group, the counts of segments, children and containers equal those written since its
+  opening segment, and its weight is the sum of those containers' weights. Its trailers are made
+  from those numbers, and a group whose header is still waiting writes no trailer.
+- Adding a byte to the segment that's being read loses, changes and moves no byte, escaped or not.
+
+Only tested, by examples, by a model on generated messages, and on damaged input:
+- finding where segments, values, containers and groups end, and matching them to patterns
+- leaving segments out of headers, choosing between a slot and a drop, and writing the headers that
+  waited and then the container
+- reading a container's weight, and printing the numbers into a trailer
+- refusing damaged input, and saving `--out` whole or not at all
+
+Some damage can't be seen. If a lost terminator joins two segments on one line, they read as one. If
+a box loses its opening segment, and has no owner and no `once` segment, it reads as part of the box
+before it. The only sign of either is the warning about the segment count, so look into that warning
+before you send a share.
