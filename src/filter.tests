@@ -1,4 +1,4 @@
-import ./helpers { Filtered, baplie, filtered }
+import ./helpers { Filtered, baplie, coprar, filtered }
 
 const ours = "LOC+147+1'FTX+AAA+++TEA'MEA+WT++KGM:10'EQD+CN+MSKU1+22G1'NAD+CA+MSK'"
 const theirs = "LOC+147+2'FTX+AAA+++GOLD'MEA+WT++KGM:700'EQD+CN+CMAU1+45G1'NAD+CA+CMA'"
@@ -95,7 +95,6 @@ test "a box isn't written until the segment after it shows that it's whole" {
   expect written == "UNB+A'UNH+7'{ours}".bytes
 }
 
-const coprar: Str = embed "../layouts/coprar.json"
 const load_list: Str = embed "../examples/load-list.edi"
 
 test "a layout can have more groups, and no slots" {
@@ -114,7 +113,7 @@ test "a layout can have more groups, and no slots" {
     UNZ+1+B2'
 
     """
-  expect filtered(load_list, layout.parse(coprar)) == Filtered { output: expected, warnings: [] }
+  expect filtered(load_list, coprar()) == Filtered { output: expected, warnings: [] }
 }
 
 test "a layout can have its own tags and delimiters, and totals at any depth" {

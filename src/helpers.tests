@@ -36,6 +36,10 @@ pub fn baplie(changes: [(Str, Str)] = []) -> Layout {
   layout.parse(text)
 }
 
+const coprar_json: Str = embed "../layouts/coprar.json"
+
+pub fn coprar() -> Layout { layout.parse(coprar_json) }
+
 pub data Filtered { output: Text, warnings: List<Warning> }
 
 // Returns MSK's share of the input, which is fed to the filter `chunk_size` bytes at a time.

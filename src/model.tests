@@ -2,7 +2,8 @@
 // of batches, voyages and boxes, parses nothing, and uses none of the filter's code.
 import random
 import ./damage { Damage }
-import ./helpers { baplie, filtered }
+import ./helpers { baplie, coprar, filtered }
+import ./layout { Layout }
 
 table Mark    | text: Str {
   letter      | "A"
@@ -20,12 +21,47 @@ type Owner = msk | cma | blank
 type Owners = List<Owner> where it.size <= 2
 type Marks = List<Mark> where it.size <= 4
 
-data Crate { owners: Owners, is_stowed: Bool, is_bundle: Bool, tenths: u16?, words: Marks }
+table Unit | code: Str | kilograms: Int {
+  kilogram | "KGM"     | 1
+  tonne    | "TNE"     | 1000
+}
+
+data Weighing { is_verified: Bool, unit: Unit, tenths: u16 }
+type Weighings = List<Weighing> where it.size <= 3
+
+data Crate { owners: Owners, is_stowed: Bool, is_bundle: Bool, weighings: Weighings, words: Marks }
 type Crates = List<Crate> where it.size <= 5
-data Voyage { crates: Crates, has_totals: Bool }
+data Voyage { crates: Crates, has_totals: Bool, starts_group: Bool }
 type Voyages = List<Voyage> where it.size <= 3
 data Batch { voyages: Voyages, has_advice: Bool, has_line_breaks: Bool }
 type Batches = List<Batch> where it.size <= 3
+
+// Which slots a layout has. A weighed one shows a box's declared weights, but no verified ones.
+type Slots = no_slots | bare | weighed
+
+// The two supplied layouts, and variations on the first. With groups, there are three levels.
+table Plan        | slots: Slots | has_groups: Bool {
+  stowage         | :bare        | false
+  only_own_boxes  | :no_slots    | false
+  weighed_slots   | :weighed     | false
+  grouped_stowage | :weighed     | true
+  load_list       | :no_slots    | true
+}
+
+fn Plan.layout(self) -> Layout {
+  slot = `{ "position": "LOC+147+{position}", "keeps": ["LOC+147+*::*", "EQD+CN++*"] }`
+  weighed = (`"EQD+CN++*"`, `"EQD+CN++*", "MEA+WT++*:*"`)
+  batch_end = `"UNZ+{children}+*" },`
+  group = `{ "name": "group", "opens": "UNG", `
+    + `"closes": "UNE+{children}+*+{segments}:{containers}:{weight}" },`
+  match self {
+    :stowage => baplie()
+    :only_own_boxes => baplie([(slot, "null")])
+    :weighed_slots => baplie([weighed])
+    :grouped_stowage => baplie([weighed, (batch_end, batch_end + group)])
+    :load_list => coprar()
+  }
+}
 
 // A segment's elements, each a list of components, with nothing escaped.
 type Row = List<List<Text>>
@@ -60,7 +96,7 @@ fn escaped(value: Str, marks: [Str]) -> Text {
   text
 }
 
-fn kilograms(tenths: Int) -> Text {
+fn decimal(tenths: Int) -> Text {
   if tenths % 10 == 0 { "{tenths / 10}" } else { "{tenths / 10}.{tenths % 10}" }
 }
 
@@ -68,71 +104,134 @@ fn Crate.is_ours(self) -> Bool {
   not @owners.is_empty() and @owners.all(owner => owner is :msk) and not @is_bundle
 }
 
+// These are the tags of a box's first segment, of one that it has only once, and of its owner.
+fn Plan.opener(self) -> Str {
+  if self is :load_list { "EQD/CN" } else { "LOC/147" }
+}
+
+fn Plan.once(self) -> Str {
+  if self is :load_list { "LOC/147" } else { "EQD/CN" }
+}
+
+fn Plan.owner(self) -> Str {
+  if self is :load_list { "NAD/CF" } else { "NAD/CA" }
+}
+
+fn Weighing.row(self) -> Row {
+  row("MEA/{if @is_verified { "VGM" } else { "WT" }}//{@unit.code},{decimal(@tenths)}")
+}
+
+// Verified weights take the place of declared ones. The result is in tenths of a kilogram.
+fn total_of(weighings: [Weighing]) -> Int {
+  is_verified = weighings.any(weighing => weighing.is_verified)
+  weighings
+    .filter(weighing => weighing.is_verified == is_verified)
+    .sum(weighing => Int(weighing.tenths) * weighing.unit.kilograms)
+}
+
+// A part of a message, and the boxes and the tenths of a kilogram that are in it.
+data Part { rows: List<Row> = [], boxes: Int = 0, tenths: Int = 0 }
+
+fn joined(parts: [Part]) -> Part {
+  Part {
+    rows: parts.flat_map(part => part.rows),
+    boxes: parts.sum(part => part.boxes),
+    tenths: parts.sum(part => part.tenths),
+  }
+}
+
 // What isn't ours is marked SECRET.
-fn Crate.rows(self) -> List<Row> {
+fn Crate.whole(self, plan: Plan) -> Part {
   words = @words.map(mark => mark.text).join("")
   secret = if @is_ours() { "" } else { "SECRET" }
-  var rows = [row("LOC/147", if @is_stowed { "1{words}" } else { "" })] + List<Row>()
+  var rows = [row(plan.opener(), if @is_stowed { "1{words}" } else { "" })] + List<Row>()
   rows.push(row("FTX/AAA//", words + secret + words))
-  if @tenths is some(tenths) { rows.push(row("MEA/WT//KGM,{kilograms(tenths)}")) }
-  for _ in 0..1 + Int(@is_bundle) { rows.push(row("EQD/CN/BOX/22G1///5")) }
+  for weighing in @weighings { rows.push(weighing.row()) }
+  for _ in 0..1 + Int(@is_bundle) { rows.push(row("{plan.once()}/BOX/22G1///5")) }
   rows.push(row("NAD/CZ", secret + words))
   for owner in @owners {
-    rows.push(row(match owner {
-      :msk => "NAD/CA/MSK,172"
-      :cma => "NAD/CA/CMA"
-      :blank => "NAD/CA"
-    }))
+    rows.push(
+      row(
+        plan.owner() + match owner {
+          :msk => "/MSK,172"
+          :cma => "/CMA"
+          :blank => ""
+        }
+      )
+    )
   }
 
-  rows
+  Part { rows, boxes: 1, tenths: total_of(@weighings) }
 }
 
-fn Crate.share(self) -> List<Row> {
-  if @is_ours() { return @rows() }
-  if not @is_stowed { return [] }
-  [@rows()[0]] + List.filled(1 + Int(@is_bundle), row("EQD/CN//22G1"))
+fn Crate.share(self, plan: Plan) -> Part {
+  if @is_ours() { return @whole(plan) }
+  if not @is_stowed or plan.slots is :no_slots { return Part {} }
+  shown = @weighings.filter(weighing => plan.slots is :weighed and not weighing.is_verified)
+  rows = [@whole(plan).rows[0]]
+    + shown.map(weighing => weighing.row())
+    + List.filled(1 + Int(@is_bundle), row("EQD/CN//22G1"))
+  Part { rows, boxes: 1, tenths: total_of(shown) }
 }
 
-fn Voyage.around(self, body: [Row], boxes: Int, tenths: Int) -> List<Row> {
-  var rows: List<Row> = [row("UNH/V"), row("BGM//PLAN")]
-  rows.extend(body)
-  if @has_totals {
-    rows += [row("CNT/16,{boxes}"), row("CNT/7,{kilograms(tenths)},KGM")]
+fn Voyage.around(self, plan: Plan, body: Part) -> Part {
+  var rows: List<Row> = [row("UNH/V"), row("BGM//PLAN")] + body.rows
+  if @has_totals { rows.push(row("CNT/16,{body.boxes}")) }
+  if @has_totals and plan is not :load_list { rows.push(row("CNT/7,{decimal(body.tenths)},KGM")) }
+  Part { ..body, rows: rows + [row("UNT/{rows.size + 1}", "V'+|")] }
+}
+
+fn Voyage.whole(self, plan: Plan) -> Part {
+  remark = Part { rows: [row("FTX/AAI///SECRET")] }
+  @around(plan, joined([remark] + @crates.map(crate => crate.whole(plan))))
+}
+
+fn Voyage.share(self, plan: Plan) -> Part {
+  body = joined(@crates.map(crate => crate.share(plan)))
+  if body.boxes == 0 { Part {} } else { @around(plan, body) }
+}
+
+fn group_around(plan: Plan, voyages: [Part]) -> Part {
+  body = joined(voyages)
+  totals = "/{body.rows.size + 2},{body.boxes},{decimal(body.tenths)}"
+  closer = row("UNE/{voyages.size}/G" + if plan is :load_list { "" } else { totals })
+  Part { ..body, rows: [row("UNG/G")] + body.rows + [closer] }
+}
+
+// The groups or voyages that are directly in the batch, if each voyage is written by `part_of`.
+fn Batch.children(self, plan: Plan, part_of: fn(Voyage) -> Part) -> List<Part> {
+  var groups: List<List<Part>> = [[]]
+  for voyage in @voyages {
+    if voyage.starts_group { groups.push([]) }
+    part = part_of(voyage)
+    if not part.rows.is_empty() { groups[groups.size - 1].push(part) }
   }
 
-  rows + [row("UNT/{rows.size + 1}", "V'+|")]
+  if not plan.has_groups { return groups.flat_map(voyages => voyages) }
+  groups.filter(voyages => not voyages.is_empty()).map(voyages => group_around(plan, voyages))
 }
 
-fn Voyage.rows(self) -> List<Row> {
-  body = [row("FTX/AAI///SECRET")] + @crates.flat_map(crate => crate.rows())
-  @around(body, @crates.size, @crates.sum(crate => Int(crate.tenths else 0)))
+fn Batch.around(self, children: [Part]) -> Text {
+  @print([row("UNB/B")] + joined(children).rows + [row("UNZ/{children.size}/B")])
 }
 
-fn Voyage.share(self) -> List<Row> {
-  shown = @crates.filter(crate => not crate.share().is_empty())
-  if shown.is_empty() { return [] }
-  tenths = shown.filter(crate => crate.is_ours()).sum(crate => Int(crate.tenths else 0))
-  @around(shown.flat_map(crate => crate.share()), shown.size, tenths)
-}
+fn Batch.text(self, plan: Plan) -> Text { @around(@children(plan, voyage => voyage.whole(plan))) }
 
-fn Batch.around(self, voyages: [List<Row>]) -> Text {
-  @print([row("UNB/B")] + voyages.flat_map(rows => rows) + [row("UNZ/{voyages.size}/B")])
-}
-
-fn Batch.text(self) -> Text { @around(@voyages.map(voyage => voyage.rows())) }
-
-fn Batch.share(self) -> Text {
-  shown = @voyages.map(voyage => voyage.share()).filter(rows => not rows.is_empty())
+fn Batch.share(self, plan: Plan) -> Text {
+  shown = @children(plan, voyage => voyage.share(plan))
   if shown.is_empty() { "" } else { @around(shown) }
 }
 
 fn compare_with_model(batches: [Batch], chunk_size: Int) {
-  input = batches.map(batch => batch.text()).join("")
-  output = filtered(input, chunk_size: chunk_size).output
-  expect output == batches.map(batch => batch.share()).join("")
-  expect not output.contains("SECRET")
-  expect filtered(output).output == output
+  for plan in Plan.all {
+    rules = plan.layout()
+    input = batches.map(batch => batch.text(plan)).join("")
+    result = filtered(input, rules, chunk_size)
+    expect result.output == batches.map(batch => batch.share(plan)).join("")
+    expect not result.output.contains("SECRET")
+    expect result.warnings.all(warning => warning.concern is :unclear_owner(_))
+    expect filtered(result.output, rules).output == result.output
+  }
 }
 
 test "the filter agrees with the model" (batches: Batches, chunk: u8) {
@@ -145,7 +244,7 @@ fn busy_batch(edit rng: random.Rng) -> Batch {
   for _ in 0..3 {
     var crates = List<Crate>()
     for _ in 0..rng.below(6) { crates.push(random_crate(edit rng)) }
-    voyages.push(Voyage { crates, has_totals: rng.below(4) > 0 })
+    voyages.push(Voyage { crates, has_totals: rng.below(4) > 0, starts_group: rng.below(2) == 0 })
   }
 
   Batch { voyages, has_advice: rng.below(2) == 0, has_line_breaks: rng.below(2) == 0 }
@@ -153,11 +252,20 @@ fn busy_batch(edit rng: random.Rng) -> Batch {
 
 fn random_crate(edit rng: random.Rng) -> Crate {
   owners: List<List<Owner>> = [[:msk], [:msk], [:msk, :msk], [:cma], [:msk, :cma], [:blank], []]
+  var weighings = List<Weighing>()
+  for _ in 0..rng.below(4) {
+    weighings.push(Weighing {
+      is_verified: rng.below(2) == 0,
+      unit: Unit.all[rng.below(Unit.all.size)],
+      tenths: u16(rng.below(65_536)),
+    })
+  }
+
   Crate {
     owners: owners[rng.below(owners.size)],
     is_stowed: rng.below(3) > 0,
     is_bundle: rng.below(8) == 0,
-    tenths: if rng.below(8) == 0 { none } else { u16(rng.below(65_536)) },
+    weighings,
     words: [Mark.all[rng.below(Mark.all.size)], Mark.all[rng.below(Mark.all.size)]],
   }
 }
@@ -170,7 +278,7 @@ test "the filter agrees with the model on busy voyages" (seed: u64) {
 // A share is its own share only if it's well formed and its trailers are right.
 fn lose_each_segment(batch: Batch) {
   rules = baplie()
-  lines = Batch { ..batch, has_line_breaks: true }.text().lines().map(line => "{line}\n")
+  lines = Batch { ..batch, has_line_breaks: true }.text(:stowage).lines().map(line => "{line}\n")
   for lost in 0..lines.size {
     // Without that segment, a box that named two owners, or was a bundle, is plainly ours.
     if lines[lost].starts_with("NAD") or lines[lost].starts_with("EQD") { continue }
@@ -189,7 +297,7 @@ test "nor does it on busy voyages" {
 }
 
 test "a changed byte leads to a refusal or a well-formed share" (batch: Batch, at: u16, byte: u8) {
-  var input = batch.text().into_bytes()
+  var input = batch.text(:stowage).into_bytes()
   input[Int(at) % input.size] = byte
   output = filtered(input).output catch Damage { .. } { return }
   expect filtered(output).output == output
