@@ -28,8 +28,9 @@ A box is the line's only if it names an owner, every owner that it names is exac
 It exits with 0 if the share is complete, even if it's empty, with 1 if the input is damaged, and
 with 2 for a wrong option, layout or file. After a failure, what was already printed is incomplete,
 but a file named by `--out` is left as it was. Standard error has a warning for each box whose
-ownership is unclear, and for each wrong segment count in the input. Those are for the terminal's
-operator, and never quote the input.
+ownership is unclear, and for each segment count that's too low or unreadable. Those are for the
+terminal's operator, and never quote the input. A trailer that counts more segments or containers
+than arrived is damage.
 
 ## Layouts
 A layout is a JSON file. layouts/ has one for BAPLIE stowage plans and one for COPRAR load lists.
@@ -83,7 +84,14 @@ Only tested, by examples, by a model on generated messages, and on damaged input
 - reading a container's weight, and printing the numbers into a trailer
 - refusing damaged input, and saving `--out` whole or not at all
 
-Some damage can't be seen. If a lost terminator joins two segments on one line, they read as one. If
-a box loses its opening segment, and has no owner and no `once` segment, it reads as part of the box
-before it. The only sign of either is the warning about the segment count, so look into that warning
-before you send a share.
+## Damage that can give data away
+Another line's cargo can run into one of our boxes, or into a header:
+- If a terminator is lost within a line, two segments read as one.
+- If a box's opening segment is lost, or changed to one that a box may hold, it reads as part of the
+  box before it. That's seen at once only if the two name different owners, or between them repeat a
+  `once` segment.
+
+A trailer's count then shows the loss, and the input is refused. But that cargo may be printed by
+then, so **send a share only if the exit code is 0, or use `--out`.** Nothing shows the loss if the
+input has no such count, or if the sender counted after it. Nor can anything show a change that
+leaves a valid message, as when one of a box's two owners becomes a consignee.

@@ -1,4 +1,5 @@
 // Follows the input through the layout's groups, and passes one line's share of it to the writer.
+import ./audit { Audit }
 import ./container { Doubt, LineCode }
 import ./damage { Damage }
 import ./layout { Group, Layout }
@@ -38,13 +39,13 @@ pub type Filter {
   codes: [LineCode],
   splitter: Splitter,
   stage: Stage = :body,
-  opened_at: List<Place> = [],    // Where each open group began.
+  audit: Audit,
   container: List<Segment> = [],  // This is empty unless a container is open.
   writer: Writer,
 }
 
 pub fn Filter.new(layout: Layout, codes: [LineCode]) -> Filter {
-  Filter { layout, codes, splitter: Splitter(layout.delimiters), writer: Writer() }
+  Filter { layout, codes, splitter: Splitter(layout.delimiters), audit: Audit(), writer: Writer() }
 }
 
 // Reads the next piece of input, which may end anywhere.
@@ -74,9 +75,11 @@ fn Filter.flush<E>(edit self, write: fn([u8]) fails E) {
 }
 
 fn Filter.accept(edit self, take segment: Segment, warn: fn(Warning)) {
-  // This comes first, so that a container isn't written if what ends it is damage.
+  // These come first, so that a container isn't written if what ends it is damage.
   step = step_for(@layout, @writer.depth(), @stage, not @container.is_empty(), segment)
+  is_counted_right = @check_counts(step, segment)
   if step is not :add_to_container { @settle_container(warn) }
+  if not is_counted_right { warn(Warning { place: segment.place, concern: :miscounted }) }
 
   @stage = match step {
     :open_group | :add_to_header | :omit_from_header => :header
@@ -85,32 +88,31 @@ fn Filter.accept(edit self, take segment: Segment, warn: fn(Warning)) {
   }
 
   match step {
-    :open_group => {
-      @opened_at.push(segment.place)
-      @writer.open_group(segment)
-    }
+    :open_group => @writer.open_group(segment)
     :open_container | :add_to_container => @container.push(segment)
     :add_to_header => @writer.add_to_header(segment)
     :add_total(total) => @writer.add_total(total, segment)
     :omit_from_header | :omit_from_totals => {}
-    :close_group(closer) => @close_group(closer, segment, warn)
+    :close_group(closer) => {
+      @writer.close_group(closer, segment)
+      if @writer.depth() == 0 { @splitter.expect_batch(@layout.delimiters) }
+    }
   }
 }
 
-fn Filter.close_group(edit self, closer: Pattern, segment: Segment, warn: fn(Warning)) {
-  // The count is about to be replaced, which would hide this sign that segments were lost.
-  opened = @opened_at.pop() else panic("only an open group is closed")
-  count = segment.place.segment - opened.segment + 1
-  if is_miscounted(closer, segment, count) {
-    warn(Warning { place: segment.place, concern: :miscounted })
+// Returns false if the segment is a trailer whose segment count is wrong, but shows no loss.
+fn Filter.check_counts(edit self, step: Step, segment: Segment) -> Bool {
+  holds_containers = @writer.depth() == @layout.groups.size
+  is_right = step is not (:add_total(pattern) | :close_group(pattern))
+    or @audit.check(pattern, segment, holds_containers)
+  match step {
+    :open_group => @audit.open_group(segment.place)
+    :open_container => @audit.open_container()
+    :close_group(_) => @audit.close_group()
+    else => {}
   }
 
-  @writer.close_group(closer, segment)
-  if @writer.depth() == 0 { @splitter.expect_batch(@layout.delimiters) }
-}
-
-fn is_miscounted(closer: Pattern, segment: Segment, count: Int) -> Bool {
-  closer.names().has(:segments) and closer.raw_value(:segments, segment).parse_digits(10) != count
+  is_right
 }
 
 fn Filter.settle_container(edit self, warn: fn(Warning)) {

@@ -51,11 +51,41 @@ test "a box that has run into ours takes ours with it, and the operator is told"
   ]
 }
 
-test "a wrong segment count is repaired, and the operator is told" {
-  count = each("7", "007", "6", "8", "", "X")
+test "a segment count that's too low or unreadable is repaired, and the operator is told" {
+  count = each("7", "007", "6", "", "X")
   result = filtered("UNA:+.? 'UNB+A'UNH+7'{ours}UNT+{count}+7'UNZ+1+B'")
   expect result.output.contains("UNT+7+7'")
   expect result.warnings.size == if count.ends_with("7") { 0 } else { 1 }
+}
+
+test "a trailer that counts more than arrived is refused" {
+  expect output("UNB+A'UNH+7'{ours}UNT+8+7'UNZ+1+B'") fails Damage {
+    place: Place { segment: 8, line: 1 },
+    reason: :lost,
+  }
+
+  expect output(batch("{ours}CNT+16:2'")) fails Damage { reason: :lost, .. }
+  expect filtered(batch("{ours}CNT+16:2'"), baplie([(`{containers}`, `{children}`)])) fails Damage {
+    reason: :lost,
+    ..,
+  }
+
+  // Each voyage is counted by itself.
+  expect output("UNB+A'UNH+1'{ours}UNT+7+1'UNH+2'{ours}CNT+16:2'UNT+8+2'UNZ+2+B'") fails Damage {
+    reason: :lost,
+    ..,
+  }
+}
+
+// Each of these once gave away GOLD in a share that passed for complete.
+test "damage that only a count shows is refused" {
+  voyage = each(
+    "{ours}FTX+AAA+++GOLD'UNT+9+7'",                              // The opener is lost.
+    "{ours}LOC+148+2'FTX+AAA+++GOLD'CNT+16:2'UNT+10+7'",          // It's changed.
+    "LOC+147+1'NAD+CA+MSK'FTX+AAA+++GOLD'EQD+CN+CMAU1'UNT+7+7'",  // Our box has no EQD.
+    "BGM++PLANFTX+AAI+++GOLD'{ours}UNT+9+7'",                     // A terminator is lost.
+  )
+  expect output("UNB+A'UNH+7'{voyage}UNZ+1+B'") fails Damage { reason: :lost, .. }
 }
 
 test "a segment with no place is refused" {

@@ -29,7 +29,10 @@ table Unit | code: Str | kilograms: Int {
 data Weighing { is_verified: Bool, unit: Unit, tenths: u16 }
 type Weighings = List<Weighing> where it.size <= 3
 
-data Crate { owners: Owners, is_stowed: Bool, is_bundle: Bool, weighings: Weighings, words: Marks }
+// How many times a box has the segment that it should have only once. A bundle has two.
+type Labels = Int where 0 <= it <= 2
+
+data Crate { owners: Owners, is_stowed: Bool, labels: Labels, weighings: Weighings, words: Marks }
 type Crates = List<Crate> where it.size <= 5
 data Voyage { crates: Crates, has_totals: Bool, starts_group: Bool }
 type Voyages = List<Voyage> where it.size <= 3
@@ -100,9 +103,11 @@ fn decimal(tenths: Int) -> Text {
   if tenths % 10 == 0 { "{tenths / 10}" } else { "{tenths / 10}.{tenths % 10}" }
 }
 
-fn Crate.is_ours(self) -> Bool {
-  not @owners.is_empty() and @owners.all(owner => owner is :msk) and not @is_bundle
+fn looks_ours(owners: [Owner], labels: Int) -> Bool {
+  not owners.is_empty() and owners.all(owner => owner is :msk) and labels <= 1
 }
+
+fn Crate.is_ours(self) -> Bool { looks_ours(@owners, @labels) }
 
 // These are the tags of a box's first segment, of one that it has only once, and of its owner.
 fn Plan.opener(self) -> Str {
@@ -147,7 +152,7 @@ fn Crate.whole(self, plan: Plan) -> Part {
   var rows = [row(plan.opener(), if @is_stowed { "1{words}" } else { "" })] + List<Row>()
   rows.push(row("FTX/AAA//", words + secret + words))
   for weighing in @weighings { rows.push(weighing.row()) }
-  for _ in 0..1 + Int(@is_bundle) { rows.push(row("{plan.once()}/BOX/22G1///5")) }
+  for _ in 0..@labels { rows.push(row("{plan.once()}/BOX/22G1///5")) }
   rows.push(row("NAD/CZ", secret + words))
   for owner in @owners {
     rows.push(
@@ -170,7 +175,7 @@ fn Crate.share(self, plan: Plan) -> Part {
   shown = @weighings.filter(weighing => plan.slots is :weighed and not weighing.is_verified)
   rows = [@whole(plan).rows[0]]
     + shown.map(weighing => weighing.row())
-    + List.filled(1 + Int(@is_bundle), row("EQD/CN//22G1"))
+    + List.filled(@labels, row("EQD/CN//22G1"))
   Part { rows, boxes: 1, tenths: total_of(shown) }
 }
 
@@ -211,21 +216,23 @@ fn Batch.children(self, plan: Plan, part_of: fn(Voyage) -> Part) -> List<Part> {
   groups.filter(voyages => not voyages.is_empty()).map(voyages => group_around(plan, voyages))
 }
 
-fn Batch.around(self, children: [Part]) -> Text {
-  @print([row("UNB/B")] + joined(children).rows + [row("UNZ/{children.size}/B")])
+fn batch_around(children: [Part]) -> List<Row> {
+  [row("UNB/B")] + joined(children).rows + [row("UNZ/{children.size}/B")]
 }
 
-fn Batch.text(self, plan: Plan) -> Text { @around(@children(plan, voyage => voyage.whole(plan))) }
+fn Batch.rows(self, plan: Plan) -> List<Row> {
+  batch_around(@children(plan, voyage => voyage.whole(plan)))
+}
 
 fn Batch.share(self, plan: Plan) -> Text {
   shown = @children(plan, voyage => voyage.share(plan))
-  if shown.is_empty() { "" } else { @around(shown) }
+  if shown.is_empty() { "" } else { @print(batch_around(shown)) }
 }
 
 fn compare_with_model(batches: [Batch], chunk_size: Int) {
   for plan in Plan.all {
     rules = plan.layout()
-    input = batches.map(batch => batch.text(plan)).join("")
+    input = batches.map(batch => batch.print(batch.rows(plan))).join("")
     result = filtered(input, rules, chunk_size)
     expect result.output == batches.map(batch => batch.share(plan)).join("")
     expect not result.output.contains("SECRET")
@@ -264,7 +271,7 @@ fn random_crate(edit rng: random.Rng) -> Crate {
   Crate {
     owners: owners[rng.below(owners.size)],
     is_stowed: rng.below(3) > 0,
-    is_bundle: rng.below(8) == 0,
+    labels: [0, 0, 1, 1, 1, 1, 1, 2][rng.below(8)],
     weighings,
     words: [Mark.all[rng.below(Mark.all.size)], Mark.all[rng.below(Mark.all.size)]],
   }
@@ -275,30 +282,133 @@ test "the filter agrees with the model on busy voyages" (seed: u64) {
   compare_with_model([busy_batch(edit rng), busy_batch(edit rng)], rng.below(100) + 1)
 }
 
-// A share is its own share only if it's well formed and its trailers are right.
-fn lose_each_segment(batch: Batch) {
-  rules = baplie()
-  lines = Batch { ..batch, has_line_breaks: true }.text(:stowage).lines().map(line => "{line}\n")
-  for lost in 0..lines.size {
+// A row's tag and first code, such as LOC/147.
+fn kind_of(elements: Row) -> Text { "{elements[0][0]}/{elements[1][0]}" }
+
+// Sets the counts to 0, so that they can't show that something was lost.
+fn without_counts(rows: [Row]) -> List<Row> {
+  rows.map(elements => match elements[0][0] {
+    "UNT" => row("UNT/0/V")
+    "UNE" => row("UNE/0/G")
+    "CNT" if kind_of(elements) == "CNT/16" => row("CNT/16,0")
+    else => copy elements
+  })
+}
+
+fn lose_each_segment(batch: Batch, plan: Plan) {
+  rules = plan.layout()
+  rows = batch.rows(plan)
+  for lost in 0..rows.size {
+    expect filtered(batch.print(rows[..lost] + rows[lost + 1..]), rules) fails Damage { .. }
+  }
+}
+
+// With no counts to go by, it's the label that every box has here that shows a lost opener.
+fn lose_each_uncounted_segment(take batch: Batch, plan: Plan) {
+  for edit voyage in batch.voyages {
+    for edit crate in voyage.crates { crate.labels = max(crate.labels, 1) }
+  }
+
+  rules = plan.layout()
+  rows = without_counts(batch.rows(plan))
+  for lost in 0..rows.size {
     // Without that segment, a box that named two owners, or was a bundle, is plainly ours.
-    if lines[lost].starts_with("NAD") or lines[lost].starts_with("EQD") { continue }
-    input = lines[..lost].join("") + lines[lost + 1..].join("")
+    if [plan.owner(), plan.once()].has(kind_of(rows[lost])) { continue }
+    input = batch.print(rows[..lost] + rows[lost + 1..])
     output = filtered(input, rules).output catch Damage { .. } { continue }
     expect not output.contains("SECRET")
+
+    // A share is its own share only if it's well formed and its trailers are right.
     expect filtered(output, rules).output == output
   }
 }
 
-test "losing any one segment gives away nothing" (batch: Batch) { lose_each_segment(batch) }
-
-test "nor does it on busy voyages" {
-  var rng = random.new(each(0..20))
-  lose_each_segment(busy_batch(edit rng))
+test "losing any one segment is refused, or gives away nothing" (batch: Batch, plan: Plan) {
+  lose_each_segment(batch, plan)
+  lose_each_uncounted_segment(batch, plan)
 }
 
-test "a changed byte leads to a refusal or a well-formed share" (batch: Batch, at: u16, byte: u8) {
-  var input = batch.text(:stowage).into_bytes()
-  input[Int(at) % input.size] = byte
-  output = filtered(input).output catch Damage { .. } { return }
-  expect filtered(output).output == output
+test "and so it is on busy voyages" {
+  var rng = random.new(each(0..20))
+  batch = busy_batch(edit rng)
+  plan = each(Plan.stowage, Plan.load_list)
+  lose_each_segment(batch, plan)
+  lose_each_uncounted_segment(batch, plan)
+}
+
+fn plain_crate(take owners: Owners, labels: Labels) -> Crate {
+  Crate { owners, is_stowed: true, labels, weighings: [], words: [] }
+}
+
+// A small box of each kind that ownership tells apart.
+fn each_crate() -> Crate {
+  owners: List<List<Owner>> = [[], [:msk], [:cma], [:msk, :cma], [:blank]]
+  plain_crate(owners[each(0..owners.size)], each(0..=2))
+}
+
+fn batch_of(take crates: Crates) -> Batch {
+  voyage = Voyage { crates, has_totals: true, starts_group: false }
+  Batch { voyages: [voyage], has_advice: false, has_line_breaks: false }
+}
+
+test "two boxes that run together are shown only if nothing tells them from one of ours" {
+  plan = each(Plan.stowage, Plan.load_list)
+  (first, second) = (each_crate(), each_crate())
+  batch = batch_of([first, second])
+  var rows = batch.rows(plan)
+  opener = rows.find_last_where(elements => kind_of(elements) == plan.opener())
+    else panic("the batch has boxes")
+  rows.remove(opener)
+  rules = plan.layout()
+  expect filtered(batch.print(rows), rules) fails Damage { reason: :lost, .. }
+  expect filtered(batch.print(without_counts(rows)), rules).output.contains("FTX")
+    == looks_ours(first.owners + second.owners, first.labels + second.labels)
+}
+
+// True if a change to this kind of segment can leave a message with nothing wrong in it, where
+// cargo that wasn't ours now is. No filter could tell that from a real one.
+fn Batch.can_mislead(self, plan: Plan, kind: Str) -> Bool {
+  @voyages.any(voyage => voyage.crates.any(crate => {
+    if kind == plan.opener() { return not voyage.has_totals }
+    [plan.owner(), plan.once()].has(kind) and crate.owners.has(:msk) and not crate.is_ours()
+  }))
+}
+
+// The kind of segment that each byte of the batch is in.
+fn Batch.kinds(self, rows: [Row]) -> List<Text> {
+  advice = @print([]).size
+  List.filled(advice, "UNA")
+    + rows.flat_map(elements => List.filled(@print([elements]).size - advice, kind_of(elements)))
+}
+
+fn expect_no_harm(input: [u8], rules: Layout, can_mislead: Bool) {
+  output = filtered(input, rules).output catch Damage { .. } { return }
+  expect can_mislead or not output.contains("SECRET")
+  expect filtered(output, rules).output == output
+}
+
+test "a changed byte is refused, or gives away nothing" (batch: Batch, at: u16, byte: u8) {
+  for plan in Plan.all {
+    rows = batch.rows(plan)
+    var input = batch.print(rows).into_bytes()
+    changed = Int(at) % input.size
+    input[changed] = byte
+    expect_no_harm(input, plan.layout(), batch.can_mislead(plan, batch.kinds(rows)[changed]))
+  }
+}
+
+// Few generated changes land where they matter. A turns EQD into EQA, and 5 turns 147 into 145,
+// and a box may hold both of those.
+test "and so is each byte of two boxes, if it's changed to a delimiter or a code" {
+  plan = each(Plan.stowage, Plan.load_list)
+  batch = batch_of([plain_crate([:msk], each(0, 1)), each_crate()])
+  rules = plan.layout()
+  rows = batch.rows(plan)
+  for changed, kind in batch.kinds(rows) {
+    var input = batch.print(rows).into_bytes()
+    for byte in "'?+:A5".bytes {
+      input[changed] = byte
+      expect_no_harm(input, rules, batch.can_mislead(plan, kind))
+    }
+  }
 }

@@ -52,6 +52,8 @@ pub fn Pattern.names(self) -> List<Name> {
   @parts.filter_map(part => if part.value is :named(name) { name } else { none })
 }
 
+pub fn Pattern.has_name(self, name: Name) -> Bool { @parts.any(part => part.value == :named(name)) }
+
 // Returns what a segment has where the pattern has `name`, with its escapes.
 pub fn Pattern.raw_value(self, name: Name, segment: Segment) -> [u8] {
   segment.raw_value(@position_of(name))

@@ -1,0 +1,44 @@
+// Checks the counts in the input's trailers, before they're replaced. A count that's too high can
+// be the only sign that another line's cargo has run into one of our boxes, or into a header.
+import ./damage { Damage }
+import ./pattern { Name, Pattern }
+import ./segment { Place, Segment }
+
+type Start { place: Place, containers_before: Int }
+
+pub type Audit {
+  starts: List<Start> = [],  // Where each open group began.
+  containers: Int = 0,
+}
+
+pub fn Audit.new() -> Audit { Audit {} }
+
+pub fn Audit.open_group(edit self, place: Place) {
+  @starts.push(Start { place, containers_before: @containers })
+}
+
+pub fn Audit.open_container(edit self) { @containers += 1 }
+pub fn Audit.close_group(edit self) { _ = @starts.pop() }
+
+// Refuses a trailer of the innermost open group if it counts more than has arrived. Otherwise,
+// returns false if it has a segment count, and that's wrong.
+pub fn Audit.check(self, pattern: Pattern, trailer: Segment, holds_containers: Bool) -> Bool {
+  start = @starts.last() else panic("a trailer comes inside a group")
+  segments = trailer.place.segment - start.place.segment + 1
+  containers = @containers - start.containers_before
+  if counts_more(pattern, trailer, :segments, segments)
+      or counts_more(pattern, trailer, :containers, containers)
+      or (holds_containers and counts_more(pattern, trailer, :children, containers)) {
+    fail Damage { place: trailer.place, reason: :lost }
+  }
+
+  not pattern.has_name(:segments) or stated(pattern, trailer, :segments) == segments
+}
+
+fn counts_more(pattern: Pattern, trailer: Segment, name: Name, arrived: Int) -> Bool {
+  stated(pattern, trailer, name) is some(count) and count > arrived
+}
+
+fn stated(pattern: Pattern, trailer: Segment, name: Name) -> Int? {
+  if pattern.has_name(name) { pattern.raw_value(name, trailer).parse_digits(10) } else { none }
+}
