@@ -17,17 +17,17 @@ pub type Ownership = ours | theirs | unclear(Doubt)
 spec fn is_clearly_ours(rules: layout.Container, codes: [LineCode], segments: [Segment]) -> Bool {
   (any segment in segments { names_an_owner(rules, segment) })
     and (every segment in segments { names_only_us(rules, codes, segment) })
-    and (every once in rules.once { segments.count(segment => once.matches(segment)) <= 1 })
+    and (every once in rules.once { segments.count(segment => once.fits(segment)) <= 1 })
 }
 
 spec fn names_an_owner(rules: layout.Container, segment: Segment) -> Bool {
-  any owner in rules.owner { owner.matches(segment) }
+  any owner in rules.owner { owner.fits(segment) }
 }
 
 spec fn names_only_us(rules: layout.Container, codes: [LineCode], segment: Segment) -> Bool {
   every owner in rules.owner {
-    if owner.matches(segment) {
-      any code in codes { owner.value_is(:line, segment, code) }
+    if owner.fits(segment) {
+      any code in codes { owner.finds(:line, segment, code.bytes) }
     }
   }
 }
@@ -70,7 +70,7 @@ fn names_one_of(owner: layout.Owner, codes: [LineCode], segment: Segment) -> Boo
 
 spec fn is_reduction(written: Segment, slot: layout.Slot, segments: [Segment]) -> Bool {
   any source in segments {
-    any kept in slot.keeps { kept.matches(source) and written == kept.rewrite(source) }
+    any kept in slot.keeps { kept.fits(source) and written == kept.rewrite(source) }
   }
 }
 

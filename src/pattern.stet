@@ -52,18 +52,48 @@ pub fn Pattern.names(self) -> List<Name> {
   @parts.filter_map(part => if part.value is :named(name) { name } else { none })
 }
 
-pub fn Pattern.has_name(self, name: Name) -> Bool { @parts.any(part => part.value == :named(name)) }
+// True if the segment has each of the pattern's codes in its place.
+pub spec fn Pattern.fits(self, segment: Segment) -> Bool {
+  every part in @parts {
+    if part.value is :code(code) { segment.says(part.position, code.bytes) }
+  }
+}
 
-// Returns what a segment has where the pattern has `name`, with its escapes.
+pub spec fn Pattern.part_named(self, name: Name) -> Part? {
+  @parts.first_where(part => part.value == :named(name))
+}
+
+// What a segment has where the pattern has `name`, with its escapes.
+pub spec fn Pattern.value_of(self, name: Name, segment: Segment) -> [u8] {
+  if @part_named(name) is some(part) { segment.value_at(part.position) } else { [] }
+}
+
+// True if what's there stands for exactly `text`.
+pub spec fn Pattern.finds(self, name: Name, segment: Segment, text: [u8]) -> Bool {
+  @part_named(name) is some(part) and segment.says(part.position, text)
+}
+
+pub fn Pattern.has_name(self, name: Name) -> Bool {
+  claim result == (@part_named(name) is not none)
+
+  @parts.any(part => part.value == :named(name))
+}
+
 pub fn Pattern.raw_value(self, name: Name, segment: Segment) -> [u8] {
+  claim result == @value_of(name, segment)
+
   segment.raw_value(@position_of(name))
 }
 
 pub fn Pattern.has_value(self, name: Name, segment: Segment) -> Bool {
+  claim result == not @value_of(name, segment).is_empty()
+
   not @raw_value(name, segment).is_empty()
 }
 
 pub fn Pattern.value_is(self, name: Name, segment: Segment, text: [u8]) -> Bool {
+  claim result == @finds(name, segment, text)
+
   segment.value_is(@position_of(name), text)
 }
 
@@ -74,6 +104,8 @@ fn Pattern.position_of(self, name: Name) -> Position {
 }
 
 pub fn Pattern.matches(self, segment: Segment) -> Bool {
+  claim result == @fits(segment)
+
   @parts.all(part => part.value is not :code(code) or segment.value_is(part.position, code))
 }
 

@@ -1,4 +1,5 @@
 // One delimited segment, such as NAD+CA+MSK:172:20', kept exactly as it arrived.
+import ./escape { escapes_next, marks_in, piece_of, pieces_join, unescaped }
 
 // The defaults are EDIFACT's. `release` is the escape character.
 pub data Delimiters {
@@ -50,34 +51,76 @@ pub fn Segment.bytes(self) -> List<u8> {
 // Where a value is in its segment. Both count from 0, and the tag is element 0.
 pub data Position { element: Size = 0, component: Size = 0 }
 
+// The value at a position, with its escapes. Only a separator that isn't escaped ends one.
+pub spec fn value_in(body: [u8], delimiters: Delimiters, position: Position) -> [u8] {
+  element = piece_of(body, delimiters.element, delimiters.release, position.element)
+  piece_of(element, delimiters.component, delimiters.release, position.component)
+}
+
+pub spec fn Segment.value_at(self, position: Position) -> [u8] {
+  value_in(@body, @delimiters, position)
+}
+
+// True if the value at a position stands for exactly `text`.
+pub spec fn Segment.says(self, position: Position, text: [u8]) -> Bool {
+  unescaped(@value_at(position), @delimiters.release) == text
+    and not escapes_next(@value_at(position), @delimiters.release)
+}
+
 // Returns a value with its escapes still in it. One that the segment leaves out is empty.
 pub fn Segment.raw_value(self, position: Position) -> [u8] {
+  claim result == @value_at(position)
+
   element = piece(@body, @delimiters.element, @delimiters.release, position.element)
   piece(element, @delimiters.component, @delimiters.release, position.component)
 }
 
 // True if a value is exactly `text`, once its escapes are removed.
 pub fn Segment.value_is(self, position: Position, text: [u8]) -> Bool {
-  raw = @raw_value(position)
+  claim result == @says(position, text)
+
+  is_spelled(@raw_value(position), @delimiters.release, text)
+}
+
+fn is_spelled(raw: [u8], release: u8?, text: [u8]) -> Bool {
+  claim result == (unescaped(raw, release) == text and not escapes_next(raw, release))
+
   var at = 0
-  for byte in text {
-    if at < raw.size and @delimiters.release == raw[at] { at += 1 }
-    if raw.get(at) != byte { return false }
+  for done, byte in text {
+    invariant 0 <= at <= raw.size and not escapes_next(raw[..at], release)
+    invariant unescaped(raw[..at], release) == text[..done]
+
+    if at < raw.size and release == raw[at] { at += 1 }
+    if raw.get(at) != byte {
+      proof escape.unescaped_grows(raw, at + 1, release)
+      return false
+    }
+
     at += 1
   }
 
+  proof escape.unescaped_grows(raw, at + 1, release)
+  proof escape.unescaped_grows(raw, at + 2, release)
   at == raw.size
 }
 
 // Cuts `bytes` at each separator that isn't escaped, and returns one of the pieces.
 fn piece(bytes: [u8], separator: u8, release: u8?, index: Size) -> [u8] {
+  claim result == piece_of(bytes, separator, release, index)
+
   var start = 0, passed = 0, is_escaped = false
   for at, byte in bytes {
+    invariant is_escaped == escapes_next(bytes[..at], release)
+    invariant passed == marks_in(bytes[..at], separator, release) and passed <= index
+    invariant 0 <= start <= at
+      and piece_of(bytes[..at], separator, release, passed) == bytes[start..at]
+
     if is_escaped {
       is_escaped = false
     } else if release == byte {
       is_escaped = true
     } else if byte == separator {
+      proof pieces_join(bytes[..at + 1], bytes[at + 1..], separator, release, index)
       if passed == index { return bytes[start..at] }
       passed += 1
       start = at + 1
