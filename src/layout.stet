@@ -64,7 +64,8 @@ fn begins_with(keeps: [Reduction], opens: Pattern) -> Bool {
 
 // The groups are listed from the outermost, and the last one holds the containers.
 pub data Layout { delimiters: Delimiters, groups: List<Group>, container: Container }
-  where not groups.is_empty(), "needs at least one group"
+  where not groups.is_empty(), "needs at least one group",
+    delimiters.are_usable(), "needs usable delimiters"
 
 // A layout as it's written in its file.
 data Source { delimiters: Marks = Marks {}, groups: List<Group>, container: Container }

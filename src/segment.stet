@@ -10,9 +10,31 @@ pub data Delimiters {
   terminator: u8 = '\'',
 }
 
+// True if the byte separates, escapes or ends values.
+pub spec fn Delimiters.has(self, byte: u8) -> Bool {
+  byte == @component or byte == @element or byte == @terminator or @release == byte
+}
+
+pub spec fn Delimiters.are_distinct(self) -> Bool {
+  @component != @element
+    and @component != @terminator
+    and @element != @terminator
+    and @release != @component
+    and @release != @element
+    and @release != @terminator
+    and @decimal is '.' | ','
+    and not @has(@decimal)
+    and not (is_alphanumeric(@component) or is_alphanumeric(@element))
+    and not (is_alphanumeric(@terminator) or (@release is some(mark) and is_alphanumeric(mark)))
+}
+
+pub spec fn is_alphanumeric(byte: u8) -> Bool { byte is '0'..='9' | 'A'..='Z' | 'a'..='z' }
+
 // True if no delimiter can be mistaken for another, or for part of a code or a number. That lets
 // the filter write codes and totals without escaping them.
 pub fn Delimiters.are_usable(self) -> Bool {
+  claim if result { @are_distinct() }
+
   var marks: List<u8> = [@component, @element, @decimal, @terminator]
   if @release is some(release) { marks.push(release) }
 
@@ -36,6 +58,18 @@ pub data Segment {
   delimiters: Delimiters = Delimiters {},
   place: Place = Place {},
 }
+
+// True if the body runs up to the first terminator that isn't escaped, and only white space
+// follows.
+pub spec fn Segment.is_whole(self) -> Bool {
+  @delimiters.are_distinct()
+    and marks_in(@body, @delimiters.terminator, @delimiters.release) == 0
+    and not escapes_next(@body, @delimiters.release)
+    and @ending.first() == @delimiters.terminator
+    and every at in 1..@ending.size { @ending[at].is_space() }
+}
+
+pub spec fn bytes_of(segment: Segment) -> [u8] { segment.lead + segment.body + segment.ending }
 
 pub fn Segment.bytes(self) -> List<u8> {
   claim result == @lead + @body + @ending

@@ -1,6 +1,7 @@
 // Splits input into segments a byte at a time, so that it doesn't matter how the input arrives.
 import ./damage { Damage }
-import ./segment { Delimiters, Place, Segment }
+import ./escape { escapes_next, marks_in }
+import ./segment { Delimiters, Place, Segment, bytes_of }
 
 const byte_order_mark: [u8] = "\u{FEFF}".bytes
 const advice_size = 9  // UNA, and six characters.
@@ -20,16 +21,30 @@ pub type Splitter {
 }
   claim @state is :after or @held.ending.is_empty()
   claim if @state is :before { @held.body.is_empty() }
+  claim @held.delimiters.are_distinct()
+  claim if @state is :advice { @may_have_advice and "UNA".bytes.is_prefix_of(@held.body) }
+  // A segment ends at its first terminator that isn't escaped, and at no other byte.
+  claim if @state is :after { @held.is_whole() }
+  claim if @state is not :advice {
+    marks_in(@held.body, @held.delimiters.terminator, @held.delimiters.release) == 0
+      and (@state is :escaped) == escapes_next(@held.body, @held.delimiters.release)
+  }
 
-spec fn bytes_of(segment: Segment) -> [u8] { segment.lead + segment.body + segment.ending }
+pub spec fn Splitter.is_complete(self) -> Bool { @state is :after }
 
 pub fn Splitter.new(delimiters: Delimiters) -> Splitter {
+  proved require delimiters.are_distinct()
+  claim bytes_of(result.held).is_empty() and result.held.delimiters == delimiters
+
   Splitter { held: Segment { delimiters } }
 }
 
 // A UNA advice holds for one batch. Call this between batches to go back to the usual delimiters,
 // and to allow another advice.
 pub fn Splitter.expect_batch(edit self, delimiters: Delimiters) {
+  proved require delimiters.are_distinct() and bytes_of(@held).is_empty()
+  claim @held == Segment { ..old @held, delimiters }
+
   @held.delimiters = delimiters
   @may_have_advice = true
 }
@@ -38,7 +53,9 @@ pub fn Splitter.expect_batch(edit self, delimiters: Delimiters) {
 pub fn Splitter.ends_before(self, byte: u8) -> Bool { @state is :after and not byte.is_space() }
 
 pub fn Splitter.take_segment(edit self) -> Segment {
+  proved require @is_complete()
   claim result == old @held and bytes_of(@held).size == 0
+  claim result.is_whole() and @held.delimiters == result.delimiters
 
   @state = :before
   @may_have_advice = false
@@ -52,6 +69,12 @@ pub fn Splitter.push(edit self, byte: u8) {
 
   // No byte is lost, changed or moved, whatever is escaped.
   claim if succeeds { bytes_of(@held) == bytes_of(old @held) + [byte] }
+
+  // Only an advice changes the delimiters, and nothing else is refused but a bare line break.
+  claim if old @state is not :advice {
+    @held.delimiters == old @held.delimiters
+      and (succeeds or (byte is '\n' | '\r' and old @state is not :escaped))
+  }
 
   match @state {
     :before => if byte.is_space() {
@@ -100,8 +123,8 @@ fn Splitter.push_advice(edit self, byte: u8) {
 
   @held.delimiters = advised_delimiters(@held.body)
     else fail Damage { place: @held.place, reason: :bad_advice }
-  @may_have_advice = false
   @move_body_to_lead()
+  @may_have_advice = false
 }
 
 fn Splitter.move_body_to_lead(edit self) {
@@ -121,6 +144,16 @@ fn advised_delimiters(advice: [u8]) -> Delimiters? {
 
 // Returns the last segment, or none if the input had only white space.
 pub fn Splitter.finish(edit self) -> Segment? {
+  claim if succeeds and result is some(last) {
+    last == old @held and last.is_whole() and bytes_of(@held).is_empty()
+  }
+
+  claim if succeeds and result is none {
+    @held == old @held and every byte in bytes_of(@held) { byte.is_space() }
+  }
+
+  claim if (old self).is_complete() { succeeds and result is not none }
+
   if @state is :after { return @take_segment() }
   if @state is :before and @held.lead.trim().is_empty() { return none }
   fail Damage { place: @held.place, reason: :cut_short }
