@@ -78,6 +78,7 @@ spec fn is_reduction(written: Segment, slot: layout.Slot, segments: [Segment]) -
 pub data Share { ownership: Ownership, segments: List<Segment> }
 
 pub fn share(rules: layout.Container, codes: [LineCode], take segments: List<Segment>) -> Share {
+  proved require every segment in segments { segment.is_whole() }
   claim if is_clearly_ours(rules, codes, old segments) { result.segments == old segments }
 
   // Of any other box, nothing is written but what the layout's slot keeps.
@@ -103,6 +104,7 @@ fn is_stowed(slot: layout.Slot, segments: [Segment]) -> Bool {
 }
 
 fn reduce(slot: layout.Slot, segments: [Segment]) -> List<Segment> {
+  proved require every segment in segments { segment.is_whole() }
   claim every written in result { is_reduction(written, slot, segments) }
 
   var reduced = List<Segment>()

@@ -71,6 +71,19 @@ pub proof fn pieces_join(a: [u8], b: [u8], mark: u8, release: u8?, index: Int) {
   }
 }
 
+// A piece has no delimiters but those that the whole had, and only the last can end in an escape.
+pub proof fn piece_is_whole(bytes: [u8], mark: u8, release: u8?, index: Int, other: u8) {
+  spec piece = piece_of(bytes, mark, release, index)
+  claim escapes_next(piece, release)
+    == (index == marks_in(bytes, mark, release) and escapes_next(bytes, release))
+  claim marks_in(piece, mark, release) == 0
+  claim marks_in(piece, other, release) <= marks_in(bytes, other, release)
+
+  if not bytes.is_empty() {
+    piece_is_whole(bytes[..bytes.size - 1], mark, release, index, other)
+  }
+}
+
 // How a sender writes a text: each of `marks` gets a release character before it.
 pub spec fn escaped(text: [u8], marks: [u8], release: u8) -> [u8] {
   last = text.last() else return []

@@ -4,7 +4,7 @@ import ./container { Doubt, LineCode }
 import ./damage { Damage }
 import ./layout { Group, Layout }
 import ./pattern { Pattern, first_match }
-import ./segment { Place, Segment }
+import ./segment { Place, Segment, bytes_of }
 import ./splitter { Splitter }
 import ./weight
 import ./writer { Writer }
@@ -43,6 +43,7 @@ pub type Filter {
   container: List<Segment> = [],  // This is empty unless a container is open.
   writer: Writer,
 }
+  claim every segment in @container { segment.is_whole() }
 
 pub fn Filter.new(layout: Layout, codes: [LineCode]) -> Filter {
   Filter { layout, codes, splitter: Splitter(layout.delimiters), audit: Audit(), writer: Writer() }
@@ -75,6 +76,8 @@ fn Filter.flush<E>(edit self, write: fn([u8]) fails E) {
 }
 
 fn Filter.accept(edit self, take segment: Segment, warn: fn(Warning)) {
+  proved require segment.is_whole() and bytes_of(@splitter.held).is_empty()
+
   // These come first, so that a container isn't written if what ends it is damage.
   step = step_for(@layout, @writer.depth(), @stage, not @container.is_empty(), segment)
   is_counted_right = @check_counts(step, segment)

@@ -2,7 +2,10 @@
 //
 // A pattern's codes decide which segments it matches. A pattern can also rewrite a segment, and
 // then it's a list of what may be written: a value that it doesn't mention is left out.
-import ./segment { Delimiters, Position, Segment }
+import ./escape { escapes_next, marks_in, piece_of, pieces_join }
+import ./segment { Delimiters, Position, Segment, is_alphanumeric, value_in }
+
+part proofs/pattern
 
 // What a name in braces can stand for.
 pub type Name = line | position | unit | weight | segments | children | containers
@@ -10,8 +13,26 @@ pub type Name = line | position | unit | weight | segments | children | containe
 pub type Value = code(Text) | copied | named(Name)
 pub data Part { position: Position, value: Value }
 
-// The parts are in the order of their positions, and the first is the tag.
+// The first part is the tag.
 pub type Pattern { source: Text, pub readonly parts: List<Part> }
+  claim are_in_order(@parts)
+  claim every part in @parts { needs_no_escapes(part.value) }
+
+spec fn are_in_order(parts: [Part]) -> Bool {
+  every j in 0..parts.size {
+    every i in 0..j {
+      comes_before(parts[i].position, parts[j].position.element, parts[j].position.component)
+    }
+  }
+}
+
+spec fn comes_before(position: Position, element: Int, component: Int) -> Bool {
+  position.element < element or (position.element == element and position.component < component)
+}
+
+spec fn needs_no_escapes(value: Value) -> Bool {
+  value is not :code(code) or every byte in code.bytes { is_alphanumeric(byte) }
+}
 
 pub Pattern is Shown {
   fn text(self) -> Text { @source }
@@ -27,7 +48,17 @@ pub Pattern is FromText {
 pub fn Pattern.parse(text: Str) -> Pattern? {
   var parts = List<Part>()
   for element, element_text in text.split('+').list() {
+    invariant are_in_order(parts)
+    invariant every part in parts {
+      needs_no_escapes(part.value) and part.position.element < element
+    }
+
     for component, word in element_text.split(':').list() {
+      invariant are_in_order(parts)
+      invariant every part in parts {
+        needs_no_escapes(part.value) and comes_before(part.position, element, component)
+      }
+
       if word.is_empty() { continue }
       parts.push(Part { position: Position { element, component }, value: try parse_value(word) })
     }
@@ -42,6 +73,8 @@ pub fn Pattern.parse(text: Str) -> Pattern? {
 }
 
 fn parse_value(word: Str) -> Value? {
+  claim if result is some(value) { needs_no_escapes(value) }
+
   if word == "*" { return :copied }
   if word.bytes.all(byte => byte.is_letter() or byte.is_digit()) { return :code(word) }
   name = try (try word.strip_prefix("\{")).strip_suffix("}")
@@ -118,15 +151,54 @@ pub fn first_match(patterns: [Pattern], segment: Segment) -> read Pattern? {
   patterns.first_where(pattern => pattern.matches(segment))
 }
 
+// True if `written` is one segment that reads back as the pattern's codes and the values of
+// `source` that it marks with *, escapes and all, and that has nothing where the pattern has
+// nothing.
+pub spec fn Pattern.is_rewrite(self, written: Segment, source: Segment) -> Bool {
+  opaque
+  written.is_whole()
+    and written.lead.is_empty()
+    and written.ending == source.ending
+    and written.delimiters == source.delimiters
+    and (every part in @parts {
+      match part.value {
+        :code(code) => written.value_at(part.position) == code.bytes
+        :copied => written.value_at(part.position) == source.value_at(part.position)
+        :named(_) => true
+      }
+    })
+    and every position: Position {
+      written.value_at(position).is_empty() or any part in @parts { part.position == position }
+    }
+}
+
 // Makes a segment of the pattern's codes, the values of `source` that it marks with *, and the
 // entries of `named`, which need no escapes. It has the same delimiters and ending as `source`.
 pub fn Pattern.rewrite(self, source: Segment, named: Map<Name, Text> = Map()) -> Segment {
-  body = @join(@values(source, named), source.delimiters)
+  proved require source.is_whole()
+  proved require every _, text in named { source.delimiters.is_one_value(text.bytes) }
+  claim @is_rewrite(result, source)
+  claim every part in @parts {
+    if part.value is :named(name) {
+      named.get(name) is some(text) and result.value_at(part.position) == text.bytes
+    }
+  }
+
+  values = @values(source, named)
+  prove every index, part in @parts { source.delimiters.is_one_value(values[index]) } by {
+    segment.value_is_one_value(source, part.position)
+    if part.value is :code(code) {
+      segment.plain_text_is_one_value(source.delimiters, code.bytes)
+    }
+  }
+
+  body = @join(values, source.delimiters)
   Segment { body, ending: source.ending, delimiters: source.delimiters, place: source.place }
 }
 
 // A value that the pattern doesn't mark with * has no effect at all on what's written.
 pub proof fn only_starred_values_are_copied(pattern: Pattern, a: Segment, b: Segment) {
+  require a.is_whole(), b.is_whole()
   require a.delimiters == b.delimiters, a.ending == b.ending
   require every part in pattern.parts {
     match part.value {
@@ -162,18 +234,49 @@ fn Pattern.values(self, source: Segment, named: Map<Name, Text>) -> List<List<u8
 
 // Puts each value at its part's position.
 fn Pattern.join(self, values: [List<u8>], delimiters: Delimiters) -> List<u8> {
+  proved require delimiters.are_distinct() and values.size == @parts.size
+  proved require every value in values { delimiters.is_one_value(value) }
+  claim holds_only(result, delimiters, @parts, values)
+  claim marks_in(result, delimiters.terminator, delimiters.release) == 0
+  claim not escapes_next(result, delimiters.release)
+
   var body = List<u8>(), reached = Position {}
   for index, part in @parts {
+    invariant reaches(body, delimiters, reached.element, reached.component)
+    invariant reached == Position {} or any i in 0..index { @parts[i].position == reached }
+    invariant holds_only(body, delimiters, @parts[..index], values)
+
+    prove value_in(body, delimiters, part.position).is_empty()
     if values[index].is_empty() { continue }  // So no segment ends in separators.
     if part.position.element > reached.element {
+      proof add_elements(body, delimiters, reached, part.position.element - reached.element)
+      spec before = body
       body.grow_by(part.position.element - reached.element, delimiters.element)
-      reached.component = 0
+      prove body
+        == before + repeated_byte(delimiters.element, part.position.element - reached.element)
+      reached = Position { element: part.position.element }
     }
 
+    proof add_components(body, delimiters, reached, part.position.component - reached.component)
+    spec before = body
     body.grow_by(part.position.component - reached.component, delimiters.component)
+    prove body
+      == before + repeated_byte(delimiters.component, part.position.component - reached.component)
+    proof add_value(body, delimiters, part.position, values[index])
     body.extend(values[index])
     reached = part.position
   }
 
   body
+}
+
+// True if each part's position has its value, and every other position is empty.
+spec fn holds_only(body: [u8], delimiters: Delimiters, parts: [Part], values: [List<u8>]) -> Bool {
+  (every index, part in parts {
+    values.get(index) is some(value) and value_in(body, delimiters, part.position) == value
+  })
+    and every position: Position {
+      value_in(body, delimiters, position).is_empty()
+        or any part in parts { part.position == position }
+    }
 }

@@ -1,5 +1,5 @@
 // One delimited segment, such as NAD+CA+MSK:172:20', kept exactly as it arrived.
-import ./escape { escapes_next, marks_in, piece_of, pieces_join, unescaped }
+import ./escape { escapes_next, marks_in, piece_is_whole, piece_of, pieces_join, unescaped }
 
 // The defaults are EDIFACT's. `release` is the escape character.
 pub data Delimiters {
@@ -26,6 +26,24 @@ pub spec fn Delimiters.are_distinct(self) -> Bool {
     and not @has(@decimal)
     and not (is_alphanumeric(@component) or is_alphanumeric(@element))
     and not (is_alphanumeric(@terminator) or (@release is some(mark) and is_alphanumeric(mark)))
+}
+
+// True if the bytes can stand between two delimiters, and would be read as one value.
+pub spec fn Delimiters.is_one_value(self, bytes: [u8]) -> Bool {
+  marks_in(bytes, @component, @release) == 0
+    and marks_in(bytes, @element, @release) == 0
+    and marks_in(bytes, @terminator, @release) == 0
+    and not escapes_next(bytes, @release)
+}
+
+// Codes and numbers need no escapes.
+pub proof fn plain_text_is_one_value(delimiters: Delimiters, text: [u8]) {
+  require delimiters.are_distinct()
+  require every byte in text { is_alphanumeric(byte) or byte == delimiters.decimal }
+
+  claim delimiters.is_one_value(text) and unescaped(text, delimiters.release) == text
+
+  if not text.is_empty() { plain_text_is_one_value(delimiters, text[..text.size - 1]) }
 }
 
 pub spec fn is_alphanumeric(byte: u8) -> Bool { byte is '0'..='9' | 'A'..='Z' | 'a'..='z' }
@@ -93,6 +111,18 @@ pub spec fn value_in(body: [u8], delimiters: Delimiters, position: Position) -> 
 
 pub spec fn Segment.value_at(self, position: Position) -> [u8] {
   value_in(@body, @delimiters, position)
+}
+
+pub proof fn value_is_one_value(segment: Segment, position: Position) {
+  require segment.is_whole()
+
+  claim segment.delimiters.is_one_value(segment.value_at(position))
+
+  marks = segment.delimiters
+  element = piece_of(segment.body, marks.element, marks.release, position.element)
+  piece_is_whole(segment.body, marks.element, marks.release, position.element, marks.terminator)
+  piece_is_whole(element, marks.component, marks.release, position.component, marks.terminator)
+  piece_is_whole(element, marks.component, marks.release, position.component, marks.element)
 }
 
 // True if the value at a position stands for exactly `text`.

@@ -100,6 +100,7 @@ fn Writer.begin_group(edit self, take header: Header) {
 
 // Recomputes one of the innermost group's totals, unless nothing in that group survived.
 pub fn Writer.add_total(edit self, pattern: Pattern, source: Segment) {
+  proved require source.is_whole()
   claim wrote_trailer_if_begun(old self, self, pattern, source)
 
   if @waiting.is_empty() { @write_trailer(pattern, source) }
@@ -107,6 +108,7 @@ pub fn Writer.add_total(edit self, pattern: Pattern, source: Segment) {
 
 // Closes the innermost group, or forgets it if nothing in it survived.
 pub fn Writer.close_group(edit self, pattern: Pattern, source: Segment) {
+  proved require source.is_whole()
   claim wrote_trailer_if_begun(old self, self, pattern, source)
 
   if @waiting.pop() is not none { return }
@@ -127,16 +129,51 @@ spec fn wrote_trailer_if_begun(
 }
 
 fn Writer.write_trailer(edit self, pattern: Pattern, source: Segment) {
+  proved require source.is_whole()
+
   tally = @begun.last() else panic("a trailer comes inside a group")
   @write(trailer(pattern, source, tally), :plain)
 }
 
+// True if a reader of the trailer finds each of these numbers wherever the pattern names it.
+spec fn states(
+  written: Segment,
+  pattern: Pattern,
+  segments: Int,
+  children: Int,
+  containers: Int,
+  millionths: Int,
+) -> Bool {
+  opaque
+  mark = written.delimiters.decimal
+  every part in pattern.parts {
+    value = written.value_at(part.position)
+    match part.value {
+      :named(:segments) => value == signed_decimal(segments)
+      :named(:children) => value == signed_decimal(children)
+      :named(:containers) => value == signed_decimal(containers)
+      :named(:weight) =>
+        weight.is_number(value, mark) and weight.worth_of(value, mark) == millionths
+      else => true
+    }
+  }
+}
+
 fn trailer(pattern: Pattern, source: Segment, tally: Tally) -> Segment {
+  proved require source.is_whole() and tally.segments >= 0
+  proved require tally.children >= 0 and tally.containers >= 0
+  claim pattern.is_rewrite(result, source)
+  claim states(result, pattern, tally.segments + 1, tally.children, tally.containers, tally.weight)
+
   var totals = Map<Name, Text>()
   totals[:segments] = "{tally.segments + 1}"  // A trailer counts itself.
   totals[:children] = "{tally.children}"
   totals[:containers] = "{tally.containers}"
   totals[:weight] = weight.format(tally.weight, source.delimiters.decimal)
+  prove every _, text in totals { source.delimiters.is_one_value(text.bytes) } by {
+    segment.plain_text_is_one_value(source.delimiters, text.bytes)
+  }
+
   pattern.rewrite(source, totals)
 }
 
