@@ -1,6 +1,6 @@
 // Decides whose a container is, and what a line may see of it.
 import ./layout
-import ./pattern { first_match }
+import ./pattern { first_fit, first_match }
 import ./segment { Segment }
 
 // One of the codes by which the messages name the line. A blank one would claim unowned boxes.
@@ -74,11 +74,41 @@ spec fn is_reduction(written: Segment, slot: layout.Slot, segments: [Segment]) -
   }
 }
 
+// True if `shown` is exactly what the line may see of a container: all of it, its slot, or nothing.
+pub spec fn is_share(
+  rules: layout.Container,
+  codes: [LineCode],
+  segments: [Segment],
+  shown: [Segment],
+) -> Bool {
+  opaque
+  if is_clearly_ours(rules, codes, segments) { return shown == segments }
+  slot = rules.slot else return shown.is_empty()
+  if has_position(slot, segments) { is_slot(slot, segments, shown) } else { shown.is_empty() }
+}
+
+spec fn has_position(slot: layout.Slot, segments: [Segment]) -> Bool {
+  any segment in segments {
+    slot.position.fits(segment) and not slot.position.value_of(:position, segment).is_empty()
+  }
+}
+
+// True if `shown` has a rewrite of each segment that the slot keeps, in order, and nothing else.
+spec fn is_slot(slot: layout.Slot, segments: [Segment], shown: [Segment]) -> Bool {
+  source = segments.last() else return shown.is_empty()
+  earlier = segments[..segments.size - 1]
+  kept = first_fit(slot.keeps, source) else return is_slot(slot, earlier, shown)
+  shown.last() is some(written)
+    and kept.is_rewrite(written, source)
+    and is_slot(slot, earlier, shown[..shown.size - 1])
+}
+
 // What's written of a container. It has no segments if the container is dropped.
 pub data Share { ownership: Ownership, segments: List<Segment> }
 
 pub fn share(rules: layout.Container, codes: [LineCode], take segments: List<Segment>) -> Share {
   proved require every segment in segments { segment.is_whole() }
+  claim is_share(rules, codes, old segments, result.segments)
   claim if is_clearly_ours(rules, codes, old segments) { result.segments == old segments }
 
   // Of any other box, nothing is written but what the layout's slot keeps.
@@ -98,6 +128,8 @@ pub fn share(rules: layout.Container, codes: [LineCode], take segments: List<Seg
 }
 
 fn is_stowed(slot: layout.Slot, segments: [Segment]) -> Bool {
+  claim result == has_position(slot, segments)
+
   segments.any(segment => {
     slot.position.matches(segment) and slot.position.has_value(:position, segment)
   })
@@ -105,10 +137,13 @@ fn is_stowed(slot: layout.Slot, segments: [Segment]) -> Bool {
 
 fn reduce(slot: layout.Slot, segments: [Segment]) -> List<Segment> {
   proved require every segment in segments { segment.is_whole() }
+  claim is_slot(slot, segments, result)
   claim every written in result { is_reduction(written, slot, segments) }
 
   var reduced = List<Segment>()
-  for segment in segments {
+  for at, segment in segments {
+    invariant is_slot(slot, segments[..at], reduced)
+
     if first_match(slot.keeps, segment) is some(kept) { reduced.push(kept.rewrite(segment)) }
   }
 

@@ -147,7 +147,13 @@ pub fn Pattern.covers(self, other: Pattern) -> Bool {
   @parts.all(part => part.value is not :code(_) or other.parts.has(part))
 }
 
+pub spec fn first_fit(patterns: [Pattern], segment: Segment) -> Pattern? {
+  patterns.first_where(pattern => pattern.fits(segment))
+}
+
 pub fn first_match(patterns: [Pattern], segment: Segment) -> read Pattern? {
+  claim result == first_fit(patterns, segment)
+
   patterns.first_where(pattern => pattern.matches(segment))
 }
 
