@@ -6,7 +6,6 @@ import ./layout { Group, Layout }
 import ./pattern { Pattern, first_match }
 import ./segment { Place, Segment, bytes_of }
 import ./splitter { Splitter }
-import ./weight
 import ./writer { Writer }
 
 // How far the input has got in the innermost open group.
@@ -122,10 +121,7 @@ fn Filter.settle_container(edit self, warn: fn(Warning)) {
   place = @container.first()?.place else return
   share = container.share(@layout.container, @codes, replace(edit @container, []))
   if share.ownership is :unclear(doubt) { warn(Warning { place, concern: :unclear_owner(doubt) }) }
-
-  // It's the share that's weighed, so a total tells nothing about what was left out.
-  share_weight = weight.of_container(@layout.container, share.segments)
-  @writer.add_container(take share.segments, share_weight)
+  @writer.add_container(@layout.container, take share.segments)
 }
 
 // Segments that shape a group are tried first, so `holds` can list LOC though LOC+147 opens the

@@ -1,19 +1,10 @@
 // Builds the output. It holds each group's header back until a container beneath it is written, and
 // counts what it writes, so that trailers are made from the output and never from the input.
+import ./layout
 import ./pattern { Name, Pattern }
 import ./segment { Segment }
 import ./weight { Millionths }
-
-// A written segment, and what it adds to the totals. The outermost group's depth is 0.
-pub data Entry { segment: Segment, role: Role }
-pub type Role = plain | opens_group(depth: Size) | opens_container(depth: Size, weight: Millionths)
-
-fn Entry.opens_at(self, depth: Int) -> Bool {
-  match @role {
-    :plain => false
-    :opens_group(own) | :opens_container(own, _) => own == depth
-  }
-}
+import ./written { Entry, Role, are_headers, is_container, is_run, is_trailer, states, weight_of }
 
 // What's been written of one group, starting with its opening segment.
 data Tally { segments: Int, children: Int = 0, containers: Int = 0, weight: Millionths = 0 }
@@ -27,17 +18,16 @@ fn Tally.count(edit self, depth: Size, entry: Entry) {
   }
 }
 
-type Header { opener: Segment, rest: List<Segment> = [] }
-
 // The open groups, from the outermost, are those that have begun and then those that are waiting.
 pub type Writer {
   begun: List<Tally> = [],
-  waiting: List<Header> = [],
-  ready: List<Entry> = [],
-  taken: ProofOnly<List<Entry>> = proof_only([]),
+  pub readonly waiting: List<List<Segment>> = [],  // Each group's header, from its opening segment.
+  pub readonly ready: List<Entry> = [],
+  pub readonly taken: ProofOnly<List<Entry>> = proof_only([]),
 }
   // The numbers that go into a group's trailers always match what's been written of it.
   claim every depth, tally in @begun { is_tally_of(tally, depth, @taken + @ready) }
+  claim every header in @waiting { not header.is_empty() }
 
 spec fn is_tally_of(tally: Tally, depth: Int, written: [Entry]) -> Bool {
   if not (1 <= tally.segments <= written.size) { return false }
@@ -50,58 +40,109 @@ spec fn is_tally_of(tally: Tally, depth: Int, written: [Entry]) -> Bool {
     and tally.weight == group.sum(entry => weight_of(entry))
 }
 
-spec fn weight_of(entry: Entry) -> Int {
-  if entry.role is :opens_container(_, added) { added } else { 0 }
-}
+pub fn Writer.new() -> Writer {
+  claim result.depth() == 0 and result.taken.is_empty() and result.ready.is_empty()
 
-pub fn Writer.new() -> Writer { Writer {} }
+  Writer {}
+}
 
 // How many groups are open.
 pub fn Writer.depth(self) -> Int { @begun.size + @waiting.size }
 
+// What's been written since the writer was `before`.
+pub spec fn Writer.added_since(self, before: Writer) -> [Entry] {
+  if before.ready.size <= @ready.size { @ready[before.ready.size..] } else { [] }
+}
+
+// True if nothing that had been written by `before` has changed.
+pub spec fn Writer.continues(self, before: Writer) -> Bool {
+  @taken == before.taken and @ready == before.ready + @added_since(before)
+}
+
 // Removes and returns what's been written since the last call.
 pub fn Writer.take_ready(edit self) -> List<Entry> {
-  claim result == old @ready and @ready.is_empty()
+  claim result == old @ready and @ready.is_empty() and @taken == old @taken + result
+  claim @waiting == old @waiting and @depth() == (old self).depth()
 
   @taken = proof_only(@taken + @ready)
   replace(edit @ready, [])
 }
 
 pub fn Writer.open_group(edit self, take opener: Segment) {
-  claim @ready == old @ready and @waiting == old @waiting + [Header { opener: old opener }]
+  claim @ready == old @ready and @waiting == old @waiting + [[old opener]]
+  claim @taken == old @taken and @depth() == (old self).depth() + 1
 
-  @waiting.push(Header { opener })
+  @waiting.push([opener])
 }
 
 pub fn Writer.add_to_header(edit self, take segment: Segment) {
-  claim @ready == old @ready
+  claim @ready == old @ready and @taken == old @taken and @depth() == (old self).depth()
+  claim (old @waiting).last() is some(header)
+    and @waiting == (old @waiting)[..(old @waiting).size - 1] + [header + [old segment]]
 
   if @waiting.is_empty() { panic("a header ends before its group's first container") }
-  @waiting[@waiting.size - 1].rest.push(segment)
+  @waiting[@waiting.size - 1].push(segment)
 }
 
-// Writes a container, after any headers that were waiting for one.
-pub fn Writer.add_container(edit self, take segments: List<Segment>, weight: Millionths) {
+// Writes a container, after any headers that were waiting for one. It's weighed here, by what's
+// written of it, so a total tells nothing about what was left out.
+pub fn Writer.add_container(edit self, rules: layout.Container, take segments: List<Segment>) {
   claim if (old segments).is_empty() { @ready == old @ready and @waiting == old @waiting }
+  claim if succeeds and not (old segments).is_empty() { @waiting.is_empty() }
+  claim @continues(old self) and @depth() == (old self).depth()
+  claim if succeeds {
+    is_container(@added_since(old self), old @waiting, @depth(), rules, old segments)
+  }
 
   if segments.is_empty() { return }
-  for header in replace(edit @waiting, []) { @begin_group(header) }
-  for index, segment in take segments {
-    @write(segment, if index == 0 { :opens_container(@begun.size, weight) } else { :plain })
+  millionths = weight.of_container(rules, segments)
+  @begin_groups()
+  spec headers = @added_since(old self)
+  @write_run(segments, :opens_container(@begun.size, millionths))
+  prove @added_since(old self)[..headers.size] == headers
+}
+
+fn Writer.begin_groups(edit self) {
+  claim @continues(old self) and @waiting.is_empty() and @depth() == (old self).depth()
+  claim are_headers(@added_since(old self), old @waiting, @depth())
+
+  for done, header in replace(edit @waiting, []) {
+    invariant @continues(old self) and @waiting.is_empty() and @begun.size == old @begun.size + done
+    invariant are_headers(@added_since(old self), (old @waiting)[..done], @begun.size)
+
+    spec earlier = @added_since(old self)
+    @write_run(header, :opens_group(@begun.size))
+    prove @added_since(old self)[..earlier.size] == earlier
   }
 }
 
-fn Writer.begin_group(edit self, take header: Header) {
-  Header { opener, rest } = take header
-  @write(opener, :opens_group(@begun.size))
-  @begun.push(Tally { segments: 1 })
-  for segment in take rest { @write(segment, :plain) }
+// Writes a header or a container. A header's group begins with its first segment.
+fn Writer.write_run(edit self, take segments: List<Segment>, role: Role) {
+  proved require not segments.is_empty()
+  proved require role is :opens_group(depth) | :opens_container(depth, _) and depth == @begun.size
+  claim @continues(old self) and @waiting == old @waiting
+  claim is_run(@added_since(old self), old segments) and @added_since(old self)[0].role == role
+  claim @begun.size == old @begun.size + if role is :opens_group(_) { 1 } else { 0 }
+
+  for index, segment in take segments {
+    invariant @continues(old self) and @waiting == old @waiting
+    invariant @ready.size == old @ready.size + index
+    invariant index == 0
+      or (is_run(@added_since(old self), (old segments)[..index])
+        and @added_since(old self)[0].role == role)
+    invariant @begun.size
+      == old @begun.size + if index > 0 and role is :opens_group(_) { 1 } else { 0 }
+
+    @write(segment, if index == 0 { role } else { :plain })
+    if index == 0 and role is :opens_group(_) { @begun.push(Tally { segments: 1 }) }
+  }
 }
 
 // Recomputes one of the innermost group's totals, unless nothing in that group survived.
 pub fn Writer.add_total(edit self, pattern: Pattern, source: Segment) {
   proved require source.is_whole()
   claim wrote_trailer_if_begun(old self, self, pattern, source)
+  claim @waiting == old @waiting and @depth() == (old self).depth()
 
   if @waiting.is_empty() { @write_trailer(pattern, source) }
 }
@@ -110,6 +151,8 @@ pub fn Writer.add_total(edit self, pattern: Pattern, source: Segment) {
 pub fn Writer.close_group(edit self, pattern: Pattern, source: Segment) {
   proved require source.is_whole()
   claim wrote_trailer_if_begun(old self, self, pattern, source)
+  claim @waiting == (old @waiting)[..max((old @waiting).size - 1, 0)]
+  claim @depth() == (old self).depth() - 1
 
   if @waiting.pop() is not none { return }
   @write_trailer(pattern, source)
@@ -122,41 +165,35 @@ spec fn wrote_trailer_if_begun(
   pattern: Pattern,
   source: Segment,
 ) -> Bool {
-  if not before.waiting.is_empty() { return after.ready == before.ready }
-  before.begun.last() is some(tally)
-    and after.ready
-      == before.ready + [Entry { segment: trailer(pattern, source, tally), role: :plain }]
+  added = after.added_since(before)
+  after.continues(before)
+    and if before.waiting.is_empty() {
+      is_trailer(added, pattern, source, before.taken + before.ready, before.begun.size - 1)
+    } else {
+      added.is_empty()
+    }
 }
 
 fn Writer.write_trailer(edit self, pattern: Pattern, source: Segment) {
-  proved require source.is_whole()
+  proved require source.is_whole() and @waiting.is_empty()
+  claim wrote_trailer_if_begun(old self, self, pattern, source)
+  claim @waiting == old @waiting and @begun.size == old @begun.size and @begun.size > 0
 
   tally = @begun.last() else panic("a trailer comes inside a group")
+  proof tally_starts_at_latest_opener(tally, @begun.size - 1, @taken + @ready)
   @write(trailer(pattern, source, tally), :plain)
 }
 
-// True if a reader of the trailer finds each of these numbers wherever the pattern names it.
-spec fn states(
-  written: Segment,
-  pattern: Pattern,
-  segments: Int,
-  children: Int,
-  containers: Int,
-  millionths: Int,
-) -> Bool {
-  opaque
-  mark = written.delimiters.decimal
-  every part in pattern.parts {
-    value = written.value_at(part.position)
-    match part.value {
-      :named(:segments) => value == signed_decimal(segments)
-      :named(:children) => value == signed_decimal(children)
-      :named(:containers) => value == signed_decimal(containers)
-      :named(:weight) =>
-        weight.is_number(value, mark) and weight.worth_of(value, mark) == millionths
-      else => true
-    }
-  }
+proof fn tally_starts_at_latest_opener(tally: Tally, depth: Int, written: [Entry]) {
+  require is_tally_of(tally, depth, written)
+
+  claim written.find_last_where(entry => entry.opens_at(depth)) is some(start)
+    and start == written.size - tally.segments
+
+  group = written[written.size - tally.segments..]
+  prove group == [group[0]] + group[1..]
+  prove group[1..].count(entry => entry.opens_at(depth)) == 0
+  prove every entry in group[1..] { not entry.opens_at(depth) }
 }
 
 fn trailer(pattern: Pattern, source: Segment, tally: Tally) -> Segment {

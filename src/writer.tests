@@ -1,9 +1,9 @@
-import ./helpers { split }
+import ./helpers { baplie, split }
 
 fn Writer.open(edit self, text: Str) { @open_group(helpers.segment(text)) }
 
-fn Writer.box(edit self, text: Str, kilograms: Int) {
-  @add_container(split(text), kilograms * 1_000_000)
+fn Writer.box(edit self, text: Str) {
+  @add_container(baplie([(`MEA+WT++{unit}:{weight}`, `BOX+{weight}`)]).container, split(text))
 }
 
 // The trailer's values are its segments, children, containers and weight.
@@ -25,16 +25,16 @@ test "headers wait for the first container beneath them" {
   writer.open("BATCH'")
   writer.open("VOYAGE'")
   writer.add_to_header(helpers.segment("SHIP'"))
-  writer.box("", 0)
+  writer.box("")
   expect writer.output() == ""
 
-  writer.box("BOX'CARGO'", 5)
-  expect writer.output() == "BATCH'VOYAGE'SHIP'BOX'CARGO'"
-  writer.box("BOX'", 7)
+  writer.box("BOX+5'CARGO'")
+  expect writer.output() == "BATCH'VOYAGE'SHIP'BOX+5'CARGO'"
+  writer.box("BOX+7'")
   writer.total()
   writer.close()
   writer.close()
-  expect writer.output() == "BOX'SUM+12'END+7+2+2+12'END+9+1+2+12'"
+  expect writer.output() == "BOX+7'SUM+12'END+7+2+2+12'END+9+1+2+12'"
 }
 
 test "a group with nothing in it leaves no trace, and isn't counted" {
@@ -42,7 +42,7 @@ test "a group with nothing in it leaves no trace, and isn't counted" {
   writer.open("BATCH'")
   for has_box in [false, true, false, true, false] {
     writer.open("VOYAGE'")
-    if has_box { writer.box("BOX'", 3) }
+    if has_box { writer.box("BOX+3'") }
     writer.total()
     writer.close()
   }
@@ -51,5 +51,5 @@ test "a group with nothing in it leaves no trace, and isn't counted" {
   writer.open("BATCH'")
   writer.close()
   expect writer.depth() == 0
-  expect writer.output() == "BATCH'" + "VOYAGE'BOX'SUM+3'END+4+1+1+3'".repeat(2) + "END+10+2+2+6'"
+  expect writer.output() == "BATCH'" + "VOYAGE'BOX+3'SUM+3'END+4+1+1+3'".repeat(2) + "END+10+2+2+6'"
 }

@@ -1,0 +1,109 @@
+// What the writer puts out, and what has to be true of it. The writer's and the filter's claims are
+// stated in these terms, which don't mention its tallies.
+import ./layout
+import ./pattern { Pattern }
+import ./segment { Segment }
+import ./weight { Millionths }
+
+// A written segment, and what it adds to the totals. The outermost group's depth is 0.
+pub data Entry { segment: Segment, role: Role }
+pub type Role = plain | opens_group(depth: Size) | opens_container(depth: Size, weight: Millionths)
+
+pub fn Entry.opens_at(self, depth: Int) -> Bool {
+  match @role {
+    :plain => false
+    :opens_group(own) | :opens_container(own, _) => own == depth
+  }
+}
+
+pub spec fn weight_of(entry: Entry) -> Int {
+  if entry.role is :opens_container(_, added) { added } else { 0 }
+}
+
+// True if the entries are these segments, whole and in order, and only the first opens anything.
+pub spec fn is_run(entries: [Entry], segments: [Segment]) -> Bool {
+  entries.size == segments.size and not entries.is_empty() and every at, entry in entries {
+    entry.segment == segments[at] and (at == 0 or entry.role is :plain)
+  }
+}
+
+// True if the entries are these headers, the last of which opens a group at `depth - 1`.
+pub spec fn are_headers(entries: [Entry], headers: [List<Segment>], depth: Int) -> Bool {
+  last = headers.last() else return entries.is_empty()
+  start = entries.size - last.size
+  start >= 0
+    and is_run(entries[start..], last)
+    and entries[start].role is :opens_group(own)
+    and own == depth - 1
+    and are_headers(entries[..start], headers[..headers.size - 1], depth - 1)
+}
+
+// True if the entries are the headers that waited and then the container, which adds to the totals
+// the weight that its own written segments state. An empty container releases no header.
+pub spec fn is_container(
+  entries: [Entry],
+  headers: [List<Segment>],
+  depth: Int,
+  rules: layout.Container,
+  segments: [Segment],
+) -> Bool {
+  opaque
+  if segments.is_empty() { return entries.is_empty() }
+  start = entries.size - segments.size
+  start >= 0
+    and are_headers(entries[..start], headers, depth)
+    and is_run(entries[start..], segments)
+    and entries[start].role is :opens_container(own, added)
+    and own == depth
+    and added == weight.stated_by(rules, segments)
+}
+
+// True if the entries are one trailer, whose printed numbers count what's in `earlier` since the
+// latest group at `depth` opened. A trailer counts itself as a segment.
+pub spec fn is_trailer(
+  entries: [Entry],
+  pattern: Pattern,
+  source: Segment,
+  earlier: [Entry],
+  depth: Int,
+) -> Bool {
+  opaque
+  start = earlier.find_last_where(entry => entry.opens_at(depth)) else return false
+  group = earlier[start..]
+  entries.size == 1
+    and entries[0].role is :plain
+    and group[0].role is :opens_group(_)
+    and pattern.is_rewrite(entries[0].segment, source)
+    and states(
+      entries[0].segment,
+      pattern,
+      group.size + 1,
+      group.count(entry => entry.opens_at(depth + 1)),
+      group.count(entry => entry.role is :opens_container(_, _)),
+      group.sum(entry => weight_of(entry)),
+    )
+}
+
+// True if a reader of the trailer finds each of these numbers wherever the pattern names it.
+pub spec fn states(
+  written: Segment,
+  pattern: Pattern,
+  segments: Int,
+  children: Int,
+  containers: Int,
+  millionths: Int,
+) -> Bool {
+  opaque
+  mark = written.delimiters.decimal
+  every part in pattern.parts {
+    value = written.value_at(part.position)
+    match part.value {
+      :named(:segments) => value == signed_decimal(segments)
+      :named(:children) => value == signed_decimal(children)
+      :named(:containers) => value == signed_decimal(containers)
+      :named(:weight) =>
+        weight.is_number(value, mark) and weight.worth_of(value, mark) == millionths
+      else => true
+    }
+  }
+}
