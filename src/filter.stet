@@ -7,6 +7,7 @@ import ./pattern { Pattern, first_match }
 import ./segment { Place, Segment, bytes_of }
 import ./splitter { Splitter }
 import ./writer { Writer }
+import ./written { Entry }
 
 // How far the input has got in the innermost open group.
 type Stage = header | body | totals
@@ -48,30 +49,32 @@ pub fn Filter.new(layout: Layout, codes: [LineCode]) -> Filter {
   Filter { layout, codes, splitter: Splitter(layout.delimiters), audit: Audit(), writer: Writer() }
 }
 
-// Reads the next piece of input, which may end anywhere.
-pub fn Filter.feed<E>(edit self, input: [u8], write: fn([u8]) fails E, warn: fn(Warning)) {
+// Reads the next piece of input, which may end anywhere, and returns the next piece of the share.
+pub fn Filter.feed(edit self, input: [u8], warn: fn(Warning)) -> List<u8> {
   for byte in input {
-    if @splitter.ends_before(byte) {
-      @accept(@splitter.take_segment(), warn)
-      @flush(write)
-    }
-
+    if @splitter.ends_before(byte) { @accept(@splitter.take_segment(), warn) }
     @splitter.push(byte)
   }
+
+  printed(@writer.take_ready())
 }
 
-pub fn Filter.finish<E>(edit self, write: fn([u8]) fails E, warn: fn(Warning)) {
-  last = @splitter.finish() else return
+// Returns the end of the share.
+pub fn Filter.finish(edit self, warn: fn(Warning)) -> List<u8> {
+  last = @splitter.finish() else return []
   place = last.place
   @accept(last, warn)
-  @flush(write)
   if @writer.depth() > 0 {
     fail Damage { place, reason: :no_trailer(@layout.groups[@writer.depth() - 1].name) }
   }
+
+  printed(@writer.take_ready())
 }
 
-fn Filter.flush<E>(edit self, write: fn([u8]) fails E) {
-  for entry in @writer.take_ready() { write(entry.segment.bytes()) }
+fn printed(entries: [Entry]) -> List<u8> {
+  var bytes = List<u8>()
+  for entry in entries { bytes.extend(entry.segment.bytes()) }
+  bytes
 }
 
 fn Filter.accept(edit self, take segment: Segment, warn: fn(Warning)) {

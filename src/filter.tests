@@ -117,12 +117,9 @@ test "input that's cut off anywhere is refused" {
 test "a box isn't written until the segment after it shows that it's whole" {
   rules = baplie()
   codes: List<LineCode> = ["MSK"]
-  var filter = Filter(rules, codes), written = List<u8>()
-  filter.feed("UNB+A'UNH+7'{ours}LOC+147+2", bytes => written.extend(bytes), _ => {})
-  expect written.is_empty()
-
-  filter.feed("'F", bytes => written.extend(bytes), _ => {})
-  expect written == "UNB+A'UNH+7'{ours}".bytes
+  var filter = Filter(rules, codes)
+  expect filter.feed("UNB+A'UNH+7'{ours}LOC+147+2", _ => {}).is_empty()
+  expect filter.feed("'F", _ => {}) == "UNB+A'UNH+7'{ours}".bytes
 }
 
 const load_list: Str = embed "../examples/load-list.edi"

@@ -47,9 +47,9 @@ pub fn filtered(input: [u8], rules: Layout = baplie(), chunk_size: Int = 4096) -
   codes: List<LineCode> = ["MSK"]
   var filter = Filter(rules, codes), output = List<u8>(), warnings = List<Warning>()
   for chunk in input.chunks(chunk_size) {
-    filter.feed(chunk, bytes => output.extend(bytes), warning => warnings.push(warning))
+    output += filter.feed(chunk, warning => warnings.push(warning))
   }
 
-  filter.finish(bytes => output.extend(bytes), warning => warnings.push(warning))
+  output += filter.finish(warning => warnings.push(warning))
   Filtered { output: output.utf8_lossy(), warnings }
 }

@@ -34,8 +34,8 @@ fn run(options: Options) {
   rules = layout.parse(io.read(layout_path))
   var input = io.reader_or_stdin(input_path), filter = Filter(rules, options.line)
   io.save_or_print(out_path, write => {
-    while input.next() is some(chunk) { filter.feed(chunk, write, warn) }
-    filter.finish(write, warn)
+    while input.next() is some(chunk) { write(filter.feed(chunk, warn)) }
+    write(filter.finish(warn))
   })
 }
 
