@@ -1,4 +1,8 @@
 // Follows the input through the layout's groups, and passes one line's share of it to the writer.
+import ./account {
+  Item, Passage, Stage, depth_after, input_of, output_of, print_of, stage_after, text_of,
+  waiting_after,
+}
 import ./audit { Audit }
 import ./container { Doubt, LineCode }
 import ./damage { Damage }
@@ -8,9 +12,6 @@ import ./segment { Place, Segment, bytes_of }
 import ./splitter { Splitter }
 import ./writer { Writer }
 import ./written { Entry }
-
-// How far the input has got in the innermost open group.
-type Stage = header | body | totals
 
 // What a segment is for, given where it comes.
 type Step =
@@ -42,16 +43,64 @@ pub type Filter {
   audit: Audit,
   container: List<Segment> = [],  // This is empty unless a container is open.
   writer: Writer,
+  account: ProofOnly<List<Item>> = proof_only([]),
 }
-  claim every segment in @container { segment.is_whole() }
+
+// True if everything that's been written is what's right for the input so far.
+spec fn Filter.is_sound(self) -> Bool {
+  if not @is_accounted_for() { return false }
+  if @container.is_empty() {
+    return @stage == stage_after(@account) and not account.ends_in_container(@account)
+  }
+
+  @stage is :body
+    and account.is_one_box(@layout, @container)
+    and @writer.depth() == @layout.groups.size
+    and stage_after(@account) is not :totals
+}
+
+spec fn Filter.is_accounted_for(self) -> Bool {
+  account.is_right(@layout, @codes, @account)
+    and @writer.taken + @writer.ready == output_of(@account)
+    and @writer.waiting == waiting_after(@account)
+    and @writer.depth() == depth_after(@account)
+    and 0 <= @writer.depth() <= @layout.groups.size
+}
+
+// The bytes that have been fed in: those accounted for, the open container, and the held segment.
+pub spec fn Filter.input(self) -> [u8] {
+  text_of(input_of(@account) + @container) + bytes_of(@splitter.held)
+}
+
+// The bytes that have been written for the passages that are accounted for.
+pub spec fn Filter.output(self) -> [u8] { print_of(output_of(@account)) }
+
+spec fn Filter.has_rules_of(self, before: Filter) -> Bool {
+  identical(@layout, before.layout) and @codes == before.codes
+}
+
+// True between calls, when all of the output has been returned. A refusal can leave this false, so
+// callers have to prove that they don't go on after one.
+pub spec fn Filter.is_ready(self) -> Bool { @is_sound() and @writer.ready.is_empty() }
 
 pub fn Filter.new(layout: Layout, codes: [LineCode]) -> Filter {
+  claim result.is_ready() and result.input().is_empty() and result.output().is_empty()
+  claim identical(result.layout, layout) and result.codes == codes
+
   Filter { layout, codes, splitter: Splitter(layout.delimiters), audit: Audit(), writer: Writer() }
 }
 
 // Reads the next piece of input, which may end anywhere, and returns the next piece of the share.
 pub fn Filter.feed(edit self, input: [u8], warn: fn(Warning)) -> List<u8> {
-  for byte in input {
+  proved require @is_ready()
+  claim if succeeds { @is_ready() and @has_rules_of(old self) }
+  claim if succeeds { @input() == (old self).input() + input }
+  claim if succeeds { @output() == (old self).output() + result }
+
+  for at, byte in input {
+    invariant @is_sound() and @has_rules_of(old self) and @writer.taken == old @writer.taken
+    invariant @input() == (old self).input() + input[..at]
+
     if @splitter.ends_before(byte) { @accept(@splitter.take_segment(), warn) }
     @splitter.push(byte)
   }
@@ -61,9 +110,20 @@ pub fn Filter.feed(edit self, input: [u8], warn: fn(Warning)) -> List<u8> {
 
 // Returns the end of the share.
 pub fn Filter.finish(edit self, warn: fn(Warning)) -> List<u8> {
-  last = @splitter.finish() else return []
-  place = last.place
-  @accept(last, warn)
+  proved require @is_ready()
+  claim if succeeds { @is_ready() and @has_rules_of(old self) }
+  claim if succeeds { @input() == (old self).input() }
+  claim if succeeds { @output() == (old self).output() + result }
+
+  // All of the input is accounted for, unless it's only white space, and every group is closed.
+  claim if succeeds {
+    depth_after(@account) == 0
+      and @container.is_empty()
+      and every byte in bytes_of(@splitter.held) { byte.is_space() }
+  }
+
+  place = @splitter.held.place
+  if @splitter.finish() is some(last) { @accept(last, warn) }
   if @writer.depth() > 0 {
     fail Damage { place, reason: :no_trailer(@layout.groups[@writer.depth() - 1].name) }
   }
@@ -72,13 +132,21 @@ pub fn Filter.finish(edit self, warn: fn(Warning)) -> List<u8> {
 }
 
 fn printed(entries: [Entry]) -> List<u8> {
+  claim result == print_of(entries)
+
   var bytes = List<u8>()
   for entry in entries { bytes.extend(entry.segment.bytes()) }
   bytes
 }
 
 fn Filter.accept(edit self, take segment: Segment, warn: fn(Warning)) {
-  proved require segment.is_whole() and bytes_of(@splitter.held).is_empty()
+  proved require @is_sound() and segment.is_whole() and bytes_of(@splitter.held).is_empty()
+  claim if succeeds {
+    @is_sound() and @has_rules_of(old self) and @writer.taken == old @writer.taken
+  }
+
+  claim if succeeds { @input() == (old self).input() + bytes_of(old segment) }
+  claim if succeeds { bytes_of(@splitter.held).is_empty() }
 
   // These come first, so that a container isn't written if what ends it is damage.
   step = step_for(@layout, @writer.depth(), @stage, not @container.is_empty(), segment)
@@ -92,9 +160,15 @@ fn Filter.accept(edit self, take segment: Segment, warn: fn(Warning)) {
     :add_total(_) | :omit_from_totals => :totals
   }
 
+  spec before = @writer
+  spec passage = passage_for(step, segment)
+  spec earlier = @account
   match step {
     :open_group => @writer.open_group(segment)
-    :open_container | :add_to_container => @container.push(segment)
+    :open_container | :add_to_container => {
+      @container.push(segment)
+      return
+    }
     :add_to_header => @writer.add_to_header(segment)
     :add_total(total) => @writer.add_total(total, segment)
     :omit_from_header | :omit_from_totals => {}
@@ -102,6 +176,23 @@ fn Filter.accept(edit self, take segment: Segment, warn: fn(Warning)) {
       @writer.close_group(closer, segment)
       if @writer.depth() == 0 { @splitter.expect_batch(@layout.delimiters) }
     }
+  }
+
+  spec item = Item { passage, output: @writer.added_since(before) }
+  prove account.is_allowed(@layout, earlier, passage)
+  prove account.is_written_right(@layout, @codes, earlier, item)
+  @account = proof_only(@account + [item])
+}
+
+spec fn passage_for(step: Step, segment: Segment) -> Passage {
+  match step {
+    :open_group => :opener(segment)
+    :add_to_header => :header(segment)
+    :omit_from_header => :omitted_header(segment)
+    :add_total(_) => :total(segment)
+    :omit_from_totals => :omitted_total(segment)
+    :close_group(_) => :closer(segment)
+    :open_container | :add_to_container => :container([segment], [])
   }
 }
 
@@ -121,10 +212,27 @@ fn Filter.check_counts(edit self, step: Step, segment: Segment) -> Bool {
 }
 
 fn Filter.settle_container(edit self, warn: fn(Warning)) {
+  proved require @is_sound()
+  claim if succeeds {
+    @is_accounted_for()
+      and @has_rules_of(old self)
+      and @container.is_empty()
+      and input_of(@account) == input_of(old @account) + old @container
+      and stage_after(@account) == old @stage
+      and account.ends_in_container(@account) == not (old @container).is_empty()
+  }
+
+  claim @writer.taken == old @writer.taken and @writer.depth() == (old @writer).depth()
+
   place = @container.first()?.place else return
   share = container.share(@layout.container, @codes, replace(edit @container, []))
   if share.ownership is :unclear(doubt) { warn(Warning { place, concern: :unclear_owner(doubt) }) }
+  spec passage = Passage.container(old @container, share.segments)
   @writer.add_container(@layout.container, take share.segments)
+  spec item = Item { passage, output: @writer.added_since(old @writer) }
+  prove account.is_allowed(@layout, @account, passage)
+  prove account.is_written_right(@layout, @codes, @account, item)
+  @account = proof_only(@account + [item])
 }
 
 // Segments that shape a group are tried first, so `holds` can list LOC though LOC+147 opens the

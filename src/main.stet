@@ -22,6 +22,9 @@ Options is cli.Cli { line as "--line CODE", file as "FILE" }
 type OverwritesInput {}
 
 fn run(options: Options) {
+  // A share never passes for complete if the filter refused it, or didn't check how it ends.
+  claim if succeeds { Filter.finish returned _ and Filter.feed never failed }
+
   layout_path = options.layout.path()
   input_path = options.file?.path()
   out_path = options.out?.path()
@@ -32,11 +35,24 @@ fn run(options: Options) {
   }
 
   rules = layout.parse(io.read(layout_path))
-  var input = io.reader_or_stdin(input_path), filter = Filter(rules, options.line)
-  io.save_or_print(out_path, write => {
-    while input.next() is some(chunk) { write(filter.feed(chunk, warn)) }
-    write(filter.finish(warn))
-  })
+  var input = io.reader_or_stdin(input_path)
+  io.save_or_print(out_path, write => write_share(edit input, rules, options.line, write))
+}
+
+fn write_share(
+  edit input: io.Reader,
+  rules: layout.Layout,
+  codes: [LineCode],
+  write: fn([u8]) fails io.Error,
+) {
+  var filter = Filter(rules, codes)
+  while input.next() is some(chunk) {
+    invariant filter.is_ready()  // A filter is never used after it has refused something.
+
+    write(filter.feed(chunk, warn))
+  }
+
+  write(filter.finish(warn))
 }
 
 fn warn(warning: Warning) {

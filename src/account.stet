@@ -1,0 +1,172 @@
+// What it means for a share to be right. An account lists the input's passages in order, each with
+// what was written for it. The filter keeps one for its proof alone, so none of this is built.
+import ./container { LineCode, is_share }
+import ./layout { Group, Layout }
+import ./pattern { Pattern, first_fit }
+import ./segment { Segment, bytes_of }
+import ./written { Entry, is_container, is_trailer }
+
+// A container, with the line's share of it, or else one segment of a group.
+pub spec type Passage =
+  | container(segments: List<Segment>, shown: List<Segment>)
+  | opener(Segment)
+  | header(Segment)
+  | omitted_header(Segment)
+  | total(Segment)
+  | omitted_total(Segment)
+  | closer(Segment)
+
+pub spec data Item { passage: Passage, output: List<Entry> }
+
+pub spec fn is_right(layout: Layout, codes: [LineCode], account: [Item]) -> Bool {
+  last = account.last() else return true
+  earlier = account[..account.size - 1]
+  is_right(layout, codes, earlier)
+    and is_allowed(layout, earlier, last.passage)
+    and is_written_right(layout, codes, earlier, last)
+}
+
+// A container is written only as its share, and a header only ahead of a share that isn't empty.
+// A trailer is written exactly if its header has been.
+pub spec fn is_written_right(
+  layout: Layout,
+  codes: [LineCode],
+  earlier: [Item],
+  item: Item,
+) -> Bool {
+  opaque
+  depth = depth_after(earlier)
+  match item.passage {
+    :container(segments, shown) => is_share(layout.container, codes, segments, shown)
+      and is_container(item.output, waiting_after(earlier), depth, layout.container, shown)
+    :opener(_) | :header(_) | :omitted_header(_) | :omitted_total(_) => item.output.is_empty()
+    :total(source) => layout.groups.get(depth - 1) is some(group)
+      and first_fit(group.totals, source) is some(total)
+      and ends_group(earlier, item.output, total, source)
+    :closer(source) => layout.groups.get(depth - 1) is some(group)
+      and ends_group(earlier, item.output, group.closes, source)
+  }
+}
+
+spec fn ends_group(earlier: [Item], output: [Entry], pattern: Pattern, source: Segment) -> Bool {
+  if not waiting_after(earlier).is_empty() { return output.is_empty() }
+  is_trailer(output, pattern, source, output_of(earlier), depth_after(earlier) - 1)
+}
+
+// True if the layout has a place for the passage at this point. No part of a container can pass for
+// anything else, since a header comes before any, and a container runs as far as it can.
+pub spec fn is_allowed(layout: Layout, earlier: [Item], passage: Passage) -> Bool {
+  opaque
+  depth = depth_after(earlier)
+  stage = stage_after(earlier)
+  if passage is :opener(segment) {
+    return segment.is_whole()
+      and depth < layout.groups.size
+      and opens_child(layout, depth, segment)
+      and stage is not :totals
+  }
+
+  group = layout.groups.get(depth - 1) else return false
+  if passage is :container(segments, _) {
+    return depth == layout.groups.size and stage is not :totals and is_one_box(layout, segments)
+  }
+
+  [segment] = segments_of(passage) else return false
+  segment.is_whole() and not opens_child(layout, depth, segment) and match passage {
+    :closer(_) => group.closes.fits(segment)
+    :total(_) => fits_any(group.totals, segment) and not group.closes.fits(segment)
+    :header(_) =>
+      stage is :header and fits_any(group.header, segment) and not is_trailing(group, segment)
+    :omitted_header(_) => stage is :header
+      and fits_any(group.omit_from_header, segment)
+      and not (is_trailing(group, segment) or fits_any(group.header, segment))
+    :omitted_total(_) => fits_any(group.omit_from_totals, segment)
+      and not is_trailing(group, segment)
+      and not (ends_in_container(earlier) and fits_any(layout.container.holds, segment))
+    :opener(_) | :container(_, _) => false
+  }
+}
+
+// True of an opening segment, and then only segments that a container may hold.
+pub spec fn is_one_box(layout: Layout, segments: [Segment]) -> Bool {
+  group = layout.groups.last() else return false
+  not segments.is_empty() and every at, segment in segments {
+    segment.is_whole()
+      and layout.container.opens.fits(segment) == (at == 0)
+      and (at == 0
+        or (fits_any(layout.container.holds, segment) and not is_trailing(group, segment)))
+  }
+}
+
+pub spec fn opens_child(layout: Layout, depth: Int, segment: Segment) -> Bool {
+  if layout.groups.get(depth) is some(child) { return child.opens.fits(segment) }
+  layout.container.opens.fits(segment)
+}
+
+pub spec fn is_trailing(group: Group, segment: Segment) -> Bool {
+  group.closes.fits(segment) or fits_any(group.totals, segment)
+}
+
+pub spec fn fits_any(patterns: [Pattern], segment: Segment) -> Bool {
+  first_fit(patterns, segment) is not none
+}
+
+pub spec fn ends_in_container(account: [Item]) -> Bool {
+  account.last() is some(last) and last.passage is :container(_, _)
+}
+
+// How far the input has got in the innermost open group.
+pub type Stage = header | body | totals
+
+pub spec fn stage_after(account: [Item]) -> Stage {
+  last = account.last() else return :body
+  match last.passage {
+    :opener(_) | :header(_) | :omitted_header(_) => :header
+    :container(_, _) | :closer(_) => :body
+    :total(_) | :omitted_total(_) => :totals
+  }
+}
+
+// How many groups are open.
+pub spec fn depth_after(account: [Item]) -> Int {
+  last = account.last() else return 0
+  depth_after(account[..account.size - 1]) + match last.passage {
+    :opener(_) => 1
+    :closer(_) => -1
+    else => 0
+  }
+}
+
+// The headers of the open groups in which nothing has survived yet, from the outermost.
+pub spec fn waiting_after(account: [Item]) -> [List<Segment>] {
+  last = account.last() else return []
+  waiting = waiting_after(account[..account.size - 1])
+  outer = waiting[..max(waiting.size - 1, 0)]
+  match last.passage {
+    :container(_, shown) => if shown.is_empty() { waiting } else { [] }
+    :opener(segment) => waiting + [[segment]]
+    :header(segment) => outer + [(waiting.last() else []) + [segment]]
+    :closer(_) => outer
+    :omitted_header(_) | :total(_) | :omitted_total(_) => waiting
+  }
+}
+
+pub spec fn segments_of(passage: Passage) -> [Segment] {
+  match passage {
+    :container(segments, _) => segments
+    :opener(segment) | :header(segment) | :omitted_header(segment) => [segment]
+    :total(segment) | :omitted_total(segment) | :closer(segment) => [segment]
+  }
+}
+
+pub spec fn input_of(account: [Item]) -> [Segment] {
+  account.flat_map(item => segments_of(item.passage))
+}
+
+pub spec fn output_of(account: [Item]) -> [Entry] { account.flat_map(item => item.output) }
+
+pub spec fn text_of(segments: [Segment]) -> [u8] { segments.flat_map(segment => bytes_of(segment)) }
+
+pub spec fn print_of(entries: [Entry]) -> [u8] {
+  entries.flat_map(entry => bytes_of(entry.segment))
+}
