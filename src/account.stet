@@ -6,6 +6,8 @@ import ./pattern { Pattern, first_fit }
 import ./segment { Segment, bytes_of }
 import ./written { Entry, is_container, is_trailer }
 
+part proofs/account
+
 // A container, with the line's share of it, or else one segment of a group.
 pub spec type Passage =
   | container(segments: List<Segment>, shown: List<Segment>)

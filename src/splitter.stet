@@ -76,6 +76,9 @@ pub fn Splitter.push(edit self, byte: u8) {
       and (succeeds or (byte is '\n' | '\r' and old @state is not :escaped))
   }
 
+  // Except where an advice may come, only white space goes ahead of a segment's body.
+  claim @held.lead == old @held.lead or byte.is_space() or old @may_have_advice
+
   match @state {
     :before => if byte.is_space() {
       @held.lead.push(byte)

@@ -58,6 +58,35 @@ pub spec fn is_container(
     and added == weight.stated_by(rules, segments)
 }
 
+pub proof fn container_adds_nothing(
+  entries: [Entry],
+  headers: [List<Segment>],
+  depth: Int,
+  rules: layout.Container,
+  segments: [Segment],
+) {
+  require is_container(entries, headers, depth, rules, segments)
+
+  claim every entry in entries {
+    segments.has(entry.segment) or any header in headers { header.has(entry.segment) }
+  }
+
+  if not segments.is_empty() {
+    headers_add_nothing(entries[..entries.size - segments.size], headers, depth)
+  }
+}
+
+proof fn headers_add_nothing(entries: [Entry], headers: [List<Segment>], depth: Int) {
+  require are_headers(entries, headers, depth)
+
+  claim every entry in entries {
+    any header in headers { header.has(entry.segment) }
+  }
+
+  last = headers.last() else return
+  headers_add_nothing(entries[..entries.size - last.size], headers[..headers.size - 1], depth - 1)
+}
+
 // True if the entries are one trailer, whose printed numbers count what's in `earlier` since the
 // latest group at `depth` opened. A trailer counts itself as a segment.
 pub spec fn is_trailer(
