@@ -187,9 +187,7 @@ fn reduce(slot: layout.Slot, segments: [Segment]) -> List<Segment> {
   claim every written in result { is_reduction(written, slot, segments) }
 
   var reduced = List<Segment>()
-  for at, segment in segments {
-    invariant is_slot(slot, segments[..at], reduced)
-
+  for segment in segments {
     if first_match(slot.keeps, segment) is some(kept) { reduced.push(kept.rewrite(segment)) }
   }
 

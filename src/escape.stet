@@ -101,9 +101,6 @@ pub proof fn escaped_text_survives(text: [u8], marks: [u8], release: u8, mark: u
   claim unescaped(escaped(text, marks, release), release) == text
 
   if text.last() is some(last) {
-    before = escaped(text[..text.size - 1], marks, release)
     escaped_text_survives(text[..text.size - 1], marks, release, mark)
-    escapes_join(before, escaped([last], marks, release), release)
-    pieces_join(before, escaped([last], marks, release), mark, release, 0)
   }
 }

@@ -49,12 +49,8 @@ pub fn Pattern.parse(text: Str) -> Pattern? {
   var parts = List<Part>()
   for element, element_text in text.split('+').list() {
     invariant are_in_order(parts)
-    invariant every part in parts {
-      needs_no_escapes(part.value) and part.position.element < element
-    }
 
     for component, word in element_text.split(':').list() {
-      invariant are_in_order(parts)
       invariant every part in parts {
         needs_no_escapes(part.value) and comes_before(part.position, element, component)
       }
@@ -193,9 +189,6 @@ pub fn Pattern.rewrite(self, source: Segment, named: Map<Name, Text> = Map()) ->
   values = @values(source, named)
   prove every index, part in @parts { source.delimiters.is_one_value(values[index]) } by {
     segment.value_is_one_value(source, part.position)
-    if part.value is :code(code) {
-      segment.plain_text_is_one_value(source.delimiters, code.bytes)
-    }
   }
 
   body = @join(values, source.delimiters)
@@ -248,26 +241,20 @@ fn Pattern.join(self, values: [List<u8>], delimiters: Delimiters) -> List<u8> {
 
   var body = List<u8>(), reached = Position {}
   for index, part in @parts {
+    // The body ends inside the value at `reached`, so the next bytes can't change an earlier one.
     invariant reaches(body, delimiters, reached.element, reached.component)
     invariant reached == Position {} or any i in 0..index { @parts[i].position == reached }
     invariant holds_only(body, delimiters, @parts[..index], values)
 
-    prove value_in(body, delimiters, part.position).is_empty()
     if values[index].is_empty() { continue }  // So no segment ends in separators.
     if part.position.element > reached.element {
       proof add_elements(body, delimiters, reached, part.position.element - reached.element)
-      spec before = body
       body.grow_by(part.position.element - reached.element, delimiters.element)
-      prove body
-        == before + repeated_byte(delimiters.element, part.position.element - reached.element)
       reached = Position { element: part.position.element }
     }
 
     proof add_components(body, delimiters, reached, part.position.component - reached.component)
-    spec before = body
     body.grow_by(part.position.component - reached.component, delimiters.component)
-    prove body
-      == before + repeated_byte(delimiters.component, part.position.component - reached.component)
     proof add_value(body, delimiters, part.position, values[index])
     body.extend(values[index])
     reached = part.position

@@ -163,7 +163,6 @@ fn is_spelled(raw: [u8], release: u8?, text: [u8]) -> Bool {
     at += 1
   }
 
-  proof escape.unescaped_grows(raw, at + 1, release)
   proof escape.unescaped_grows(raw, at + 2, release)
   at == raw.size
 }

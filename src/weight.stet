@@ -185,7 +185,6 @@ proof fn padded_fraction(fraction: Int, digits: Int) {
   claim worth_of_fraction(zero_padded(fraction, digits)) == fraction * power_left(digits)
 
   number_reads_back(fraction, digits)
-  prove decimal(fraction).size <= digits by { unfold decimal(fraction) 7 }
   short_fraction(zero_padded(fraction, digits))
 }
 

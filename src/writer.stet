@@ -97,23 +97,14 @@ pub fn Writer.add_container(edit self, rules: layout.Container, take segments: L
   if segments.is_empty() { return }
   millionths = weight.of_container(rules, segments)
   @begin_groups()
-  spec headers = @added_since(old self)
   @write_run(segments, :opens_container(@begun.size, millionths))
-  prove @added_since(old self)[..headers.size] == headers
 }
 
 fn Writer.begin_groups(edit self) {
   claim @continues(old self) and @waiting.is_empty() and @depth() == (old self).depth()
   claim are_headers(@added_since(old self), old @waiting, @depth())
 
-  for done, header in replace(edit @waiting, []) {
-    invariant @continues(old self) and @waiting.is_empty() and @begun.size == old @begun.size + done
-    invariant are_headers(@added_since(old self), (old @waiting)[..done], @begun.size)
-
-    spec earlier = @added_since(old self)
-    @write_run(header, :opens_group(@begun.size))
-    prove @added_since(old self)[..earlier.size] == earlier
-  }
+  for header in replace(edit @waiting, []) { @write_run(header, :opens_group(@begun.size)) }
 }
 
 // Writes a header or a container. A header's group begins with its first segment.
@@ -125,7 +116,6 @@ fn Writer.write_run(edit self, take segments: List<Segment>, role: Role) {
   claim @begun.size == old @begun.size + if role is :opens_group(_) { 1 } else { 0 }
 
   for index, segment in take segments {
-    invariant @continues(old self) and @waiting == old @waiting
     invariant @ready.size == old @ready.size + index
     invariant index == 0
       or (is_run(@added_since(old self), (old segments)[..index])
@@ -189,11 +179,6 @@ proof fn tally_starts_at_latest_opener(tally: Tally, depth: Int, written: [Entry
 
   claim written.find_last_where(entry => entry.opens_at(depth)) is some(start)
     and start == written.size - tally.segments
-
-  group = written[written.size - tally.segments..]
-  prove group == [group[0]] + group[1..]
-  prove group[1..].count(entry => entry.opens_at(depth)) == 0
-  prove every entry in group[1..] { not entry.opens_at(depth) }
 }
 
 fn trailer(pattern: Pattern, source: Segment, tally: Tally) -> Segment {
