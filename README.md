@@ -4,8 +4,8 @@ Filters a container terminal's cargo messages down to one shipping line's boxes.
 boxes are kept byte for byte. Any other box is reduced to an occupied slot, or dropped. A batch or a
 voyage with nothing left in it disappears, and every trailer is recomputed.
 
-It holds only one container and the waiting headers in memory, and filters a 24,000-box ship in
-about a tenth of a second.
+It holds only one container, the waiting headers and one read's worth of output in memory, and
+filters a 24,000-box ship in about a tenth of a second.
 
 ## Running it
 Build it with `stet build -o tmp/carrier-share`. Then:
@@ -68,21 +68,37 @@ something that the layout allows at that point, or the input is refused.
 | `slot` | Optional: another line's box that has a `position` is rewritten by the patterns in `keeps`, the first of which is for its opening segment. Other such boxes are dropped. |
 
 ## What's proved, and what's tested
-Proved, for every input:
-- A container's segments count as the line's exactly when the rule above holds, and then they're all
-  passed on unchanged. Otherwise, nothing is passed on but rewrites by the slot's `keeps`, and a
-  value that isn't marked `*` has no effect on a rewrite.
-- For each group, the counts of segments, children and containers equal those written since its
-  opening segment, and its weight is the sum of those containers' weights. Its trailers are made
-  from those numbers, and a group whose header is still waiting writes no trailer.
-- Adding a byte to the segment that's being read loses, changes and moves no byte, escaped or not.
+Proved of the bytes that the filter returns, for every layout and every input that it accepts,
+however that arrives in pieces. src/account.stet states the rules, and `Filter.feed` and
+`Filter.finish` claim them.
+- Every byte of the input belongs to one container or one segment of a group, as the layout says,
+  unless the input is only white space.
+- A box is the line's exactly when the rule above holds. Then it's written whole, byte for byte and
+  in its order, after any headers that were waiting.
+- Any other box is written as its slot if the layout has one and the box has a position, and
+  otherwise not at all. A slot has only the layout's codes and the values marked `*`.
+- Nothing else is written but the header segments that the layout keeps, and trailers. A group's
+  header is written only ahead of a box or a slot, and its trailers exactly if its header was.
+- The counts that are printed in a trailer are those of the segments, children and containers written
+  since its group opened. Its weight is exactly the sum of what those containers' written weight
+  segments state, in the layout's units.
+- An escaped terminator never ends a segment, and an escaped separator never ends a value. A value
+  that's copied into a slot or a trailer keeps its escapes.
+- The command's work succeeds only if the filter refused nothing and found every group closed.
 
-Only tested, by examples, by a model on generated messages, and on damaged input:
-- finding where segments, values, containers and groups end, and matching them to patterns
-- leaving segments out of headers, choosing between a slot and a drop, and writing the headers that
-  waited and then the container
-- reading a container's weight, and printing the numbers into a trailer
-- refusing damaged input, and saving `--out` whole or not at all
+The proofs stop there. They take the layout as given, so they don't say that what it keeps is safe to
+show. They take the input as it arrived, so they don't cover the damage that's described below. A
+filter that refused everything would also meet them.
+
+Checked at run time: that a layout's fields and patterns make sense where they are.
+
+Only tested, by examples, by a model on generated messages in five layouts, and on damaged input:
+- that valid input is accepted, and the wording of refusals and warnings
+- reading a layout and its patterns, and which delimiters a UNA advice sets, and for how long
+- refusing a trailer that counts more than arrived
+- that a total has no needless zeros, and a rewritten segment no needless separators
+- that the command gives the filter the right layout, codes and input, writes what it returns, sets
+  the exit code, and saves `--out` whole or not at all
 
 ## Damage that can give data away
 Another line's cargo can run into one of our boxes, or into a header:
