@@ -84,7 +84,7 @@ however that arrives in pieces. src/account.stet states the rules, and `Filter.f
   segments state, in the layout's units.
 - An escaped terminator never ends a segment, and an escaped separator never ends a value. A value
   that's copied into a slot or a trailer keeps its escapes.
-- The command's work succeeds only if the filter refused nothing and found every group closed.
+- A run counts as complete only if the filter refused nothing and found every group closed.
 
 The proofs stop there. They take the layout as given, so they don't say that what it keeps is safe to
 show. They take the input as it arrived, so they don't cover the damage that's described below. A

@@ -10,6 +10,11 @@ pub data Entry { segment: Segment, role: Role }
 pub type Role = plain | opens_group(depth: Size) | opens_container(depth: Size, weight: Millionths)
 
 pub fn Entry.opens_at(self, depth: Int) -> Bool {
+  // The tallies and the claims about them both use this, so a slip here would change them alike.
+  claim result
+    == ((@role is :opens_group(group) and group == depth)
+      or (@role is :opens_container(box, _) and box == depth))
+
   match @role {
     :plain => false
     :opens_group(own) | :opens_container(own, _) => own == depth
