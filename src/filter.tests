@@ -1,4 +1,4 @@
-import ./helpers { Filtered, baplie, coprar, filtered }
+import ./helpers { baplie, coprar, filtered }
 
 const ours = "LOC+147+1'FTX+AAA+++TEA'MEA+WT++KGM:10'EQD+CN+MSKU1+22G1'NAD+CA+MSK'"
 const theirs = "LOC+147+2'FTX+AAA+++GOLD'MEA+WT++KGM:700'EQD+CN+CMAU1+45G1'NAD+CA+CMA'"
@@ -16,6 +16,11 @@ test "boxes are kept, reduced or dropped, and the trailers follow" {
 test "a message that's all ours and adds up comes out byte for byte" {
   input = "\u{FEFF}UNA:+.? '\r\nUNB+A'\r\nUNH+7'{ours}\n\nCNT+7:10'UNT+8+7' UNZ+1+B?+'\n"
   expect filtered(input, chunk_size: each(1, 2, 7, 4096)).output == input
+}
+
+test "bytes that aren't UTF-8 come out as they came" {
+  input = concat(["UNA:+.?", [128], "'UNB+A'UNH+7'{ours}FTX+AAA+++CAF", [201], "'UNT+8+7'UNZ+1+B'"])
+  expect filtered(input).bytes == input
 }
 
 test "a voyage with nothing for us is left out, and so is such a batch" {
@@ -140,7 +145,8 @@ test "a layout can have more groups, and no slots" {
     UNZ+1+B2'
 
     """
-  expect filtered(load_list, coprar()) == Filtered { output: expected, warnings: [] }
+  result = filtered(load_list, coprar())
+  expect result.output == expected and result.warnings.is_empty()
 }
 
 test "a layout can have its own tags and delimiters, and totals at any depth" {

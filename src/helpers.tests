@@ -40,7 +40,8 @@ const coprar_json: Str = embed "../layouts/coprar.json"
 
 pub fn coprar() -> Layout { layout.parse(coprar_json) }
 
-pub data Filtered { output: Text, warnings: List<Warning> }
+// `output` is `bytes` as text, which loses whatever isn't UTF-8.
+pub data Filtered { bytes: List<u8>, output: Text, warnings: List<Warning> }
 
 // Returns MSK's share of the input, which is fed to the filter `chunk_size` bytes at a time.
 pub fn filtered(input: [u8], rules: Layout = baplie(), chunk_size: Int = 4096) -> Filtered {
@@ -51,5 +52,5 @@ pub fn filtered(input: [u8], rules: Layout = baplie(), chunk_size: Int = 4096) -
   }
 
   output += filter.finish(warning => warnings.push(warning))
-  Filtered { output: output.utf8_lossy(), warnings }
+  Filtered { bytes: output, output: output.utf8_lossy(), warnings }
 }

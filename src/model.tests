@@ -382,9 +382,9 @@ fn Batch.kinds(self, rows: [Row]) -> List<Text> {
 }
 
 fn expect_no_harm(input: [u8], rules: Layout, can_mislead: Bool) {
-  output = filtered(input, rules).output catch Damage { .. } { return }
-  expect can_mislead or not output.contains("SECRET")
-  expect filtered(output, rules).output == output
+  share = filtered(input, rules).bytes catch Damage { .. } { return }
+  expect can_mislead or not share.contains("SECRET")
+  expect filtered(share, rules).bytes == share
 }
 
 test "a changed byte is refused, or gives away nothing" (batch: Batch, at: u16, byte: u8) {
