@@ -93,6 +93,12 @@ test "damage that only a count shows is refused" {
   expect output("UNB+A'UNH+7'{voyage}UNZ+1+B'") fails Damage { reason: :lost, .. }
 }
 
+// All that's left of the second voyage is the end of another line's box, and the trailers.
+test "a loss that runs from one voyage into the next is refused" {
+  input = "UNB+A'UNH+1'{ours}DGS+IMD+1'FTX+AAD+++GOLD'CNT+16:1'UNT+10+2'UNZ+2+B'"
+  expect output(input) fails Damage { reason: :lost, .. }
+}
+
 test "a segment with no place is refused" {
   voyage = each(
     "XYZ'",
