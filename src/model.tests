@@ -365,6 +365,29 @@ test "two boxes that run together are shown only if nothing tells them from one 
     == looks_ours(first.owners + second.owners, first.labels + second.labels)
 }
 
+// Loses each run of segments that begins at `from`, but not the whole batch, which leaves no trace.
+fn lose_each_run(batch: Batch, plan: Plan, from: Int) {
+  rules = plan.layout()
+  rows = batch.rows(plan)
+  start = from % rows.size
+  for end in start + 1..=rows.size {
+    if end - start == rows.size { continue }
+    expect filtered(batch.print(rows[..start] + rows[end..]), rules) fails Damage { .. }
+  }
+}
+
+test "losing any run of a batch's segments is refused" (batch: Batch, plan: Plan, from: u8) {
+  lose_each_run(batch, plan, from)
+}
+
+test "and so it is across voyages and groups, whether or not they have totals" {
+  crates = [plain_crate([:msk], 1), plain_crate([:cma], 1)]
+  voyage = Voyage { crates, has_totals: each(true, false), starts_group: each(true, false) }
+  batch = Batch { voyages: [voyage, voyage], has_advice: false, has_line_breaks: false }
+  plan = each(Plan.stowage, Plan.load_list)
+  for from in 0..batch.rows(plan).size { lose_each_run(batch, plan, from) }
+}
+
 // True if a change to this kind of segment can leave a message with nothing wrong in it, where
 // cargo that wasn't ours now is. No filter could tell that from a real one.
 fn Batch.can_mislead(self, plan: Plan, kind: Str) -> Bool {
