@@ -8,11 +8,11 @@
 - **Does "repairing" cover damaged input?** A missing trailer, or a segment that has no place in the
   layout, is refused here: a guess could put one line's cargo in another's box, or make half a
   message look whole.
-- **Should a wrong count in the input stop the share?** Here it does if a trailer counts more segments
-  or containers than arrived. That can be the only sign that another line's cargo has run into one of
-  our boxes, so rule 1 is put before "repairing control counts". Any other wrong number is replaced,
-  and a wrong segment count then gets a warning. If real senders count too high, this refuses their
-  messages (src/audit.stet).
+- **Should a wrong count in the input stop the share?** Here it does if a trailer counts more segments,
+  containers, voyages or groups than arrived. That can be the only sign that another line's cargo has
+  run into one of our boxes, so rule 1 is put before "repairing control counts". Any other wrong
+  number is replaced, and a wrong segment count then gets a warning. If real senders count too high,
+  this refuses their messages (src/audit.stet).
 - **Should printed output wait for the trailer?** Here it doesn't, so such cargo can be printed before
   the trailer shows the loss. Waiting would mean holding a whole voyage. `--out` saves none of it.
 
@@ -39,4 +39,4 @@
   breaks, except that the terminator may be a line feed. The decimal mark is a point or a comma.
 - The input may have several batches. Empty input gives an empty share.
 - `--out` can't name the input file or the layout.
-- The input's own total weights, and its counts of voyages and groups, are replaced without a check.
+- The input's own total weights are replaced without a check.

@@ -29,8 +29,8 @@ It exits with 0 if the share is complete, even if it's empty, with 1 if the inpu
 with 2 for a wrong option, layout or file. After a failure, what was already printed is incomplete,
 but a file named by `--out` is left as it was. Standard error has a warning for each box whose
 ownership is unclear, and for each segment count that's too low or unreadable. Those are for the
-terminal's operator, and never quote the input. A trailer that counts more segments or containers
-than arrived is damage.
+terminal's operator, and never quote the input. A trailer that counts more segments, containers or
+groups than arrived is damage.
 
 ## Layouts
 A layout is a JSON file. layouts/ has one for BAPLIE stowage plans and one for COPRAR load lists.

@@ -4,31 +4,39 @@ import ./damage { Damage }
 import ./pattern { Name, Pattern }
 import ./segment { Place, Segment }
 
-type Start { place: Place, containers_before: Int }
+type OpenGroup { start: Place, containers_before: Int, children: Int = 0 }
 
 pub type Audit {
-  starts: List<Start> = [],  // Where each open group began.
+  groups: List<OpenGroup> = [],  // From the outermost.
   containers: Int = 0,
 }
 
 pub fn Audit.new() -> Audit { Audit {} }
 
-pub fn Audit.open_group(edit self, place: Place) {
-  @starts.push(Start { place, containers_before: @containers })
+pub fn Audit.open_group(edit self, start: Place) {
+  @count_child()
+  @groups.push(OpenGroup { start, containers_before: @containers })
 }
 
-pub fn Audit.open_container(edit self) { @containers += 1 }
-pub fn Audit.close_group(edit self) { _ = @starts.pop() }
+pub fn Audit.open_container(edit self) {
+  @count_child()
+  @containers += 1
+}
+
+fn Audit.count_child(edit self) {
+  if not @groups.is_empty() { @groups[@groups.size - 1].children += 1 }
+}
+
+pub fn Audit.close_group(edit self) { _ = @groups.pop() }
 
 // Refuses a trailer of the innermost open group if it counts more than has arrived. Otherwise,
 // returns false if it has a segment count, and that's wrong.
-pub fn Audit.check(self, pattern: Pattern, trailer: Segment, holds_containers: Bool) -> Bool {
-  start = @starts.last() else panic("a trailer comes inside a group")
-  segments = trailer.place.segment - start.place.segment + 1
-  containers = @containers - start.containers_before
+pub fn Audit.check(self, pattern: Pattern, trailer: Segment) -> Bool {
+  group = @groups.last() else panic("a trailer comes inside a group")
+  segments = trailer.place.segment - group.start.segment + 1
   if counts_more(pattern, trailer, :segments, segments)
-      or counts_more(pattern, trailer, :containers, containers)
-      or (holds_containers and counts_more(pattern, trailer, :children, containers)) {
+      or counts_more(pattern, trailer, :containers, @containers - group.containers_before)
+      or counts_more(pattern, trailer, :children, group.children) {
     fail Damage { place: trailer.place, reason: :lost }
   }
 

@@ -19,7 +19,7 @@ pub fn Reason.message(self) -> Text {
     :bad_advice => "the UNA advice names delimiters that can't be told apart from the data"
     :line_break => "there's a line break inside the segment"
     :cut_short => "the input ends inside the segment"
-    :lost => "the trailer counts more segments or containers than arrived, so some may be lost"
+    :lost => "the trailer counts more than arrived, so some of the input may be lost"
     :bad_weight => "the weight is too large, or isn't a plain number of at most 6 decimal places"
     :unknown_unit => "the weight's unit isn't one of the layout's units"
     :outside(group) => "the segment is outside any {group}"

@@ -198,9 +198,8 @@ spec fn passage_for(step: Step, segment: Segment) -> Passage {
 
 // Returns false if the segment is a trailer whose segment count is wrong, but shows no loss.
 fn Filter.check_counts(edit self, step: Step, segment: Segment) -> Bool {
-  holds_containers = @writer.depth() == @layout.groups.size
-  is_right = step is not (:add_total(pattern) | :close_group(pattern))
-    or @audit.check(pattern, segment, holds_containers)
+  is_right =
+    step is not (:add_total(pattern) | :close_group(pattern)) or @audit.check(pattern, segment)
   match step {
     :open_group => @audit.open_group(segment.place)
     :open_container => @audit.open_container()
