@@ -82,6 +82,13 @@ test "a trailer that counts more than arrived is refused" {
   }
 }
 
+test "a count that's too large for a number is still more than arrived" {
+  count = each("9223372036854775807", "9223372036854775808", "9".repeat(40))
+  trailers =
+    each("UNT+{count}+7'UNZ+1+B'", "CNT+16:{count}'UNT+8+7'UNZ+1+B'", "UNT+7+7'UNZ+{count}+B'")
+  expect output("UNB+A'UNH+7'{ours}{trailers}") fails Damage { reason: :lost, .. }
+}
+
 // Each of these once gave away GOLD in a share that passed for complete.
 test "damage that only a count shows is refused" {
   voyage = each(
