@@ -47,6 +47,7 @@ fn counts_more(pattern: Pattern, trailer: Segment, name: Name, arrived: Int) -> 
   stated(pattern, trailer, name) is some(count) and count > arrived
 }
 
-fn stated(pattern: Pattern, trailer: Segment, name: Name) -> Int? {
-  if pattern.has_name(name) { pattern.raw_value(name, trailer).parse_digits(10) } else { none }
+fn stated(pattern: Pattern, trailer: Segment, name: Name) -> Size? {
+  if not pattern.has_name(name) { return none }
+  pattern.raw_value(name, trailer).parse_size_clamped()
 }
