@@ -19,3 +19,14 @@ code=0
 head -n 12 "$project/examples/stowage.edi" | share --line CMA --out saved || code=$?
 [ "$code" = 1 ]
 cmp printed saved
+
+# --out can't replace the messages, which hold every other line's data.
+refuses_to_overwrite() {
+  code=0
+  share --line MSK "$@" || code=$?
+  cmp messages "$project/examples/stowage.edi"
+  [ "$code" = 2 ]
+}
+
+cat "$project/examples/stowage.edi" > messages
+refuses_to_overwrite --out messages < messages
