@@ -29,4 +29,20 @@ refuses_to_overwrite() {
 }
 
 cat "$project/examples/stowage.edi" > messages
-refuses_to_overwrite --out messages < messages
+ln messages hard-link
+ln -s messages soft-link
+for out in messages ./messages hard-link soft-link; do
+  for input in messages hard-link soft-link; do
+    refuses_to_overwrite --out "$out" "$input"
+    refuses_to_overwrite --out "$out" < "$input"
+    refuses_to_overwrite --out "$out" <> "$input"
+    refuses_to_overwrite --out "$out" - < "$input"
+    refuses_to_overwrite --out "$out" /dev/stdin < "$input"
+    { read -r _advice; refuses_to_overwrite --out "$out"; } < "$input"
+  done
+done
+
+# Another file on standard input is no reason to refuse, and a device holds no messages.
+share --line MSK --out saved < messages
+cmp printed saved
+share --line MSK --out /dev/null < /dev/null
