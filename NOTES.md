@@ -38,5 +38,6 @@
 - Delimiters have to be distinct ASCII characters, and can't be letters, digits, spaces or line
   breaks, except that the terminator may be a line feed. The decimal mark is a point or a comma.
 - The input may have several batches. Empty input gives an empty share.
-- `--out` can't name the input file or the layout.
+- `--out` can't name the layout or the input file, even on standard input. It can't tell which file
+  is behind a pipe.
 - The input's own total weights are replaced without a check.

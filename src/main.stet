@@ -28,9 +28,9 @@ fn run(options: Options) {
   layout_path = options.layout.path()
   input_path = options.file?.path()
   out_path = options.out?.path()
-  if out_path is some(out) {
+  if out_path is some(out) and io.stat(out)?.kind == :file {
     // That would destroy every other line's data.
-    if input_path is some(path) and io.is_same_file(out, path) { fail OverwritesInput {} }
+    if io.is_same_file(out, input_path else "/dev/stdin") { fail OverwritesInput {} }
     if io.is_same_file(out, layout_path) { fail OverwritesInput {} }
   }
 
