@@ -42,6 +42,7 @@ test "a pattern has only the names that make sense where it is" {
 
 test "a layout that contradicts itself is refused" {
   expect complaint(`"RFF+VON"`, `"RFF"`).ends_with("that header would keep")
+  expect complaint(`["CNT"]`, `["CNT", "FTX+AAI"]`).ends_with("that the last container would hold")
   expect complaint(`"LOC+147+*::*", `, "").contains("first entry in keeps")
   expect complaint(`["NAD+CA+{line}"]`, "[]").ends_with("can't be empty")
   expect complaint(`"MEA+VGM++{unit}:{weight}", "MEA+WT++{unit}:{weight}"`, "")
