@@ -35,6 +35,25 @@ test "a header's customers and remarks, and totals that can't be recomputed, are
     == "UNB+A'UNH+7'RFF+VON:1'{ours}UNT+8+7'UNZ+1+B'"
 }
 
+test "what a layout says to omit is left out, or else the layout is refused" {
+  entry = each("FTX", "FTX+AAI", "NAD+CZ", "DTM", "DTM+137", "LOC+5", "CNT+8", "TXT")
+  omitted = "{entry}+++GOLD'"
+  (field, voyage) = each(
+    ("omit_from_header", "{omitted}{ours}"),
+    ("omit_from_header", "BGM'{omitted}{ours}"),
+    ("omit_from_totals", "{ours}{omitted}"),
+    ("omit_from_totals", "{ours}{omitted}CNT+16:1'"),
+    ("omit_from_totals", "{ours}CNT+16:1'{omitted}"),
+  )
+  list = "\"{field}\": ["
+  rules = baplie([(list, "{list}\"{entry}\", ")]) catch layout.Invalid { .. } {
+    expect entry != "CNT+8" and entry != "TXT"  // Nothing else in the layout matches these.
+    return
+  }
+
+  expect filtered(batch(voyage), rules).output == output(batch(voyage.replace(omitted, "")))
+}
+
 test "a slot's weight counts only if it's written" {
   rules = baplie([(`"EQD+CN++*"`, `"EQD+CN++*", "MEA+WT++*:*"`)])
   expect filtered(batch("{ours}{theirs}{unstowed}CNT+7:0'"), rules).output.contains("CNT+7:710'")
