@@ -33,6 +33,8 @@
   layout's units. Otherwise the input is refused. Weights that aren't written aren't read.
 - A segment that opens a child, closes the group or is a total is taken as that, even if `holds` or
   `header` matches it too.
+- A segment that matches both what's kept (`header`, `holds`) and what's omitted is kept. So a layout
+  is refused if that would be true of all that an omitted entry matches.
 - White space after a terminator is kept with its segment. An unescaped line break inside a segment
   is refused, so a file that's wrapped at a fixed width has to be unwrapped first.
 - Delimiters have to be distinct ASCII characters, and can't be letters, digits, spaces or line

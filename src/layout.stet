@@ -40,9 +40,13 @@ pub data Group {
   omit_from_totals: List<Selector> = [],
   closes: Closer,
 }
-  // `header` is asked first, so such an entry would look like a protection and be none.
-  where not omit_from_header.any(omitted => header.any(kept => kept.covers(omitted))),
+  where not overrides(header, omit_from_header),
     "has an entry in omit_from_header that header would keep"
+
+// What's kept is asked first, so an entry that it covers would look like a protection and be none.
+fn overrides(kept: [Selector], omitted: [Selector]) -> Bool {
+  omitted.any(entry => kept.any(keeper => keeper.covers(entry)))
+}
 
 pub data Slot { position: Stowage, keeps: List<Reduction> }
 
@@ -101,8 +105,9 @@ pub fn parse(bytes: [u8]) -> Layout {
     fail Invalid { message: "the delimiters can't be told apart from the data" }
   }
 
-  if groups.is_empty() {
-    fail Invalid { message: "there has to be at least one group" }
+  innermost = groups.last() else fail Invalid { message: "there has to be at least one group" }
+  if overrides(container.holds, innermost.omit_from_totals) {
+    fail Invalid { message: "omit_from_totals has an entry that the last container would hold" }
   }
 
   if container.weight.is_empty() and groups.any(group => group.totals_weight()) {
