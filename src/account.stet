@@ -139,6 +139,12 @@ pub spec fn depth_after(account: [Item]) -> Int {
   }
 }
 
+// The account up to the end of the last batch, or outermost group, that has closed. A later trailer
+// may yet show that anything after that is damaged.
+pub spec fn closed_part(account: [Item]) -> [Item] {
+  if depth_after(account) == 0 { account } else { closed_part(account[..account.size - 1]) }
+}
+
 // The headers of the open groups in which nothing has survived yet, from the outermost.
 pub spec fn waiting_after(account: [Item]) -> [List<Segment>] {
   last = account.last() else return []

@@ -1,7 +1,7 @@
 // Follows the input through the layout's groups, and passes one line's share of it to the writer.
 import ./account {
-  Item, Passage, Stage, depth_after, input_of, output_of, print_of, stage_after, text_of,
-  waiting_after,
+  Item, Passage, Stage, closed_part, depth_after, input_of, output_of, print_of, stage_after,
+  text_of, waiting_after,
 }
 import ./audit { Audit }
 import ./container { Doubt, LineCode }
@@ -72,8 +72,9 @@ pub spec fn Filter.input(self) -> [u8] {
   text_of(input_of(@account) + @container) + bytes_of(@splitter.held)
 }
 
-// The bytes that have been written for the passages that are accounted for.
-pub spec fn Filter.output(self) -> [u8] { print_of(output_of(@account)) }
+// The bytes that have been returned: the share of each batch that has closed, and none of an open
+// one.
+pub spec fn Filter.output(self) -> [u8] { print_of(output_of(closed_part(@account))) }
 
 spec fn Filter.has_rules_of(self, before: Filter) -> Bool {
   identical(@layout, before.layout) and @codes == before.codes
