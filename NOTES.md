@@ -13,8 +13,8 @@
   run into one of our boxes, so rule 1 is put before "repairing control counts". Any other wrong
   number is replaced, and a wrong segment count then gets a warning. If real senders count too high,
   this refuses their messages (src/audit.stet).
-- **Should printed output wait for the trailer?** Here it doesn't, so such cargo can be printed before
-  the trailer shows the loss. Waiting would mean holding a whole voyage. `--out` saves none of it.
+- **May output wait for the batch's trailer?** Here it does, since until then a count can still show
+  that cargo isn't ours. That puts rule 1 before "as it goes", and holds one batch's share in memory.
 
 ## Rules that must always hold
 1. Another line's customers and cargo descriptions never appear in my share.

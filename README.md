@@ -4,8 +4,8 @@ Filters a container terminal's cargo messages down to one shipping line's boxes.
 boxes are kept byte for byte. Any other box is reduced to an occupied slot, or dropped. A batch or a
 voyage with nothing left in it disappears, and every trailer is recomputed.
 
-It holds only one container, the waiting headers and one read's worth of output in memory, and
-filters a 24,000-box ship in about a tenth of a second.
+A batch's share is written when its last trailer has been checked, and takes about twice its size in
+memory until then. A 24,000-box ship takes about a tenth of a second and a few megabytes.
 
 ## Running it
 Build it with `stet build -o tmp/carrier-share`. Then:
@@ -26,8 +26,11 @@ A box is the line's only if it names an owner, every owner that it names is exac
 `--line` codes, and it repeats none of the layout's `once` segments.
 
 It exits with 0 if the share is complete, even if it's empty, with 1 if the input is damaged, and
-with 2 for a wrong option, layout or file. After a failure, what was already printed is incomplete,
-but a file named by `--out` is left as it was. Standard error has a warning for each box whose
+with 2 for a wrong option, layout or file. Nothing of a damaged batch is printed, but earlier
+batches may have been, so **only the exit code says that a printed share is complete.** After a
+failure, a file named by `--out` is left as it was.
+
+Standard error has a warning for each box whose
 ownership is unclear, and for each segment count that's too low or unreadable. Those are for the
 terminal's operator, and never quote the input. A trailer that counts more segments, containers or
 groups than arrived is damage.
@@ -84,6 +87,7 @@ however that arrives in pieces. src/account.stet states the rules, and `Filter.f
   segments state, in the layout's units.
 - An escaped terminator never ends a segment, and an escaped separator never ends a value. A value
   that's copied into a slot or a trailer keeps its escapes.
+- Nothing of a batch is returned until its last trailer has been accepted.
 - A run counts as complete only if the filter refused nothing and found every group closed.
 
 The proofs stop there. They take the layout as given, so they don't say that what it keeps is safe to
@@ -107,7 +111,7 @@ Another line's cargo can run into one of our boxes, or into a header:
   box before it. That's seen at once only if the two name different owners, or between them repeat a
   `once` segment.
 
-A trailer's count then shows the loss, and the input is refused. But that cargo may be printed by
-then, so **send a share only if the exit code is 0, or use `--out`.** Nothing shows the loss if the
+A trailer's count then shows the loss, and the input is refused before any of that batch is written.
+Nothing shows the loss if the
 input has no such count, or if the sender counted after it. Nor can anything show a change that
 leaves a valid message, as when one of a box's two owners becomes a consignee.

@@ -142,6 +142,9 @@ pub spec fn depth_after(account: [Item]) -> Int {
 // The account up to the end of the last batch, or outermost group, that has closed. A later trailer
 // may yet show that anything after that is damaged.
 pub spec fn closed_part(account: [Item]) -> [Item] {
+  claim depth_after(result) == 0 and result.size <= account.size
+  claim result == account[..result.size]
+
   if depth_after(account) == 0 { account } else { closed_part(account[..account.size - 1]) }
 }
 

@@ -43,6 +43,7 @@ pub type Filter {
   audit: Audit,
   container: List<Segment> = [],  // This is empty unless a container is open.
   writer: Writer,
+  withheld: List<u8> = [],  // The open batch's share so far.
   account: ProofOnly<List<Item>> = proof_only([]),
 }
 
@@ -80,9 +81,11 @@ spec fn Filter.has_rules_of(self, before: Filter) -> Bool {
   identical(@layout, before.layout) and @codes == before.codes
 }
 
-// True between calls, when all of the output has been returned. A refusal can leave this false, so
-// callers have to prove that they don't go on after one.
-pub spec fn Filter.is_ready(self) -> Bool { @is_sound() and @writer.ready.is_empty() }
+// True between calls, when all that's been written has been returned or is withheld. A refusal can
+// leave this false, so callers have to prove that they don't go on after one.
+pub spec fn Filter.is_ready(self) -> Bool {
+  @is_sound() and @writer.ready.is_empty() and print_of(@writer.taken) == @output() + @withheld
+}
 
 pub fn Filter.new(layout: Layout, codes: [LineCode]) -> Filter {
   claim result.is_ready() and result.input().is_empty() and result.output().is_empty()
@@ -91,22 +94,25 @@ pub fn Filter.new(layout: Layout, codes: [LineCode]) -> Filter {
   Filter { layout, codes, splitter: Splitter(layout.delimiters), audit: Audit(), writer: Writer() }
 }
 
-// Reads the next piece of input, which may end anywhere, and returns the next piece of the share.
+// Reads the next piece of input, which may end anywhere, and returns the share of each batch that
+// it completes.
 pub fn Filter.feed(edit self, input: [u8], warn: fn(Warning)) -> List<u8> {
   proved require @is_ready()
   claim if succeeds { @is_ready() and @has_rules_of(old self) }
   claim if succeeds { @input() == (old self).input() + input }
   claim if succeeds { @output() == (old self).output() + result }
 
+  var share = List<u8>()
   for at, byte in input {
-    invariant @is_sound() and @has_rules_of(old self) and @writer.taken == old @writer.taken
+    invariant @is_ready() and @has_rules_of(old self)
     invariant @input() == (old self).input() + input[..at]
+    invariant @output() == (old self).output() + share
 
-    if @splitter.ends_before(byte) { @accept(@splitter.take_segment(), warn) }
+    if @splitter.ends_before(byte) { share.append(@advance(@splitter.take_segment(), warn)) }
     @splitter.push(byte)
   }
 
-  printed(@writer.take_ready())
+  share
 }
 
 // Returns the end of the share.
@@ -124,12 +130,26 @@ pub fn Filter.finish(edit self, warn: fn(Warning)) -> List<u8> {
   }
 
   place = @splitter.held.place
-  if @splitter.finish() is some(last) { @accept(last, warn) }
+  share = if @splitter.finish() is some(last) { @advance(last, warn) } else { List<u8>() }
   if @writer.depth() > 0 {
     fail Damage { place, reason: :no_trailer(@layout.groups[@writer.depth() - 1].name) }
   }
 
-  printed(@writer.take_ready())
+  share
+}
+
+// Accepts a segment, and returns its batch's share if it's the last. The share waits until then,
+// since a trailer can be the first sign that another line's cargo has run into one of our boxes.
+fn Filter.advance(edit self, take segment: Segment, warn: fn(Warning)) -> List<u8> {
+  proved require @is_ready() and segment.is_whole() and bytes_of(@splitter.held).is_empty()
+  claim if succeeds { @is_ready() and @has_rules_of(old self) }
+  claim if succeeds { @input() == (old self).input() + bytes_of(old segment) }
+  claim if succeeds { bytes_of(@splitter.held).is_empty() }
+  claim if succeeds { @output() == (old self).output() + result }
+
+  @accept(segment, warn)
+  @withheld.append(printed(@writer.take_ready()))
+  if @writer.depth() == 0 { replace(edit @withheld, []) } else { [] }
 }
 
 fn printed(entries: [Entry]) -> List<u8> {
@@ -147,7 +167,11 @@ fn Filter.accept(edit self, take segment: Segment, warn: fn(Warning)) {
   }
 
   claim if succeeds { @input() == (old self).input() + bytes_of(old segment) }
-  claim if succeeds { bytes_of(@splitter.held).is_empty() }
+  claim if succeeds {
+    bytes_of(@splitter.held).is_empty() and @withheld == old @withheld
+  }
+
+  claim if succeeds and @writer.depth() > 0 { closed_part(@account) == closed_part(old @account) }
 
   // These come first, so that a container isn't written if what ends it is damage.
   step = step_for(@layout, @writer.depth(), @stage, not @container.is_empty(), segment)

@@ -151,12 +151,14 @@ test "input that's cut off anywhere is refused" {
   expect output("UNB+A'UNH+7'{ours}") fails Damage { reason: :no_trailer("voyage"), .. }
 }
 
-test "a box isn't written until the segment after it shows that it's whole" {
+test "a batch's share is returned as soon as its last trailer is known to be whole" {
   rules = baplie()
   codes: List<LineCode> = ["MSK"]
   var filter = Filter(rules, codes)
-  expect filter.feed("UNB+A'UNH+7'{ours}LOC+147+2", _ => {}).is_empty()
-  expect filter.feed("'F", _ => {}) == "UNB+A'UNH+7'{ours}".bytes
+  whole = "UNB+A'UNH+7'{ours}{ours}UNT+12+7'UNZ+1+B'"
+  expect filter.feed(whole, _ => {}).is_empty()
+  expect filter.feed(whole, _ => {}) == whole.bytes
+  expect filter.finish(_ => {}) == whole.bytes
 }
 
 const load_list: Str = embed "../examples/load-list.edi"

@@ -67,7 +67,7 @@ test "damaged input exits with 1, quotes nothing, and saves nothing" with scenar
     expect read_file("old") == "the last share"
 
     printed = run_command(for_msk, input: damaged)
-    expect printed.exit_code == 1 and not printed.stdout.contains("UNT")
+    expect printed.exit_code == 1 and printed.stdout == ""
   })
 }
 
@@ -76,7 +76,7 @@ test "cargo that has run into our box isn't printed, however late that shows" wi
     // The end of CMA's box has run into ours, and the trailer comes many reads later.
     boxes = "LOC+147+1'NAD+CA+MSK'FTX+AAD+++GOLD'" + "LOC+147+2'NAD+CA+CMA'".repeat(4000)
     printed = run_command(for_msk, input: "UNB+A'UNH+7'{boxes}UNT+8007+7'UNZ+1+A'")
-    expect printed.exit_code == 1 and not printed.stdout.contains("GOLD")
+    expect printed.exit_code == 1 and printed.stdout == ""
   })
 }
 
