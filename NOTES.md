@@ -15,6 +15,19 @@
   this refuses their messages (src/audit.stet).
 - **May output wait for the batch's trailer?** Here it does, since until then a count can still show
   that cargo isn't ours. That puts rule 1 before "as it goes", and holds one batch's share in memory.
+- **Should a trailer's reference have to match its header's?** Here it isn't compared. So a loss that
+  runs from one batch into the next can pass, and give away cargo: `UNH+1` is then closed by
+  `UNT+6+2`. Refusing that needs a new field in the layout. Refusing every count that's too low or
+  unreadable would catch most such losses too, but would repair none.
+- **Is empty input complete?** Here it gives an empty share and exit code 0, so if the command that
+  feeds the filter fails before writing, `--out` is emptied. The alternative is to refuse it.
+- **Does a bundle count as one container?** Here a container is whatever `opens` begins, so two EQDs
+  in one BAPLIE slot are one, and are never shown whole. A sender whose `CNT+16` counts both is refused.
+- **Should a weight that no trailer needs stop the share?** Here a box of ours in pounds (LBR) is
+  refused even if its voyage has no total weight, and a layout can't list pounds beside kilograms,
+  since a unit's size is a whole number. The alternative is to refuse only when a total is written.
+- **Should a total keep the input's unit?** Here it's always in the layout's unit, so with the BAPLIE
+  layout `CNT+7:9.5:TNE` becomes `CNT+7:9500`.
 
 ## Rules that must always hold
 1. Another line's customers and cargo descriptions never appear in my share.
@@ -31,6 +44,7 @@
 - A box with no weight segment weighs nothing. A weight that's written has to be an unsigned number
   below about 9.2 trillion, with the batch's decimal mark and at most 6 places, in one of the
   layout's units. Otherwise the input is refused. Weights that aren't written aren't read.
+- A box that repeats its weight pattern, as for gross and tare, weighs their sum.
 - A segment that opens a child, closes the group or is a total is taken as that, even if `holds` or
   `header` matches it too.
 - A segment that matches both what's kept (`header`, `holds`) and what's omitted is kept. So a layout
@@ -39,7 +53,8 @@
   is refused, so a file that's wrapped at a fixed width has to be unwrapped first.
 - Delimiters have to be distinct ASCII characters, and can't be letters, digits, spaces or line
   breaks, except that the terminator may be a line feed. The decimal mark is a point or a comma.
-- The input may have several batches. Empty input gives an empty share.
+- The input may have several batches.
 - `--out` can't name the layout or the input file, even on standard input. It can't tell which file
   is behind a pipe.
+- A run that's killed or interrupted can leave a hidden temporary file beside `--out`.
 - The input's own total weights are replaced without a check.

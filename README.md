@@ -30,8 +30,8 @@ with 2 for a wrong option, layout or file. Nothing of a damaged batch is printed
 batches may have been, so **only the exit code says that a printed share is complete.** After a
 failure, a file named by `--out` is left as it was.
 
-Standard error has a warning for each box whose
-ownership is unclear, and for each segment count that's too low or unreadable. Those are for the
+Standard error has a warning for each box that names no owner, for each that names the line but isn't
+clearly its own, and for each segment count that's too low or unreadable. Those are for the
 terminal's operator, and never quote the input. A trailer that counts more segments, containers or
 groups than arrived is damage.
 
@@ -84,7 +84,7 @@ however that arrives in pieces. src/account.stet states the rules, and `Filter.f
   header is written only ahead of a box or a slot, and its trailers exactly if its header was.
 - The counts that are printed in a trailer are those of the segments, children and containers written
   since its group opened. Its weight is exactly the sum of what those containers' written weight
-  segments state, in the layout's units.
+  segments state, by the first `weight` pattern that each uses, and in the layout's units.
 - An escaped terminator never ends a segment, and an escaped separator never ends a value. A value
   that's copied into a slot or a trailer keeps its escapes.
 - Nothing of a batch is returned until its last trailer has been accepted.
@@ -98,11 +98,12 @@ Checked at run time: that a layout's fields and patterns make sense where they a
 
 Only tested, by examples, by a model on generated messages in five layouts, and on damaged input:
 - that valid input is accepted, and the wording of refusals and warnings
-- reading a layout and its patterns, and which delimiters a UNA advice sets, and for how long
-- refusing a trailer that counts more than arrived
+- reading a layout and its patterns, and refusing one that would keep what it says to omit
+- what may come ahead of a batch, which delimiters a UNA advice sets, and for how long
+- refusing a trailer that counts more than arrived, and so any run of segments lost within a batch
 - that a total has no needless zeros, and a rewritten segment no needless separators
 - that the command gives the filter the right layout, codes and input, writes what it returns, sets
-  the exit code, and saves `--out` whole or not at all
+  the exit code, and saves `--out` whole or not at all, and never over the input
 
 ## Damage that can give data away
 Another line's cargo can run into one of our boxes, or into a header:
@@ -112,6 +113,7 @@ Another line's cargo can run into one of our boxes, or into a header:
   `once` segment.
 
 A trailer's count then shows the loss, and the input is refused before any of that batch is written.
-Nothing shows the loss if the
-input has no such count, or if the sender counted after it. Nor can anything show a change that
-leaves a valid message, as when one of a box's two owners becomes a consignee.
+**The cargo is still given away, with exit code 0,** in these cases:
+- The input has no such count, or it's unreadable, or the sender counted after the loss.
+- The loss runs from one batch into a later one, whose trailers count no more than arrived.
+- A change leaves a valid message, as when one of a box's two owners becomes a consignee.
