@@ -26,7 +26,7 @@ A box is the line's only if it names an owner, every owner that it names is exac
 `--line` codes, and it repeats none of the layout's `once` segments.
 
 It exits with 0 if the share is complete, even if it's empty, with 1 if the input is damaged, and
-with 2 for a wrong option, layout or file. Nothing of a damaged batch is printed, but earlier
+with 2 for a wrong option, layout or file. Nothing of a refused batch is printed, but earlier
 batches may have been, so **only the exit code says that a printed share is complete.** After a
 failure, a file named by `--out` is left as it was.
 

@@ -106,7 +106,7 @@ pub fn Filter.feed(edit self, input: [u8], warn: fn(Warning)) -> List<u8> {
   for at, byte in input {
     invariant @is_ready() and @has_rules_of(old self)
     invariant @input() == (old self).input() + input[..at]
-    invariant @output() == (old self).output() + share
+    invariant @output() == (old self).output() + share  // An open batch adds nothing yet.
 
     if @splitter.ends_before(byte) { share.append(@advance(@splitter.take_segment(), warn)) }
     @splitter.push(byte)
