@@ -1,28 +1,12 @@
 # Notes
 
 ## Open questions about the spec
-- **Does a slot count as something that survives?** Here it does, so a line gets a voyage on which
-  it has no boxes, with every box as a slot. A layout with no `slot` gives it only its own voyages.
-- **Which boxes are reduced, and which are dropped?** Here another line's box becomes a slot if the
-  layout describes one and the box has a stowage position. Otherwise it's dropped.
-- **Does "repairing" cover damaged input?** A missing trailer, or a segment that has no place in the
-  layout, is refused here: a guess could put one line's cargo in another's box, or make half a
-  message look whole.
-- **Should a wrong count in the input stop the share?** Here it does if a trailer counts more segments,
-  containers, voyages or groups than arrived. That can be the only sign that another line's cargo has
-  run into one of our boxes, so rule 1 is put before "repairing control counts". Any other wrong
-  number is replaced, and a wrong segment count then gets a warning. If real senders count too high,
-  this refuses their messages (src/audit.stet).
-- **May output wait for the batch's trailer?** Here it does, since until then a count can still show
-  that cargo isn't ours. That puts rule 1 before "as it goes", and holds one batch's share in memory.
 - **Should a trailer's reference have to match its header's?** Here it isn't compared. So a loss that
   runs from one batch into the next can pass, and give away cargo: `UNH+1` is then closed by
   `UNT+6+2`. Refusing that needs a new field in the layout. Refusing every count that's too low or
   unreadable would catch most such losses too, but would repair none.
 - **Is empty input complete?** Here it gives an empty share and exit code 0, so if the command that
   feeds the filter fails before writing, `--out` is emptied. The alternative is to refuse it.
-- **Does a bundle count as one container?** Here a container is whatever `opens` begins, so two EQDs
-  in one BAPLIE slot are one, and are never shown whole. A sender whose `CNT+16` counts both is refused.
 - **Should a weight that no trailer needs stop the share?** Here a box of ours in pounds (LBR) is
   refused even if its voyage has no total weight, and a layout can't list pounds beside kilograms,
   since a unit's size is a whole number. The alternative is to refuse only when a total is written.
@@ -39,6 +23,15 @@
 7. A share of input that was cut short or refused never passes for a complete one.
 
 ## Other rules
+- A slot counts as surviving, so a line gets a voyage on which it has no boxes, with every box as a
+  slot. A layout with no `slot` gives it only its own voyages.
+- Another line's box becomes a slot only if it has a position. Otherwise it's dropped.
+- A missing trailer, or a segment that has no place in the layout, is refused and never repaired.
+- A trailer that counts more segments, containers, voyages or groups than arrived is refused. Any
+  other wrong count is replaced.
+- A batch's share waits for its last trailer.
+- A bundle is one container: two EQDs in one BAPLIE slot count once, and are never shown whole. So a
+  sender whose `CNT+16` counts both is refused.
 - A slot counts as a container in the trailers. Its weight counts only if the slot shows it.
 - A total that the input doesn't have isn't added, and a recomputed number has no leading zeros.
 - A box with no weight segment weighs nothing. A weight that's written has to be an unsigned number
