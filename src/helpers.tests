@@ -24,10 +24,14 @@ pub fn segment(text: Str) -> Segment {
 pub fn pattern(text: Str) -> Pattern { Pattern.parse(text) else panic("the pattern is valid") }
 
 const baplie_json: Str = embed "../layouts/baplie.json"
+const coprar_json: Str = embed "../layouts/coprar.json"
 
-// The stowage plan's layout, after each of the replacements.
-pub fn baplie(changes: [(Str, Str)] = []) -> Layout {
-  var text: Text = baplie_json
+// The supplied layouts, after each of the replacements.
+pub fn baplie(changes: [(Str, Str)] = []) -> Layout { changed_layout(baplie_json, changes) }
+pub fn coprar(changes: [(Str, Str)] = []) -> Layout { changed_layout(coprar_json, changes) }
+
+fn changed_layout(json: Str, changes: [(Str, Str)]) -> Layout {
+  var text: Text = json
   for (from, to) in changes {
     if not text.contains(from) { panic("the layout has the text to replace") }
     text = text.replace(from, to)
@@ -35,10 +39,6 @@ pub fn baplie(changes: [(Str, Str)] = []) -> Layout {
 
   layout.parse(text)
 }
-
-const coprar_json: Str = embed "../layouts/coprar.json"
-
-pub fn coprar() -> Layout { layout.parse(coprar_json) }
 
 // `output` is `bytes` as text, which loses whatever isn't UTF-8.
 pub data Filtered { bytes: List<u8>, output: Text, warnings: List<Warning> }

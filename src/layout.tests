@@ -1,4 +1,4 @@
-import ./helpers { baplie }
+import ./helpers { baplie, coprar }
 
 fn complaint(from: Str, to: Str) -> Text {
   _ = baplie([(from, to)]) catch e { return e.message }
@@ -19,6 +19,10 @@ test "the stowage plan's layout is read" {
 test "a layout can have its own delimiters, if they're usable" {
   expect with_delimiters(`{"element": "*", "release": null, "terminator": "\n"}`).delimiters
     == Delimiters { element: '*', release: none, terminator: '\n' }
+  expect with_delimiters(
+    `{"component": ">", "element": "|", "decimal": ",", "release": "!", "terminator": "~"}`
+  ).delimiters
+    == Delimiters { component: '>', element: '|', decimal: ',', release: '!', terminator: '~' }
   expect with_delimiters(
     each(`{"element": ":"}`, `{"element": "é"}`, `{"release": ""}`)
   ) fails Invalid { .. }
@@ -50,4 +54,12 @@ test "a layout that contradicts itself is refused" {
   expect parse(
     `{"groups": [], "container": {"opens": "A", "holds": [], "owner": ["A+{line}"]}}`
   ) fails Invalid { message: "there has to be at least one group" }
+}
+
+test "a total of weights needs the container's weight, in any trailer of any group" {
+  closer = each(`"UNZ+{children}+*"`, `"UNE+{children}+*"`)
+  with_total = each(`"END+{weight}"`, `"END", "totals": ["CNT+16:{children}", "CNT+7:{weight}"]`)
+  expect coprar([(closer, with_total)]) fails Invalid {
+    message: `a trailer has {weight}, but the container has no weight`,
+  }
 }

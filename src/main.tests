@@ -1,5 +1,5 @@
 // These tests run the real main on a simulated machine.
-import server/scenarios { CommandResult, check_all_or_nothing, read_file, run_command }
+import server/scenarios { CommandResult, check_all_or_nothing, read_file, run_command, write_file }
 
 const baplie: Str = embed "../layouts/baplie.json"
 const stowage: Str = embed "../examples/stowage.edi"
@@ -77,6 +77,60 @@ test "cargo that has run into our box isn't printed, however late that shows" wi
     boxes = "LOC+147+1'NAD+CA+MSK'FTX+AAD+++GOLD'" + "LOC+147+2'NAD+CA+CMA'".repeat(4000)
     printed = run_command(for_msk, input: "UNB+A'UNH+7'{boxes}UNT+8007+7'UNZ+1+A'")
     expect printed.exit_code == 1 and printed.stdout == ""
+  })
+}
+
+// A small layout, which the tests below vary.
+const small_layout = """
+  \{
+    "groups": [
+      \{ "name": "batch", "opens": "UNB", "closes": "UNZ+\{children}+*" },
+      \{
+        "name": "voyage", "opens": "UNH",
+        "totals": ["CNT+7:\{weight}:KGM"], "closes": "UNT+\{segments}+*"
+      }
+    ],
+    "container": \{
+      "opens": "LOC+147", "holds": ["FTX", "MEA", "EQD", "NAD", "DGS"], "once": ["EQD"],
+      "weight": ["MEA+WT++\{unit}:\{weight}"], "units": \{ "KGM": 1, "TNE": 1000 },
+      "owner": ["NAD+CA+\{line}"]
+    }
+  }
+  """
+
+const unb = "UNB+UNOA:2+SGSIN+LINES+270107:0900+B1'"
+const their_box = "LOC+147+2'MEA+WT++KGM:500'EQD+CN+CMAU2+22G1'NAD+CA+CMA'"
+
+fn our_box(weight: Str) -> Text { "LOC+147+1'MEA+WT++{weight}'EQD+CN+MSKU1+22G1'NAD+CA+MSK'" }
+
+fn run_with(layout_json: Str, input: Str) -> CommandResult {
+  write_file("layout.json", layout_json)
+  run_command("--layout layout.json --line MSK", input: input)
+}
+
+fn refusal(exit_code: Int, message: Str) -> CommandResult {
+  CommandResult { exit_code, stderr: "carrier-share: {message}\n" }
+}
+
+test "a trailer can't total weights that the layout doesn't read" with scenarios {
+  with_tool(() => {
+    weightless = small_layout
+      .replace(`"weight": ["MEA+WT++{unit}:{weight}"], "units": { "KGM": 1, "TNE": 1000 },`, "")
+      .replace(`"totals": ["CNT+7:{weight}:KGM"],`, "")
+      .replace(`UNT+{segments}+*`, `UNT+{segments}+*+{weight}`)
+    expect run_with(weightless, "{unb}UNH+1'{our_box("KGM:20")}UNT+6+1+20'UNZ+1+B1'") == refusal(
+      2,
+      `the layout is invalid: a trailer has {weight}, but the container has no weight`,
+    )
+  })
+}
+
+test "a layout's own decimal mark is read and written" with scenarios {
+  with_tool(() => {
+    commas = small_layout.replace(`"groups"`, `"delimiters": { "decimal": "," }, "groups"`)
+    start = "{unb}UNH+1'{our_box("KGM:20,25")}"
+    expect run_with(commas, "{start}{their_box}CNT+7:520,25:KGM'UNT+11+1'UNZ+1+B1'")
+      == CommandResult { stdout: "{start}CNT+7:20,25:KGM'UNT+7+1'UNZ+1+B1'" }
   })
 }
 
