@@ -134,6 +134,18 @@ test "a layout's own decimal mark is read and written" with scenarios {
   })
 }
 
+// All that's left of batch B2 is the end of another line's box, and the trailers.
+test "a loss that runs from one batch into the next is refused" with scenarios {
+  with_tool(() => {
+    spliced = "{unb}UNH+1'LOC+147+1'EQD+CN+MSKU1+22G1'NAD+CA+MSK'"
+      + "DGS+IMD+6.2+2814'FTX+AAD+++VACCINES'UNT+7+1'UNZ+1+B2'"
+    expect run_with(baplie, spliced) == refusal(
+      1,
+      "segment 9 (line 1): the trailer's reference isn't the batch's, so some of the input may be lost",
+    )
+  })
+}
+
 test "a wrong command line, layout or file exits with 2" with scenarios {
   with_tool(() => {
     for arguments in [
