@@ -180,7 +180,7 @@ fn Crate.share(self, plan: Plan) -> Part {
 }
 
 fn Voyage.around(self, plan: Plan, body: Part) -> Part {
-  var rows: List<Row> = [row("UNH/V"), row("BGM//PLAN")] + body.rows
+  var rows: List<Row> = [row("UNH", "V'+|"), row("BGM//PLAN")] + body.rows
   if @has_totals { rows.push(row("CNT/16,{body.boxes}")) }
   if @has_totals and plan is not :load_list { rows.push(row("CNT/7,{decimal(body.tenths)},KGM")) }
   Part { ..body, rows: rows + [row("UNT/{rows.size + 1}", "V'+|")] }
@@ -200,7 +200,7 @@ fn group_around(plan: Plan, voyages: [Part]) -> Part {
   body = joined(voyages)
   totals = "/{body.rows.size + 2},{body.boxes},{decimal(body.tenths)}"
   closer = row("UNE/{voyages.size}/G" + if plan is :load_list { "" } else { totals })
-  Part { ..body, rows: [row("UNG/G")] + body.rows + [closer] }
+  Part { ..body, rows: [row("UNG/G////G")] + body.rows + [closer] }
 }
 
 // The groups or voyages that are directly in the batch, if each voyage is written by `part_of`.
@@ -217,7 +217,7 @@ fn Batch.children(self, plan: Plan, part_of: fn(Voyage) -> Part) -> List<Part> {
 }
 
 fn batch_around(children: [Part]) -> List<Row> {
-  [row("UNB/B")] + joined(children).rows + [row("UNZ/{children.size}/B")]
+  [row("UNB/B////B")] + joined(children).rows + [row("UNZ/{children.size}/B")]
 }
 
 fn Batch.rows(self, plan: Plan) -> List<Row> {
@@ -288,8 +288,7 @@ fn kind_of(elements: Row) -> Text { "{elements[0][0]}/{elements[1][0]}" }
 // Sets the counts to 0, so that they can't show that something was lost.
 fn without_counts(rows: [Row]) -> List<Row> {
   rows.map(elements => match elements[0][0] {
-    "UNT" => row("UNT/0/V")
-    "UNE" => row("UNE/0/G")
+    "UNT" | "UNE" | "UNZ" => [elements[0], ["0"], elements[2]]
     "CNT" if kind_of(elements) == "CNT/16" => row("CNT/16,0")
     else => copy elements
   })
@@ -386,6 +385,62 @@ test "and so it is across voyages and groups, whether or not they have totals" {
   batch = Batch { voyages: [voyage, voyage], has_advice: false, has_line_breaks: false }
   plan = each(Plan.stowage, Plan.load_list)
   for from in 0..batch.rows(plan).size { lose_each_run(batch, plan, from) }
+}
+
+// Gives every group a reference of its own, which is the last element of its opener.
+fn with_own_references(take rows: List<Row>) -> List<Row> {
+  var open = List<Text>()
+  for at in 0..rows.size {
+    tag = rows[at][0][0]
+    if ["UNB", "UNG", "UNH"].has(tag) {
+      open.push("{at}")
+      rows[at][rows[at].size - 1] = ["{at}"]
+    } else if ["UNZ", "UNE", "UNT"].has(tag) {
+      rows[at][2] = [open.pop() else panic("the rows nest")]
+    }
+  }
+
+  rows
+}
+
+// The references of the groups that are open after these rows, from the outermost.
+fn open_after(rows: [Row]) -> List<Text> {
+  var open = List<Text>()
+  for elements in rows {
+    match elements[0][0] {
+      "UNB" | "UNG" | "UNH" => open.push(elements[elements.size - 1][0])
+      "UNZ" | "UNE" | "UNT" => _ = open.pop()
+      else => {}
+    }
+  }
+
+  open
+}
+
+// Loses each run of segments that begins at `from` and ends in another group, with no counts to
+// show it. There's no advice, since losing one would show it too.
+fn splice_each_run(first: Batch, second: Batch, plan: Plan, from: Int) {
+  rules = plan.layout()
+  plain = Batch { ..first, has_advice: false }
+  rows = with_own_references(without_counts(first.rows(plan) + second.rows(plan)))
+  _ = filtered(plain.print(rows), rules)
+  start = from % rows.size
+  for end in start + 1..rows.size {
+    if open_after(rows[..start]) == open_after(rows[..end]) { continue }
+    expect filtered(plain.print(rows[..start] + rows[end..]), rules) fails Damage { .. }
+  }
+}
+
+test "a loss from one group into another is refused" (a: Batch, b: Batch, plan: Plan, from: u8) {
+  splice_each_run(a, b, plan, from)
+}
+
+test "and so it is from every segment of two small batches" {
+  crates = [plain_crate([each(Owner.msk, Owner.cma)], 1), plain_crate([:cma], 1)]
+  voyage = Voyage { crates, has_totals: false, starts_group: each(true, false) }
+  batch = Batch { voyages: [voyage, voyage], has_advice: false, has_line_breaks: false }
+  plan = each(Plan.stowage, Plan.load_list)
+  for from in 0..batch.rows(plan).size { splice_each_run(batch, batch, plan, from) }
 }
 
 // True if a change to this kind of segment can leave a message with nothing wrong in it, where
