@@ -60,6 +60,7 @@ something that the layout allows at that point, or the input is refused.
 | `totals` | Optional: segments after its last child, rewritten with `{children}` (the groups or containers directly in it), `{containers}` or `{weight}`. |
 | `omit_from_totals` | Optional: other segments after its last child, to leave out. |
 | `closes` | Its last segment, rewritten in the same way. It can also have `{segments}`, which counts from `opens` to `closes`, both included. |
+| `reference` | Optional: where its first and last segments give its reference, as in `{"opens": "UNH+{reference}", "closes": "UNT++{reference}"}`. Each has `{reference}` once, no other name, and the same codes as the group's own pattern. |
 
 | In `container` | Meaning |
 |-|-|

@@ -1,6 +1,11 @@
 {
   "groups": [
-    { "name": "batch", "opens": "UNB", "closes": "UNZ+{children}+*" },
+    {
+      "name": "batch",
+      "opens": "UNB",
+      "closes": "UNZ+{children}+*",
+      "reference": { "opens": "UNB+++++{reference}", "closes": "UNZ++{reference}" }
+    },
     {
       "name": "voyage",
       "opens": "UNH",
@@ -8,7 +13,8 @@
       "omit_from_header": ["FTX", "NAD", "CTA", "COM", "RFF", "LOC"],
       "totals": ["CNT+16:{containers}", "CNT+7:{weight}:KGM", "CNT+7:{weight}"],
       "omit_from_totals": ["CNT"],
-      "closes": "UNT+{segments}+*"
+      "closes": "UNT+{segments}+*",
+      "reference": { "opens": "UNH+{reference}", "closes": "UNT++{reference}" }
     }
   ],
   "container": {

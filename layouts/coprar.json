@@ -1,7 +1,17 @@
 {
   "groups": [
-    { "name": "batch", "opens": "UNB", "closes": "UNZ+{children}+*" },
-    { "name": "functional group", "opens": "UNG", "closes": "UNE+{children}+*" },
+    {
+      "name": "batch",
+      "opens": "UNB",
+      "closes": "UNZ+{children}+*",
+      "reference": { "opens": "UNB+++++{reference}", "closes": "UNZ++{reference}" }
+    },
+    {
+      "name": "functional group",
+      "opens": "UNG",
+      "closes": "UNE+{children}+*",
+      "reference": { "opens": "UNG+++++{reference}", "closes": "UNE++{reference}" }
+    },
     {
       "name": "voyage",
       "opens": "UNH",
@@ -9,7 +19,8 @@
       "omit_from_header": ["FTX", "NAD", "CTA", "COM", "RFF", "LOC"],
       "totals": ["CNT+16:{containers}"],
       "omit_from_totals": ["CNT"],
-      "closes": "UNT+{segments}+*"
+      "closes": "UNT+{segments}+*",
+      "reference": { "opens": "UNH+{reference}", "closes": "UNT++{reference}" }
     }
   ],
   "container": {

@@ -26,10 +26,16 @@ pub type Weight = Pattern
 pub type Stowage = Pattern
   where it.names() == [Name.position], `must have {position}, and no other name`
 
+pub type Reference = Pattern
+  where it.names() == [Name.reference], `must have {reference} once, and no other name`
+
 pub type Reduction = Pattern where it.names().is_empty(), "can have only codes and *"
 pub type Factor = Int where it >= 1
 
 fn is_total(name: Name) -> Bool { name is :children | :containers | :weight }
+
+// Where a group's first and last segments give its reference.
+pub data References { opens: Reference, closes: Reference }
 
 pub data Group {
   name: Text,
@@ -39,9 +45,13 @@ pub data Group {
   totals: List<Total> = [],
   omit_from_totals: List<Selector> = [],
   closes: Closer,
+  reference: References? = none,
 }
   where not overrides(header, omit_from_header),
-    "has an entry in omit_from_header that header would keep"
+    "has an entry in omit_from_header that header would keep",
+    reference is not some(pair)
+      or (pair.opens.has_codes_of(opens) and pair.closes.has_codes_of(closes)),
+    "has a reference whose patterns don't have the same codes as opens and closes"
 
 // What's kept is asked first, so an entry that it covers would look like a protection and be none.
 fn overrides(kept: [Selector], omitted: [Selector]) -> Bool {
@@ -63,7 +73,7 @@ pub data Container {
     "has a slot whose first entry in keeps doesn't have the same codes as opens"
 
 fn begins_with(keeps: [Reduction], opens: Pattern) -> Bool {
-  keeps.first() is some(first) and first.covers(opens) and opens.covers(first)
+  keeps.first() is some(first) and first.has_codes_of(opens)
 }
 
 // The groups are listed from the outermost, and the last one holds the containers.

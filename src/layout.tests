@@ -44,6 +44,30 @@ test "a pattern has only the names that make sense where it is" {
   expect complaint("EQD+CN++*", `EQD+{line}`).ends_with("can have only codes and *")
 }
 
+test "a reference is named once, in a pattern with its segment's codes" {
+  pattern = each(`UNH+{reference}`, `UNT++{reference}`)
+  for wrong in [
+    pattern.replace(`{reference}`, "*"),
+    pattern + `+{reference}`,
+    pattern + `+{segments}`,
+  ] {
+    expect complaint(pattern, wrong).ends_with(`must have {reference} once, and no other name`)
+  }
+
+  for wrong in [pattern + "+BAPLIE", pattern.replace("UN", "XX")] {
+    expect complaint(pattern, wrong).ends_with("the same codes as opens and closes")
+  }
+
+  expect complaint(pattern, pattern + "+*") == "none"
+}
+
+test "a reference needs all of its segments' codes, and is named nowhere else" {
+  (from, to) = each((`"UNH"`, `"UNH++BAPLIE"`), (`UNT+{segments}+*`, `UNT+{segments}+*+END`))
+  expect complaint(from, to).ends_with("the same codes as opens and closes")
+  expect complaint(`, "closes": "UNT++{reference}"`, "").contains("closes")
+  expect complaint(`UNT+{segments}+*`, `UNT+{segments}+{reference}`).contains("no names but")
+}
+
 test "a layout that contradicts itself is refused" {
   expect complaint(`"RFF+VON"`, `"RFF"`).ends_with("that header would keep")
   expect complaint(`["CNT"]`, `["CNT", "FTX+AAI"]`).ends_with("that the last container would hold")
@@ -57,9 +81,9 @@ test "a layout that contradicts itself is refused" {
 }
 
 test "a total of weights needs the container's weight, in any trailer of any group" {
-  closer = each(`"UNZ+{children}+*"`, `"UNE+{children}+*"`)
-  with_total = each(`"END+{weight}"`, `"END", "totals": ["CNT+16:{children}", "CNT+7:{weight}"]`)
-  expect coprar([(closer, with_total)]) fails Invalid {
+  closer = each(`"UNZ+{children}+*`, `"UNE+{children}+*`)
+  total = each(`+{weight}"`, `", "totals": ["CNT+16:{children}", "CNT+7:{weight}"]`)
+  expect coprar([("{closer}\"", closer + total)]) fails Invalid {
     message: `a trailer has {weight}, but the container has no weight`,
   }
 }

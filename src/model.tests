@@ -54,9 +54,10 @@ table Plan        | slots: Slots | has_groups: Bool {
 fn Plan.layout(self) -> Layout {
   slot = `{ "position": "LOC+147+{position}", "keeps": ["LOC+147+*::*", "EQD+CN++*"] }`
   weighed = (`"EQD+CN++*"`, `"EQD+CN++*", "MEA+WT++*:*"`)
-  batch_end = `"UNZ+{children}+*" },`
-  group = `{ "name": "group", "opens": "UNG", `
-    + `"closes": "UNE+{children}+*+{segments}:{containers}:{weight}" },`
+  batch_end = `"UNZ++{reference}" }`
+  group = `}, { "name": "group", "opens": "UNG", `
+    + `"reference": { "opens": "UNG+++++{reference}", "closes": "UNE++{reference}" }, `
+    + `"closes": "UNE+{children}+*+{segments}:{containers}:{weight}"`
   match self {
     :stowage => baplie()
     :only_own_boxes => baplie([(slot, "null")])

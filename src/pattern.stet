@@ -8,7 +8,7 @@ import ./segment { Delimiters, Position, Segment, is_alphanumeric, value_in }
 part proofs/pattern
 
 // What a name in braces can stand for.
-pub type Name = line | position | unit | weight | segments | children | containers
+pub type Name = line | position | reference | unit | weight | segments | children | containers
 
 pub type Value = code(Text) | copied | named(Name)
 pub data Part { position: Position, value: Value }
@@ -142,6 +142,8 @@ pub fn Pattern.matches(self, segment: Segment) -> Bool {
 pub fn Pattern.covers(self, other: Pattern) -> Bool {
   @parts.all(part => part.value is not :code(_) or other.parts.has(part))
 }
+
+pub fn Pattern.has_codes_of(self, other: Pattern) -> Bool { @covers(other) and other.covers(self) }
 
 pub spec fn first_fit(patterns: [Pattern], segment: Segment) -> Pattern? {
   patterns.first_where(pattern => pattern.fits(segment))
