@@ -1,6 +1,7 @@
 // What it means for a share to be right. An account lists the input's passages in order, each with
 // what was written for it. The filter keeps one for its proof alone, so none of this is built.
 import ./container { LineCode, is_share }
+import ./escape { unescaped }
 import ./layout { Group, Layout }
 import ./pattern { Pattern, first_fit }
 import ./segment { Segment, bytes_of }
@@ -76,6 +77,8 @@ pub spec fn is_allowed(layout: Layout, earlier: [Item], passage: Passage) -> Boo
   [segment] = segments_of(passage) else return false
   segment.is_whole() and not opens_child(layout, depth, segment) and match passage {
     :closer(_) => group.closes.fits(segment)
+      and openers_after(earlier).last() is some(opener)
+      and not references_differ(group, opener, segment)
     :total(_) => fits_any(group.totals, segment) and not group.closes.fits(segment)
     :header(_) =>
       stage is :header and fits_any(group.header, segment) and not is_trailing(group, segment)
@@ -87,6 +90,15 @@ pub spec fn is_allowed(layout: Layout, earlier: [Item], passage: Passage) -> Boo
       and not (ends_in_container(earlier) and fits_any(layout.container.holds, segment))
     :opener(_) | :container(_, _) => false
   }
+}
+
+// True if a group's first and last segments both give a reference, and not the same one.
+pub spec fn references_differ(group: Group, opener: Segment, closer: Segment) -> Bool {
+  opaque
+  pair = group.reference else return false
+  opened = unescaped(pair.opens.value_of(:reference, opener), opener.delimiters.release)
+  closed = unescaped(pair.closes.value_of(:reference, closer), closer.delimiters.release)
+  not opened.is_empty() and not closed.is_empty() and opened != closed
 }
 
 // True of an opening segment, and then only segments that a container may hold.
@@ -136,6 +148,17 @@ pub spec fn depth_after(account: [Item]) -> Int {
     :opener(_) => 1
     :closer(_) => -1
     else => 0
+  }
+}
+
+// The first segment of each open group, from the outermost.
+pub spec fn openers_after(account: [Item]) -> [Segment] {
+  last = account.last() else return []
+  openers = openers_after(account[..account.size - 1])
+  match last.passage {
+    :opener(segment) => openers + [segment]
+    :closer(_) => openers[..max(openers.size - 1, 0)]
+    else => openers
   }
 }
 
