@@ -1,10 +1,6 @@
 # Notes
 
 ## Open questions about the spec
-- **Should a trailer's reference have to match its header's?** Here it isn't compared. So a loss that
-  runs from one batch into the next can pass, and give away cargo: `UNH+1` is then closed by
-  `UNT+6+2`. Refusing that needs a new field in the layout. Refusing every count that's too low or
-  unreadable would catch most such losses too, but would repair none.
 - **Is empty input complete?** Here it gives an empty share and exit code 0, so if the command that
   feeds the filter fails before writing, `--out` is emptied. The alternative is to refuse it.
 - **Should a weight that no trailer needs stop the share?** Here a box of ours in pounds (LBR) is
@@ -21,6 +17,7 @@
 5. A header is written only if something beneath it is, and then its trailer is too.
 6. Escaped delimiters inside values survive unchanged.
 7. A share of input that was cut short or refused never passes for a complete one.
+8. Nothing of a batch is written if a group in it closes with another's reference.
 
 ## Other rules
 - A slot counts as surviving, so a line gets a voyage on which it has no boxes, with every box as a

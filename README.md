@@ -33,7 +33,8 @@ failure, a file named by `--out` is left as it was.
 Standard error has a warning for each box that names no owner, for each that names the line but isn't
 clearly its own, and for each segment count that's too low or unreadable. Those are for the
 terminal's operator, and never quote the input. A trailer that counts more segments, containers or
-groups than arrived is damage.
+groups than arrived is damage. So is one whose reference isn't its header's, even in a group that has
+nothing of the line's. References are compared exactly, with escapes removed, unless one is empty.
 
 ## Layouts
 A layout is a JSON file. layouts/ has one for BAPLIE stowage plans and one for COPRAR load lists.

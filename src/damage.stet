@@ -10,6 +10,7 @@ pub type Reason =
   | lost
   | bad_weight
   | unknown_unit
+  | spliced(group: Text)
   | outside(group: Text)
   | misplaced(group: Text)
   | no_trailer(group: Text)
@@ -22,6 +23,8 @@ pub fn Reason.message(self) -> Text {
     :lost => "the trailer counts more than arrived, so some of the input may be lost"
     :bad_weight => "the weight is too large, or isn't a plain number of at most 6 decimal places"
     :unknown_unit => "the weight's unit isn't one of the layout's units"
+    :spliced(group) =>
+      "the trailer's reference isn't the {group}'s, so some of the input may be lost"
     :outside(group) => "the segment is outside any {group}"
     :misplaced(group) => "the layout doesn't allow the segment at this point in the {group}"
     :no_trailer(group) => "the input ends here, before the trailer that closes the {group}"

@@ -1,7 +1,7 @@
 // Follows the input through the layout's groups, and passes one line's share of it to the writer.
 import ./account {
-  Item, Passage, Stage, closed_part, depth_after, input_of, output_of, print_of, stage_after,
-  text_of, waiting_after,
+  Item, Passage, Stage, closed_part, depth_after, input_of, openers_after, output_of, print_of,
+  stage_after, text_of, waiting_after,
 }
 import ./audit { Audit }
 import ./container { Doubt, LineCode }
@@ -49,6 +49,10 @@ pub type Filter {
 
 // True if everything that's been written is what's right for the input so far.
 spec fn Filter.is_sound(self) -> Bool {
+  @is_in_step() and @audit.openers() == openers_after(@account)
+}
+
+spec fn Filter.is_in_step(self) -> Bool {
   if not @is_accounted_for() { return false }
   if @container.is_empty() {
     return @stage == stage_after(@account) and not account.ends_in_container(@account)
@@ -175,7 +179,7 @@ fn Filter.accept(edit self, take segment: Segment, warn: fn(Warning)) {
 
   // These come first, so that a container isn't written if what ends it is damage.
   step = step_for(@layout, @writer.depth(), @stage, not @container.is_empty(), segment)
-  is_counted_right = @check_counts(step, segment)
+  is_counted_right = @check_trailers(step, segment)
   if step is not :add_to_container { @settle_container(warn) }
   if not is_counted_right { warn(Warning { place: segment.place, concern: :miscounted }) }
 
@@ -221,14 +225,14 @@ spec fn passage_for(step: Step, segment: Segment) -> Passage {
   }
 }
 
-// Returns false if the segment is a trailer whose segment count is wrong, but shows no loss.
-fn Filter.check_counts(edit self, step: Step, segment: Segment) -> Bool {
+// Refuses a trailer that shows a loss. Returns false for any other whose segment count is wrong.
+fn Filter.check_trailers(edit self, step: Step, segment: Segment) -> Bool {
   is_right =
     step is not (:add_total(pattern) | :close_group(pattern)) or @audit.check(pattern, segment)
   match step {
-    :open_group => @audit.open_group(segment.place)
+    :open_group => @audit.open_group(segment)
     :open_container => @audit.open_container()
-    :close_group(_) => @audit.close_group()
+    :close_group(_) => @audit.close_group(@layout.groups[@writer.depth() - 1], segment)
     else => {}
   }
 
@@ -236,9 +240,10 @@ fn Filter.check_counts(edit self, step: Step, segment: Segment) -> Bool {
 }
 
 fn Filter.settle_container(edit self, warn: fn(Warning)) {
-  proved require @is_sound()
+  proved require @is_in_step()
   claim if succeeds {
     @is_accounted_for()
+      and openers_after(@account) == openers_after(old @account)
       and @has_rules_of(old self)
       and @container.is_empty()
       and input_of(@account) == input_of(old @account) + old @container

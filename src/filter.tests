@@ -122,7 +122,42 @@ test "damage that only a count shows is refused" {
 // All that's left of the second voyage is the end of another line's box, and the trailers.
 test "a loss that runs from one voyage into the next is refused" {
   input = "UNB+A'UNH+1'{ours}DGS+IMD+1'FTX+AAD+++GOLD'CNT+16:1'UNT+10+2'UNZ+2+B'"
-  expect output(input) fails Damage { reason: :lost, .. }
+  expect output(input) fails Damage { reason: :spliced("voyage"), .. }
+
+  // If the voyages have the same reference, it's the batch's count that shows the loss.
+  expect output(input.replace("UNH+1", "UNH+2")) fails Damage { reason: :lost, .. }
+}
+
+test "references are compared exactly, without their escapes, unless one is empty" {
+  (a, b, differ) = each(
+    ("7", "?7", false),
+    ("A?+B??", "?A?+B??", false),
+    ("7:A", "7:B", false),  // The pattern names only the first component.
+    ("7", "", false),
+    ("2", "02", true),
+    ("B1", "b1", true),
+    ("B1", "B1 ", true),
+    ("7", "??7", true),
+    ("A?:1", "A?:2", true),
+  )
+  (first, last) = each((a, b), (b, a))
+  box = "EQD+CN+1'NAD+CF+{each("MSK", "CMA")}'"
+  (group, input) = each(
+    ("batch", "UNB+++++{first}'UNG'UNH'{box}UNT+4'UNE+1'UNZ+1+{last}'"),
+    ("functional group", "UNB'UNG+++++{first}'UNH'{box}UNT+4'UNE+1+{last}'UNZ+1'"),
+    ("voyage", "UNB'UNG'UNH+{first}'{box}UNT+4+{last}'UNE+1'UNZ+1'"),
+  )
+  if differ {
+    expect filtered(input, coprar()) fails Damage { reason: :spliced("{group}"), .. }
+  } else {
+    expect filtered(input, coprar()).output.contains(box) == box.contains("MSK")
+  }
+}
+
+test "a reference's escapes are those of its own batch" {
+  input = "UNA>|,! ~UNB|A~UNH|{each("7", "!7")}~UNT|2|?7~UNZ|1|B~"
+  expect output(input) fails Damage { reason: :spliced("voyage"), .. }
+  expect output(input.replace("?", "!")) == ""
 }
 
 test "a segment with no place is refused" {

@@ -146,6 +146,21 @@ test "a loss that runs from one batch into the next is refused" with scenarios {
   })
 }
 
+test "a wrong reference is damage even in a voyage with nothing of ours" with scenarios {
+  with_tool(() => {
+    first = "{unb}UNH+1'LOC+147+1'EQD+CN+MSKU1+22G1'NAD+CA+MSK'UNT+5+1'"
+    input = "{first}UNH+2'{their_box}UNT+6+02'UNZ+2+B1'"
+    reference = `"reference": { "opens": "UNH+{reference}", "closes": "UNT++{reference}" }`
+    expect run_with(small_layout.replace(`"UNH",`, `"UNH", ` + reference + ","), input) == refusal(
+      1,
+      "segment 12 (line 1): the trailer's reference isn't the voyage's, so some of the input may be lost",
+    )
+
+    // A layout that has no reference compares none.
+    expect run_with(small_layout, input) == CommandResult { stdout: "{first}UNZ+1+B1'" }
+  })
+}
+
 test "a wrong command line, layout or file exits with 2" with scenarios {
   with_tool(() => {
     for arguments in [

@@ -2,7 +2,7 @@
 //
 // A pattern's codes decide which segments it matches. A pattern can also rewrite a segment, and
 // then it's a list of what may be written: a value that it doesn't mention is left out.
-import ./escape { escapes_next, marks_in, piece_of, pieces_join }
+import ./escape { escapes_next, marks_in, piece_of, pieces_join, unescaped }
 import ./segment { Delimiters, Position, Segment, is_alphanumeric, value_in }
 
 part proofs/pattern
@@ -112,6 +112,12 @@ pub fn Pattern.raw_value(self, name: Name, segment: Segment) -> [u8] {
   claim result == @value_of(name, segment)
 
   segment.raw_value(@position_of(name))
+}
+
+pub fn Pattern.value(self, name: Name, segment: Segment) -> List<u8> {
+  claim result == unescaped(@value_of(name, segment), segment.delimiters.release)
+
+  segment.value(@position_of(name))
 }
 
 pub fn Pattern.has_value(self, name: Name, segment: Segment) -> Bool {

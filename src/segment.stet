@@ -139,6 +139,23 @@ pub fn Segment.raw_value(self, position: Position) -> [u8] {
   piece(element, @delimiters.component, @delimiters.release, position.component)
 }
 
+// Returns a value with its escapes removed.
+pub fn Segment.value(self, position: Position) -> List<u8> {
+  claim result == unescaped(@value_at(position), @delimiters.release)
+
+  raw = @raw_value(position)
+  var value = List<u8>(), is_escaped = false
+  for at, byte in raw {
+    invariant is_escaped == escapes_next(raw[..at], @delimiters.release)
+    invariant value == unescaped(raw[..at], @delimiters.release)
+
+    is_escaped = not is_escaped and @delimiters.release == byte
+    if not is_escaped { value.push(byte) }
+  }
+
+  value
+}
+
 // True if a value is exactly `text`, once its escapes are removed.
 pub fn Segment.value_is(self, position: Position, text: [u8]) -> Bool {
   claim result == @says(position, text)
