@@ -161,6 +161,24 @@ test "a wrong reference is damage even in a voyage with nothing of ours" with sc
   })
 }
 
+test "input with no batch exits with 1, and leaves the last share alone" with scenarios {
+  with_tool(() => {
+    refused = refusal(1, "segment 1 (line 1): the input has no batch")
+    expect run_command("{for_msk} --out old", input: "") == refused
+    expect read_file("old") == "the last share"
+    expect run_command("{for_msk} --out new", input: "") == refused
+    expect read_file("new") is none
+    expect run_with(small_layout, " \n") == refused
+  })
+}
+
+test "a batch with nothing of ours gives an empty share" with scenarios {
+  with_tool(() => {
+    expect run_command("{for_msk} --out old", input: "{unb}UNZ+0+B1'") == CommandResult {}
+    expect read_file("old") == ""
+  })
+}
+
 test "a wrong command line, layout or file exits with 2" with scenarios {
   with_tool(() => {
     for arguments in [
