@@ -126,11 +126,13 @@ pub fn Filter.finish(edit self, warn: fn(Warning)) -> List<u8> {
   claim if succeeds { @input() == (old self).input() }
   claim if succeeds { @output() == (old self).output() + result }
 
-  // All of the input is accounted for, unless it's only white space, and every group is closed.
+  // All of the input is accounted for, and every group is closed. There was a batch, since a right
+  // account can begin with nothing else.
   claim if succeeds {
-    depth_after(@account) == 0
+    not @account.is_empty()
+      and depth_after(@account) == 0
       and @container.is_empty()
-      and every byte in bytes_of(@splitter.held) { byte.is_space() }
+      and bytes_of(@splitter.held).is_empty()
   }
 
   place = @splitter.held.place

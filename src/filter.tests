@@ -181,8 +181,8 @@ test "a segment with no place is refused" {
 }
 
 test "input that's cut off anywhere is refused" {
-  input = "UNA:+.? '" + batch(ours + theirs)
-  for size in 1..input.size { expect output(input[..size]) fails Damage { .. } }
+  input = each("", " \r\n\t", "\u{FEFF}\n") + "UNA:+.? '" + batch(ours + theirs)
+  for size in 0..input.size { expect filtered(input.bytes[..size]) fails Damage { .. } }
   expect output("UNB+A'UNH+7'{ours}") fails Damage { reason: :no_trailer("voyage"), .. }
 }
 
