@@ -1,8 +1,6 @@
 # Notes
 
 ## Open questions about the spec
-- **Is empty input complete?** Here it gives an empty share and exit code 0, so if the command that
-  feeds the filter fails before writing, `--out` is emptied. The alternative is to refuse it.
 - **Should a weight that no trailer needs stop the share?** Here a box of ours in pounds (LBR) is
   refused even if its voyage has no total weight, and a layout can't list pounds beside kilograms,
   since a unit's size is a whole number. The alternative is to refuse only when a total is written.
@@ -16,7 +14,7 @@
 4. Every trailer's counts and weight total match the segments that were written.
 5. A header is written only if something beneath it is, and then its trailer is too.
 6. Escaped delimiters inside values survive unchanged.
-7. A share of input that was cut short or refused never passes for a complete one.
+7. A share of input that was empty, cut short or refused never passes for a complete one.
 8. Nothing of a batch is written if a group in it closes with another's reference.
 
 ## Other rules

@@ -25,10 +25,10 @@ In the first example, MSK's box of tea comes through whole, and CMA's reefer cha
 A box is the line's only if it names an owner, every owner that it names is exactly one of the
 `--line` codes, and it repeats none of the layout's `once` segments.
 
-It exits with 0 if the share is complete, even if it's empty, with 1 if the input is damaged, and
-with 2 for a wrong option, layout or file. Nothing of a refused batch is printed, but earlier
-batches may have been, so **only the exit code says that a printed share is complete.** After a
-failure, a file named by `--out` is left as it was.
+It exits with 0 if the share is complete, even if it's empty, with 1 if the input is damaged or has
+no batch, and with 2 for a wrong option, layout or file. Nothing of a refused batch is printed, but
+earlier batches may have been, so **only the exit code says that a printed share is complete.** After
+a failure, a file named by `--out` is left as it was.
 
 Standard error has a warning for each box that names no owner, for each that names the line but isn't
 clearly its own, and for each segment count that's too low or unreadable. Those are for the

@@ -10,6 +10,7 @@ pub type Reason =
   | lost
   | bad_weight
   | unknown_unit
+  | empty(group: Text)
   | spliced(group: Text)
   | outside(group: Text)
   | misplaced(group: Text)
@@ -23,6 +24,7 @@ pub fn Reason.message(self) -> Text {
     :lost => "the trailer counts more than arrived, so some of the input may be lost"
     :bad_weight => "the weight is too large, or isn't a plain number of at most 6 decimal places"
     :unknown_unit => "the weight's unit isn't one of the layout's units"
+    :empty(group) => "the input has no {group}"
     :spliced(group) =>
       "the trailer's reference isn't the {group}'s, so some of the input may be lost"
     :outside(group) => "the segment is outside any {group}"

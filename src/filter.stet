@@ -136,7 +136,8 @@ pub fn Filter.finish(edit self, warn: fn(Warning)) -> List<u8> {
   }
 
   place = @splitter.held.place
-  share = if @splitter.finish() is some(last) { @advance(last, warn) } else { List<u8>() }
+  last = @splitter.finish() else fail Damage { place, reason: :empty(@layout.groups[0].name) }
+  share = @advance(last, warn)
   if @writer.depth() > 0 {
     fail Damage { place, reason: :no_trailer(@layout.groups[@writer.depth() - 1].name) }
   }

@@ -27,7 +27,7 @@ test "a voyage with nothing for us is left out, and so is such a batch" {
   empty = "UNH+1'BGM'{unstowed}CNT+16:1'UNT+8+1'"
   expect output("UNB+A'{empty}UNH+2'{ours}UNT+7+2'{empty}UNZ+3+B'")
     == "UNB+A'UNH+2'{ours}UNT+7+2'UNZ+1+B'"
-  expect output(each("UNA:+.? 'UNB+A'{empty}UNZ+1+B'", "UNB+A'UNZ+0+B'", "")) == ""
+  expect output(each("UNA:+.? 'UNB+A'{empty}UNZ+1+B'", "UNB+A'UNZ+0+B'")) == ""
 }
 
 test "a header's customers and remarks, and totals that can't be recomputed, are left out" {

@@ -230,15 +230,26 @@ fn Batch.share(self, plan: Plan) -> Text {
   if shown.is_empty() { "" } else { @print(batch_around(shown)) }
 }
 
+// A share is its own share only if it's well formed and its trailers are right. An empty one has no
+// batch, so it isn't valid input.
+fn expect_own_share(share: [u8], rules: Layout) {
+  if not share.is_empty() { expect filtered(share, rules).bytes == share }
+}
+
 fn compare_with_model(batches: [Batch], chunk_size: Int) {
   for plan in Plan.all {
     rules = plan.layout()
     input = batches.map(batch => batch.print(batch.rows(plan))).join("")
+    if batches.is_empty() {
+      expect filtered(input, rules, chunk_size) fails Damage { reason: :empty("batch"), .. }
+      continue
+    }
+
     result = filtered(input, rules, chunk_size)
     expect result.output == batches.map(batch => batch.share(plan)).join("")
     expect not result.output.contains("SECRET")
     expect result.warnings.all(warning => warning.concern is :unclear_owner(_))
-    expect filtered(result.output, rules).output == result.output
+    expect_own_share(result.bytes, rules)
   }
 }
 
@@ -315,11 +326,9 @@ fn lose_each_uncounted_segment(take batch: Batch, plan: Plan) {
     // Without that segment, a box that named two owners, or was a bundle, is plainly ours.
     if [plan.owner(), plan.once()].has(kind_of(rows[lost])) { continue }
     input = batch.print(rows[..lost] + rows[lost + 1..])
-    output = filtered(input, rules).output catch Damage { .. } { continue }
-    expect not output.contains("SECRET")
-
-    // A share is its own share only if it's well formed and its trailers are right.
-    expect filtered(output, rules).output == output
+    share = filtered(input, rules).bytes catch Damage { .. } { continue }
+    expect not share.contains("SECRET")
+    expect_own_share(share, rules)
   }
 }
 
@@ -463,7 +472,7 @@ fn Batch.kinds(self, rows: [Row]) -> List<Text> {
 fn expect_no_harm(input: [u8], rules: Layout, can_mislead: Bool) {
   share = filtered(input, rules).bytes catch Damage { .. } { return }
   expect can_mislead or not share.contains("SECRET")
-  expect filtered(share, rules).bytes == share
+  expect_own_share(share, rules)
 }
 
 test "a changed byte is refused, or gives away nothing" (batch: Batch, at: u16, byte: u8) {

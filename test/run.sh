@@ -14,11 +14,13 @@ if grep -E 'PHARMA|VACCINES|MACHINE|CMAU|TGHU' printed; then exit 1; fi
 cat printed | share --line MSK --out saved
 cmp printed saved
 
-# Input that stops early fails, and leaves the last share alone.
-code=0
-head -n 12 "$project/examples/stowage.edi" | share --line CMA --out saved || code=$?
-[ "$code" = 1 ]
-cmp printed saved
+# Input that stops early, or never starts, fails and leaves the last share alone.
+for lines in 12 0; do
+  code=0
+  head -n "$lines" "$project/examples/stowage.edi" | share --line CMA --out saved || code=$?
+  [ "$code" = 1 ]
+  cmp printed saved
+done
 
 # --out can't replace the messages, which hold every other line's data.
 refuses_to_overwrite() {
@@ -45,4 +47,6 @@ done
 # Another file on standard input is no reason to refuse, and a device holds no messages.
 share --line MSK --out saved < messages
 cmp printed saved
-share --line MSK --out /dev/null < /dev/null
+code=0
+share --line MSK --out /dev/null < /dev/null || code=$?
+[ "$code" = 1 ]  # It's refused only for being empty.
