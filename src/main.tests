@@ -179,6 +179,24 @@ test "a batch with nothing of ours gives an empty share" with scenarios {
   })
 }
 
+test "a box in pounds goes out as usual if no total needs its weight" with scenarios {
+  with_tool(() => {
+    first = "{unb}UNH+1'{our_box("LBR:40000")}"
+    second = "UNH+2'{our_box("KGM:20")}"
+    input = "{first}{their_box}UNT+10+1'{second}{their_box}CNT+7:520:KGM'UNT+11+2'UNZ+2+B1'"
+    expect run_with(small_layout, input)
+      == CommandResult { stdout: "{first}UNT+6+1'{second}CNT+7:20:KGM'UNT+7+2'UNZ+2+B1'" }
+  })
+}
+
+test "and it's refused, at its weight, if a total does" with scenarios {
+  with_tool(() => {
+    boxes = our_box("LBR:40000") + our_box("KGM:20")
+    expect run_with(small_layout, "{unb}UNH+1'{boxes}CNT+7:18164:KGM'UNT+11+1'UNZ+1+B1'")
+      == refusal(1, "segment 4 (line 1): the weight's unit isn't one of the layout's units")
+  })
+}
+
 test "a wrong command line, layout or file exits with 2" with scenarios {
   with_tool(() => {
     for arguments in [
