@@ -225,10 +225,16 @@ fn Batch.rows(self, plan: Plan) -> List<Row> {
   batch_around(@children(plan, voyage => voyage.whole(plan)))
 }
 
-fn Batch.share(self, plan: Plan) -> Text {
+fn Batch.shown_rows(self, plan: Plan) -> List<Row> {
   shown = @children(plan, voyage => voyage.share(plan))
-  if shown.is_empty() { "" } else { @print(batch_around(shown)) }
+  if shown.is_empty() { [] } else { batch_around(shown) }
 }
+
+fn Batch.print_share(self, rows: [Row]) -> Text {
+  if rows.is_empty() { "" } else { @print(rows) }
+}
+
+fn Batch.share(self, plan: Plan) -> Text { @print_share(@shown_rows(plan)) }
 
 // A share is its own share only if it's well formed and its trailers are right. An empty one has no
 // batch, so it isn't valid input.
@@ -292,6 +298,64 @@ fn random_crate(edit rng: random.Rng) -> Crate {
 test "the filter agrees with the model on busy voyages" (seed: u64) {
   var rng = random.new(seed)
   compare_with_model([busy_batch(edit rng), busy_batch(edit rng)], rng.below(100) + 1)
+}
+
+// The ways in which a weight can't be read.
+table Flaw  | unit: Str | amount: Str {
+  pounds    | "LBR"     | "40000"
+  no_unit   | ""        | "5"
+  no_number | "KGM"     | "HEAVY"
+  too_fine  | "KGM"     | "0.0000001"
+  too_heavy | "TNE"     | "999999999999"
+}
+
+fn differences(rows: [Row], others: [Row]) -> List<Int> {
+  var found = List<Int>()
+  for at, elements in rows {
+    if elements != others[at] { found.push(at) }
+  }
+
+  found
+}
+
+// Spoils the one weight in which the two batches differ. A total includes that weight exactly if
+// their shares differ in a trailer.
+fn spoil_weight(batch: Batch, other: Batch, plan: Plan, flaw: Flaw) {
+  spoiled: List<Text> = [flaw.unit, flaw.amount]
+  var rows = batch.rows(plan), shown = batch.shown_rows(plan)
+  weight = differences(rows, other.rows(plan))[0]
+  rows[weight][3] = spoiled
+  changed = differences(shown, other.shown_rows(plan))
+  if changed.any(at => shown[at][0][0] != "MEA") {
+    _ = filtered(batch.print(rows), plan.layout()) catch Damage(damage) {
+      expect damage.place.segment == weight + 1 and damage.reason is :bad_weight | :unknown_unit
+      return
+    }
+
+    panic("a total was written without one of its weights")
+  }
+
+  for at in changed { shown[at][3] = spoiled }
+  result = filtered(batch.print(rows), plan.layout())
+  expect result.output == batch.print_share(shown)
+  expect result.warnings == filtered(batch.print(batch.rows(plan)), plan.layout()).warnings
+}
+
+test "a weight that can't be read is refused exactly if a written total includes it" (
+  seed: u64,
+  plan: Plan,
+  flaw: Flaw,
+) {
+  var rng = random.new(seed)
+  batch = busy_batch(edit rng)
+  for v, voyage in batch.voyages {
+    for c, crate in voyage.crates {
+      if crate.weighings.is_empty() { continue }
+      var other = copy batch
+      other.voyages[v].crates[c].weighings[rng.below(crate.weighings.size)].tenths ^= 1
+      spoil_weight(batch, other, plan, flaw)
+    }
+  }
 }
 
 // A row's tag and first code, such as LOC/147.
