@@ -1,9 +1,6 @@
 # Notes
 
 ## Open questions about the spec
-- **Should a weight that no trailer needs stop the share?** Here a box of ours in pounds (LBR) is
-  refused even if its voyage has no total weight, and a layout can't list pounds beside kilograms,
-  since a unit's size is a whole number. The alternative is to refuse only when a total is written.
 - **Should a total keep the input's unit?** Here it's always in the layout's unit, so with the BAPLIE
   layout `CNT+7:9.5:TNE` becomes `CNT+7:9500`.
 
@@ -29,9 +26,12 @@
   sender whose `CNT+16` counts both is refused.
 - A slot counts as a container in the trailers. Its weight counts only if the slot shows it.
 - A total that the input doesn't have isn't added, and a recomputed number has no leading zeros.
-- A box with no weight segment weighs nothing. A weight that's written has to be an unsigned number
+- A box with no weight segment weighs nothing. A weight can be read if it's an unsigned number
   below about 9.2 trillion, with the batch's decimal mark and at most 6 places, in one of the
-  layout's units. Otherwise the input is refused. Weights that aren't written aren't read.
+  layout's units. Pounds aren't converted.
+- A weight that can't be read refuses the input only if a total that's written, at any depth, would
+  include it. The refusal points to the first such weight in that total. Otherwise its box goes out
+  as usual, with no warning.
 - A box that repeats its weight pattern, as for gross and tare, weighs their sum.
 - A segment that opens a child, closes the group or is a total is taken as that, even if `holds` or
   `header` matches it too.

@@ -60,6 +60,20 @@ test "a slot's weight counts only if it's written" {
   expect output(batch("{ours}{theirs.replace("700", "HEAVY")}CNT+7:0'")).contains("CNT+7:10'")
 }
 
+test "a refusal points to the first unreadable weight that its total includes" {
+  pounds = ours.replace("KGM", "LBR")
+  first = "UNB+A'UNH+1'{pounds}CNT+16:1'UNT+8+1'"
+  input = "{first}UNH+2'{ours}{ours.replace(":10", ":X")}{pounds}CNT+7:0'UNT+18+2'UNZ+2+B'"
+  expect output(input) fails Damage { place: Place { segment: 18, line: 1 }, reason: :bad_weight }
+
+  // Here only the batch has a total.
+  rules = baplie([(`UNZ+{children}+*`, `UNZ+{children}+*+{weight}`)])
+  expect filtered(input.replace("CNT+7:0", "CNT+8:0"), rules) fails Damage {
+    place: Place { segment: 5, line: 1 },
+    reason: :unknown_unit,
+  }
+}
+
 test "an advice holds for its own batch only" {
   advised = "UNA>|,! ~UNB|A~UNH|7~LOC|147|1~MEA|WT||KGM>1,5~NAD|CA|MSK~CNT|7>1,5~UNT|6|7~UNZ|1|B~"
   plain = "UNB+A'UNH+7'{ours}UNT+7+7'UNZ+1+B'"

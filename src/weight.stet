@@ -9,6 +9,26 @@ const scale = 1_000_000
 // This is wide enough that no input can make a total overflow, since each term fits in an Int.
 pub type Millionths = i128 where it >= 0
 
+// What some boxes weigh, or else what's wrong with the first weight that can't be read. That isn't
+// damage until a total needs it.
+pub type Reading = exact(Millionths) | unreadable(Damage)
+
+pub fn Reading.add(edit self, other: Reading) {
+  :exact(sum) = self else return
+  self = match other {
+    :exact(added) => :exact(sum + added)
+    :unreadable(_) => other
+  }
+}
+
+// Returns the weight for a total, or refuses the input.
+pub fn Reading.total(self) -> Millionths {
+  match self {
+    :exact(millionths) => millionths
+    :unreadable(damage) => fail damage
+  }
+}
+
 spec fn are_digits(text: [u8]) -> Bool {
   not text.is_empty() and every byte in text { '0' <= byte <= '9' }
 }
@@ -42,7 +62,7 @@ spec fn digit_at(digits: [u8], at: Int) -> Int {
 }
 
 // The weight that a container's segments state: the sum of those that fit the first way it uses.
-pub spec fn stated_by(rules: layout.Container, segments: [Segment]) -> Int {
+spec fn stated_by(rules: layout.Container, segments: [Segment]) -> Int {
   way = way_of(rules, segments) else return 0
   stated_as(way, rules.units, segments)
 }
@@ -76,26 +96,42 @@ spec fn is_readable(way: layout.Weight, units: Map<Text, layout.Factor>, segment
     and stated_in(way, units, segment) <= Int.max_value()
 }
 
+// True if the reading is the weight that the segments state, or points to one that can't be read.
+pub spec fn is_reading_of(reading: Reading, rules: layout.Container, segments: [Segment]) -> Bool {
+  opaque
+  match reading {
+    :exact(millionths) => millionths == stated_by(rules, segments)
+      and every segment in segments { not spoils(rules, segments, segment) }
+    :unreadable(damage) => any segment in segments {
+      spoils(rules, segments, segment) and segment.place == damage.place
+    }
+  }
+}
+
+// True if the segment gives one of the container's weights, and that can't be read.
+spec fn spoils(rules: layout.Container, segments: [Segment], segment: Segment) -> Bool {
+  way_of(rules, segments) is some(way)
+    and way.fits(segment)
+    and not is_readable(way, rules.units, segment)
+}
+
 // Returns the weight that these segments give a container. A box may state its weight in several
 // ways, such as declared and verified, so only the first of the layout's ways that it uses counts.
-pub fn of_container(rules: layout.Container, segments: [Segment]) -> Millionths {
-  claim if succeeds { result == stated_by(rules, segments) }
-  claim fails
-    == (way_of(rules, segments) is some(used) and any segment in segments {
-      used.fits(segment) and not is_readable(used, rules.units, segment)
-    })
+pub fn of_container(rules: layout.Container, segments: [Segment]) -> Reading {
+  claim is_reading_of(result, rules, segments)
 
   way = rules.weight.first_where(pattern => segments.any(segment => pattern.matches(segment)))
-    else return 0
+    else return :exact(0)
   prove identical(way_of(rules, segments), some(way))
   var total: Millionths = 0
   for at, segment in segments {
     invariant total == stated_as(way, rules.units, segments[..at])
 
-    if way.matches(segment) { total += of_segment(way, rules.units, segment) }
+    if not way.matches(segment) { continue }
+    total += of_segment(way, rules.units, segment) catch damage { return :unreadable(damage) }
   }
 
-  total
+  :exact(total)
 }
 
 fn of_segment(way: layout.Weight, units: Map<Text, layout.Factor>, segment: Segment) -> Int {

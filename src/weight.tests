@@ -1,7 +1,7 @@
 import ./helpers { baplie, split }
 
 fn weighed(text: Str, changes: [(Str, Str)] = []) -> Text {
-  format(of_container(baplie(changes).container, split(text)), '.')
+  format(of_container(baplie(changes).container, split(text)).total(), '.')
 }
 
 test "a box weighs what its weight segments say" {

@@ -3,18 +3,21 @@
 import ./layout
 import ./pattern { Name, Pattern }
 import ./segment { Segment }
-import ./weight { Millionths }
-import ./written { Entry, Role, are_headers, is_container, is_run, is_trailer, states, weight_of }
+import ./weight { Reading }
+import ./written {
+  Entry, Role, are_headers, is_container, is_run, is_trailer, is_unweighed, lacks_a_weight, states,
+  weight_of,
+}
 
 // What's been written of one group, starting with its opening segment.
-data Tally { segments: Int, children: Int = 0, containers: Int = 0, weight: Millionths = 0 }
+data Tally { segments: Int, children: Int = 0, containers: Int = 0, weight: Reading = :exact(0) }
 
 fn Tally.count(edit self, depth: Size, entry: Entry) {
   @segments += 1
   if entry.opens_at(depth + 1) { @children += 1 }
   if entry.role is :opens_container(_, added) {
     @containers += 1
-    @weight += added
+    @weight.add(added)
   }
 }
 
@@ -37,7 +40,12 @@ spec fn is_tally_of(tally: Tally, depth: Int, written: [Entry]) -> Bool {
     and group.count(entry => entry.opens_at(depth)) == 1
     and tally.children == group.count(entry => entry.opens_at(depth + 1))
     and tally.containers == group.count(entry => entry.role is :opens_container(_, _))
-    and tally.weight == group.sum(entry => weight_of(entry))
+    and match tally.weight {
+      :exact(total) => total == group.sum(entry => weight_of(entry))
+        and not group.any(entry => is_unweighed(entry))
+      :unreadable(_) =>
+        group.any(entry => entry.role is :opens_container(_, added) and added == tally.weight)
+    }
 }
 
 pub fn Writer.new() -> Writer {
@@ -88,16 +96,14 @@ pub fn Writer.add_to_header(edit self, take segment: Segment) {
 // written of it, so a total tells nothing about what was left out.
 pub fn Writer.add_container(edit self, rules: layout.Container, take segments: List<Segment>) {
   claim if (old segments).is_empty() { @ready == old @ready and @waiting == old @waiting }
-  claim if succeeds and not (old segments).is_empty() { @waiting.is_empty() }
+  claim if not (old segments).is_empty() { @waiting.is_empty() }
   claim @continues(old self) and @depth() == (old self).depth()
-  claim if succeeds {
-    is_container(@added_since(old self), old @waiting, @depth(), rules, old segments)
-  }
+  claim is_container(@added_since(old self), old @waiting, @depth(), rules, old segments)
 
   if segments.is_empty() { return }
-  millionths = weight.of_container(rules, segments)
+  reading = weight.of_container(rules, segments)
   @begin_groups()
-  @write_run(segments, :opens_container(@begun.size, millionths))
+  @write_run(segments, :opens_container(@begun.size, reading))
 }
 
 fn Writer.begin_groups(edit self) {
@@ -131,7 +137,8 @@ fn Writer.write_run(edit self, take segments: List<Segment>, role: Role) {
 // Recomputes one of the innermost group's totals, unless nothing in that group survived.
 pub fn Writer.add_total(edit self, pattern: Pattern, source: Segment) {
   proved require source.is_whole()
-  claim wrote_trailer_if_begun(old self, self, pattern, source)
+  claim fails == (old self).cannot_total(pattern)
+  claim if succeeds { wrote_trailer_if_begun(old self, self, pattern, source) }
   claim @waiting == old @waiting and @depth() == (old self).depth()
 
   if @waiting.is_empty() { @write_trailer(pattern, source) }
@@ -140,13 +147,20 @@ pub fn Writer.add_total(edit self, pattern: Pattern, source: Segment) {
 // Closes the innermost group, or forgets it if nothing in it survived.
 pub fn Writer.close_group(edit self, pattern: Pattern, source: Segment) {
   proved require source.is_whole()
-  claim wrote_trailer_if_begun(old self, self, pattern, source)
+  claim fails == (old self).cannot_total(pattern)
+  claim if succeeds { wrote_trailer_if_begun(old self, self, pattern, source) }
   claim @waiting == (old @waiting)[..max((old @waiting).size - 1, 0)]
-  claim @depth() == (old self).depth() - 1
+  claim if succeeds { @depth() == (old self).depth() - 1 }
 
   if @waiting.pop() is not none { return }
   @write_trailer(pattern, source)
   _ = @begun.pop()
+}
+
+// True if this trailer would be written, with a total that includes a weight that can't be read.
+// That's the only reason for which the writer refuses anything.
+spec fn Writer.cannot_total(self, pattern: Pattern) -> Bool {
+  @waiting.is_empty() and lacks_a_weight(pattern, @taken + @ready, @begun.size - 1)
 }
 
 spec fn wrote_trailer_if_begun(
@@ -166,7 +180,8 @@ spec fn wrote_trailer_if_begun(
 
 fn Writer.write_trailer(edit self, pattern: Pattern, source: Segment) {
   proved require source.is_whole() and @waiting.is_empty()
-  claim wrote_trailer_if_begun(old self, self, pattern, source)
+  claim fails == (old self).cannot_total(pattern)
+  claim if succeeds { wrote_trailer_if_begun(old self, self, pattern, source) }
   claim @waiting == old @waiting and @begun.size == old @begun.size and @begun.size > 0
 
   tally = @begun.last() else panic("a trailer comes inside a group")
@@ -184,14 +199,21 @@ proof fn tally_starts_at_latest_opener(tally: Tally, depth: Int, written: [Entry
 fn trailer(pattern: Pattern, source: Segment, tally: Tally) -> Segment {
   proved require source.is_whole() and tally.segments >= 0
   proved require tally.children >= 0 and tally.containers >= 0
-  claim pattern.is_rewrite(result, source)
-  claim states(result, pattern, tally.segments + 1, tally.children, tally.containers, tally.weight)
+  spec millionths = if tally.weight is :exact(total) { total } else { 0 }
+  claim fails == (pattern.part_named(:weight) is not none and tally.weight is :unreadable(_))
+  claim if succeeds {
+    pattern.is_rewrite(result, source)
+      and states(result, pattern, tally.segments + 1, tally.children, tally.containers, millionths)
+  }
 
   var totals = Map<Name, Text>()
   totals[:segments] = "{tally.segments + 1}"  // A trailer counts itself.
   totals[:children] = "{tally.children}"
   totals[:containers] = "{tally.containers}"
-  totals[:weight] = weight.format(tally.weight, source.delimiters.decimal)
+  if pattern.has_name(:weight) {
+    totals[:weight] = weight.format(tally.weight.total(), source.delimiters.decimal)
+  }
+
   prove every _, text in totals { source.delimiters.is_one_value(text.bytes) } by {
     segment.plain_text_is_one_value(source.delimiters, text.bytes)
   }

@@ -3,11 +3,11 @@
 import ./layout
 import ./pattern { Pattern }
 import ./segment { Segment }
-import ./weight { Millionths }
+import ./weight { Reading }
 
 // A written segment, and what it adds to the totals. The outermost group's depth is 0.
 pub data Entry { segment: Segment, role: Role }
-pub type Role = plain | opens_group(depth: Size) | opens_container(depth: Size, weight: Millionths)
+pub type Role = plain | opens_group(depth: Size) | opens_container(depth: Size, weight: Reading)
 
 pub fn Entry.opens_at(self, depth: Int) -> Bool {
   // The tallies and the claims about them both use this, so a slip here would change them alike.
@@ -22,7 +22,16 @@ pub fn Entry.opens_at(self, depth: Int) -> Bool {
 }
 
 pub spec fn weight_of(entry: Entry) -> Int {
-  if entry.role is :opens_container(_, added) { added } else { 0 }
+  if entry.role is :opens_container(_, :exact(added)) { added } else { 0 }
+}
+
+pub spec fn is_unweighed(entry: Entry) -> Bool { entry.role is :opens_container(_, :unreadable(_)) }
+
+// True if the pattern totals the weights since the latest group at `depth` opened, and one of those
+// can't be read.
+pub spec fn lacks_a_weight(pattern: Pattern, earlier: [Entry], depth: Int) -> Bool {
+  start = earlier.find_last_where(entry => entry.opens_at(depth)) else return false
+  pattern.part_named(:weight) is not none and earlier[start..].any(entry => is_unweighed(entry))
 }
 
 // True if the entries are these segments, whole and in order, and only the first opens anything.
@@ -60,7 +69,7 @@ pub spec fn is_container(
     and is_run(entries[start..], segments)
     and entries[start].role is :opens_container(own, added)
     and own == depth
-    and added == weight.stated_by(rules, segments)
+    and weight.is_reading_of(added, rules, segments)
 }
 
 pub proof fn container_adds_nothing(
@@ -108,6 +117,7 @@ pub spec fn is_trailer(
     and entries[0].role is :plain
     and group[0].role is :opens_group(_)
     and pattern.is_rewrite(entries[0].segment, source)
+    and not lacks_a_weight(pattern, earlier, depth)
     and states(
       entries[0].segment,
       pattern,
