@@ -74,6 +74,11 @@ test "a refusal points to the first unreadable weight that its total includes" {
   }
 }
 
+test "a total that came in tonnes says that it's now in kilograms" {
+  expect output(batch("{ours.replace("KGM:10", "TNE:9.5")}CNT+7:9.5:TNE'"))
+    .contains("CNT+7:9500:KGM'")
+}
+
 test "an advice holds for its own batch only" {
   advised = "UNA>|,! ~UNB|A~UNH|7~LOC|147|1~MEA|WT||KGM>1,5~NAD|CA|MSK~CNT|7>1,5~UNT|6|7~UNZ|1|B~"
   plain = "UNB+A'UNH+7'{ours}UNT+7+7'UNZ+1+B'"
