@@ -34,7 +34,9 @@ type Labels = Int where 0 <= it <= 2
 
 data Crate { owners: Owners, is_stowed: Bool, labels: Labels, weighings: Weighings, words: Marks }
 type Crates = List<Crate> where it.size <= 5
-data Voyage { crates: Crates, has_totals: Bool, starts_group: Bool }
+
+// `unit` is the one that its total weight names, if any.
+data Voyage { crates: Crates, has_totals: Bool, starts_group: Bool, unit: Unit? = :kilogram }
 type Voyages = List<Voyage> where it.size <= 3
 data Batch { voyages: Voyages, has_advice: Bool, has_line_breaks: Bool }
 type Batches = List<Batch> where it.size <= 3
@@ -180,21 +182,26 @@ fn Crate.share(self, plan: Plan) -> Part {
   Part { rows, boxes: 1, tenths: total_of(shown) }
 }
 
-fn Voyage.around(self, plan: Plan, body: Part) -> Part {
+fn weight_total(tenths: Int, unit: Unit?) -> Row {
+  named = unit else return row("CNT/7,{decimal(tenths)}")
+  row("CNT/7,{decimal(tenths / named.kilograms)},{named.code}")
+}
+
+fn Voyage.around(self, plan: Plan, body: Part, unit: Unit?) -> Part {
   var rows: List<Row> = [row("UNH", "V'+|"), row("BGM//PLAN")] + body.rows
   if @has_totals { rows.push(row("CNT/16,{body.boxes}")) }
-  if @has_totals and plan is not :load_list { rows.push(row("CNT/7,{decimal(body.tenths)},KGM")) }
+  if @has_totals and plan is not :load_list { rows.push(weight_total(body.tenths, unit)) }
   Part { ..body, rows: rows + [row("UNT/{rows.size + 1}", "V'+|")] }
 }
 
 fn Voyage.whole(self, plan: Plan) -> Part {
   remark = Part { rows: [row("FTX/AAI///SECRET")] }
-  @around(plan, joined([remark] + @crates.map(crate => crate.whole(plan))))
+  @around(plan, joined([remark] + @crates.map(crate => crate.whole(plan))), @unit)
 }
 
 fn Voyage.share(self, plan: Plan) -> Part {
   body = joined(@crates.map(crate => crate.share(plan)))
-  if body.boxes == 0 { Part {} } else { @around(plan, body) }
+  if body.boxes == 0 { Part {} } else { @around(plan, body, @unit.map(_ => Unit.kilogram)) }
 }
 
 fn group_around(plan: Plan, voyages: [Part]) -> Part {
@@ -269,7 +276,12 @@ fn busy_batch(edit rng: random.Rng) -> Batch {
   for _ in 0..3 {
     var crates = List<Crate>()
     for _ in 0..rng.below(6) { crates.push(random_crate(edit rng)) }
-    voyages.push(Voyage { crates, has_totals: rng.below(4) > 0, starts_group: rng.below(2) == 0 })
+    voyages.push(Voyage {
+      crates,
+      has_totals: rng.below(4) > 0,
+      starts_group: rng.below(2) == 0,
+      unit: Unit.all.get(rng.below(Unit.all.size + 1)),
+    })
   }
 
   Batch { voyages, has_advice: rng.below(2) == 0, has_line_breaks: rng.below(2) == 0 }
