@@ -1,8 +1,10 @@
 # Notes
 
 ## Open questions about the spec
-- **Should a total keep the input's unit?** Here it's always in the layout's unit, so with the BAPLIE
-  layout `CNT+7:9.5:TNE` becomes `CNT+7:9500`.
+- **Should a layout be refused if it mislabels a total?** A total is always in the unit of size 1.
+  `{unit}` names that, but `CNT+7:{weight}:TNE` or `CNT+7:{weight}:*` can put TNE beside kilograms,
+  against rule 9. Here such a layout is accepted, as it was before, since nothing says that the code
+  or the `*` is a unit. The supplied layouts have none.
 
 ## Rules that must always hold
 1. Another line's customers and cargo descriptions never appear in my share.
@@ -13,6 +15,8 @@
 6. Escaped delimiters inside values survive unchanged.
 7. A share of input that was empty, cut short or refused never passes for a complete one.
 8. Nothing of a batch is written if a group in it closes with another's reference.
+9. Every total that's written is the exact sum of the weights written under it, in the unit that it
+   names.
 
 ## Other rules
 - A slot counts as surviving, so a line gets a voyage on which it has no boxes, with every box as a

@@ -58,7 +58,7 @@ something that the layout allows at that point, or the input is refused.
 | `name` | What error messages call it. |
 | `opens` | Its first segment. |
 | `header`, `omit_from_header` | Optional: segments before its first child, to keep or else to leave out. |
-| `totals` | Optional: segments after its last child, rewritten with `{children}` (the groups or containers directly in it), `{containers}` or `{weight}`. |
+| `totals` | Optional: segments after its last child, rewritten with `{children}` (the groups or containers directly in it), `{containers}` or `{weight}`. One with `{weight}` may have `{unit}`, once. That becomes the name of the unit of size 1 if the input has any value there, and is otherwise left empty. |
 | `omit_from_totals` | Optional: other segments after its last child, to leave out. |
 | `closes` | Its last segment, rewritten in the same way. It can also have `{segments}`, which counts from `opens` to `closes`, both included. |
 | `reference` | Optional: where its first and last segments give its reference, as in `{"opens": "UNH+{reference}", "closes": "UNT++{reference}"}`. Each has `{reference}` once, no other name, and the same codes as the group's own pattern. |
@@ -69,7 +69,7 @@ something that the layout allows at that point, or the input is refused.
 | `once` | Optional: segments that a box has at most once. A repeat means that two boxes have run together. |
 | `owner` | Segments that name its owner, at `{line}`. |
 | `weight` | Optional: segments that give its `{weight}`, and perhaps a `{unit}`. Only the first of these patterns that a box uses is counted. |
-| `units` | Each unit's size, as a whole number of the totals' unit. |
+| `units` | Each unit's size, as a whole number of the totals' unit. If a trailer has `{unit}`, exactly one has size 1, and its name is letters and digits. |
 | `slot` | Optional: another line's box that has a `position` is rewritten by the patterns in `keeps`, the first of which is for its opening segment. Other such boxes are dropped. |
 
 ## What's proved, and what's tested

@@ -11,7 +11,7 @@
       "opens": "UNH",
       "header": ["BGM", "DTM", "TDT", "LOC+5", "LOC+61", "RFF+VON"],
       "omit_from_header": ["FTX", "NAD", "CTA", "COM", "RFF", "LOC"],
-      "totals": ["CNT+16:{containers}", "CNT+7:{weight}:KGM", "CNT+7:{weight}"],
+      "totals": ["CNT+16:{containers}", "CNT+7:{weight}:{unit}"],
       "omit_from_totals": ["CNT"],
       "closes": "UNT+{segments}+*",
       "reference": { "opens": "UNH+{reference}", "closes": "UNT++{reference}" }

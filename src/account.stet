@@ -45,15 +45,28 @@ pub spec fn is_written_right(
     :opener(_) | :header(_) | :omitted_header(_) | :omitted_total(_) => item.output.is_empty()
     :total(source) => layout.groups.get(depth - 1) is some(group)
       and first_fit(group.totals, source) is some(total)
-      and ends_group(earlier, item.output, total, source)
+      and ends_group(layout, earlier, item.output, total, source)
     :closer(source) => layout.groups.get(depth - 1) is some(group)
-      and ends_group(earlier, item.output, group.closes, source)
+      and ends_group(layout, earlier, item.output, group.closes, source)
   }
 }
 
-spec fn ends_group(earlier: [Item], output: [Entry], pattern: Pattern, source: Segment) -> Bool {
+spec fn ends_group(
+  layout: Layout,
+  earlier: [Item],
+  output: [Entry],
+  pattern: Pattern,
+  source: Segment,
+) -> Bool {
   if not waiting_after(earlier).is_empty() { return output.is_empty() }
-  is_trailer(output, pattern, source, output_of(earlier), depth_after(earlier) - 1)
+  is_trailer(
+    output,
+    layout.container,
+    pattern,
+    source,
+    output_of(earlier),
+    depth_after(earlier) - 1,
+  )
 }
 
 // True if the layout has a place for the passage at this point. No part of a container can pass for

@@ -202,10 +202,10 @@ fn Filter.accept(edit self, take segment: Segment, warn: fn(Warning)) {
       return
     }
     :add_to_header => @writer.add_to_header(segment)
-    :add_total(total) => @writer.add_total(total, segment)
+    :add_total(total) => @writer.add_total(@layout.container, total, segment)
     :omit_from_header | :omit_from_totals => {}
     :close_group(closer) => {
-      @writer.close_group(closer, segment)
+      @writer.close_group(@layout.container, closer, segment)
       if @writer.depth() == 0 { @splitter.expect_batch(@layout.delimiters) }
     }
   }

@@ -79,6 +79,14 @@ test "a total that came in tonnes says that it's now in kilograms" {
     .contains("CNT+7:9500:KGM'")
 }
 
+test "any trailer names the layout's unit where the input has any value, and else none" {
+  rules =
+    baplie([(`"KGM": 1`, `"KGM": 10, "Hg1": 1`), (`UNZ+{children}+*`, `UNZ+{unit}+*+{weight}`)])
+  (given, unit) = each(("KGM", "Hg1"), ("LBR", "Hg1"), ("?+", "Hg1"), (" ", "Hg1"), ("", ""))
+  expect filtered("UNB+A'UNH+7'{ours}UNT+7+7'UNZ+{given}+B'", rules).output
+    .ends_with("UNZ+{unit}+B+100'")
+}
+
 test "an advice holds for its own batch only" {
   advised = "UNA>|,! ~UNB|A~UNH|7~LOC|147|1~MEA|WT||KGM>1,5~NAD|CA|MSK~CNT|7>1,5~UNT|6|7~UNZ|1|B~"
   plain = "UNB+A'UNH+7'{ours}UNT+7+7'UNZ+1+B'"

@@ -2,7 +2,7 @@
 // README.md describes each field.
 import json { Json }
 import ./pattern { Name, Pattern }
-import ./segment { Delimiters }
+import ./segment { Delimiters, is_alphanumeric }
 
 // A pattern that picks out whole segments. A * would suggest that it trims them, so it has none.
 pub type Selector = Pattern
@@ -10,11 +10,15 @@ pub type Selector = Pattern
 
 pub type Total = Pattern
   where not it.names().is_empty() and it.names().all(name => is_total(name)),
-    `must have {children}, {containers} or {weight}, and no other name`
+    `must have {children}, {containers} or {weight}, and no other name but {unit}`,
+    is_unit_in_place(it),
+    `can have {unit} only once, and only with {weight}`
 
 pub type Closer = Pattern
   where it.names().all(name => is_total(name) or name is :segments),
-    `can have no names but {segments}, {children}, {containers} and {weight}`
+    `can have no names but {segments}, {children}, {containers}, {weight} and {unit}`,
+    is_unit_in_place(it),
+    `can have {unit} only once, and only with {weight}`
 
 pub type Owner = Pattern where it.names() == [Name.line], `must have {line}, and no other name`
 pub type Owners = List<Owner> where not it.is_empty(), "can't be empty"
@@ -32,7 +36,11 @@ pub type Reference = Pattern
 pub type Reduction = Pattern where it.names().is_empty(), "can have only codes and *"
 pub type Factor = Int where it >= 1
 
-fn is_total(name: Name) -> Bool { name is :children | :containers | :weight }
+fn is_total(name: Name) -> Bool { name is :children | :containers | :weight | :unit }
+
+fn is_unit_in_place(trailer: Pattern) -> Bool {
+  trailer.names().count(name => name is :unit) <= if trailer.has_name(:weight) { 1 } else { 0 }
+}
 
 // Where a group's first and last segments give its reference.
 pub data References { opens: Reference, closes: Reference }
@@ -74,6 +82,20 @@ pub data Container {
 
 fn begins_with(keeps: [Reduction], opens: Pattern) -> Bool {
   keeps.first() is some(first) and first.has_codes_of(opens)
+}
+
+// The unit that totals are in, if there's exactly one, and its name can be written without escapes.
+pub fn Container.total_unit(self) -> Text? {
+  claim if result is some(name) {
+    @units.get(name) == 1 and every byte in name.bytes { is_alphanumeric(byte) }
+  }
+
+  [name] = @units.keys().filter(unit => @units.get(unit) == 1) else return none
+  if name.is_empty() or not name.bytes.all(byte => byte.is_letter() or byte.is_digit()) {
+    return none
+  }
+
+  name
 }
 
 // The groups are listed from the outermost, and the last one holds the containers.
@@ -120,13 +142,19 @@ pub fn parse(bytes: [u8]) -> Layout {
     fail Invalid { message: "omit_from_totals has an entry that the last container would hold" }
   }
 
-  if container.weight.is_empty() and groups.any(group => group.totals_weight()) {
+  if container.weight.is_empty() and groups.any(group => group.has_in_trailer(:weight)) {
     fail Invalid { message: `a trailer has {weight}, but the container has no weight` }
+  }
+
+  if container.total_unit() is none and groups.any(group => group.has_in_trailer(:unit)) {
+    fail Invalid {
+      message: `a trailer has {unit}, so exactly one unit must have size 1, named by letters and digits`,
+    }
   }
 
   Layout { delimiters, groups, container }
 }
 
-fn Group.totals_weight(self) -> Bool {
-  @closes.names().has(:weight) or @totals.any(total => total.names().has(:weight))
+fn Group.has_in_trailer(self, name: Name) -> Bool {
+  @closes.names().has(name) or @totals.any(total => total.names().has(name))
 }

@@ -68,6 +68,29 @@ test "a reference needs all of its segments' codes, and is named nowhere else" {
   expect complaint(`UNT+{segments}+*`, `UNT+{segments}+{reference}`).contains("no names but")
 }
 
+test "a trailer has a unit only once, and only with a weight" {
+  (from, to) = each(
+    (`{weight}:{unit}`, `{weight}:{unit}:{unit}`),
+    (`{weight}:{unit}`, `{unit}`),
+    (`{containers}`, `{containers}:{unit}`),
+    (`UNT+{segments}`, `UNT+{segments}:{unit}`),
+    (`UNT+{segments}`, `UNT+{weight}:{unit}:{unit}`),
+  )
+  expect complaint(from, to).ends_with(`can have {unit} only once, and only with {weight}`)
+}
+
+test "a trailer's unit needs exactly one unit of size 1, named by letters and digits" {
+  units = each(`"KGM": 2`, `"KGM": 1, "KG": 1`, `"KGM": 1, "K+G": 1`, `"K+G": 1`, `"É": 1`, `"": 1`)
+  changes: List<(Str, Str)> = [(`"KGM": 1`, units), (`{weight}:{unit}`, `{weight}`)]
+  _ = baplie(changes)  // No trailer has a unit here, so any will do.
+
+  trailer = each(`CNT+7:{weight}`, `UNZ+{children}+*`)
+  with_unit = trailer + if trailer.contains("UNZ") { `+{weight}:{unit}` } else { `:{unit}` }
+  expect baplie(changes + [(trailer, with_unit)]) fails Invalid {
+    message: `a trailer has {unit}, so exactly one unit must have size 1, named by letters and digits`,
+  }
+}
+
 test "a layout that contradicts itself is refused" {
   expect complaint(`"RFF+VON"`, `"RFF"`).ends_with("that header would keep")
   expect complaint(`["CNT"]`, `["CNT", "FTX+AAI"]`).ends_with("that the last container would hold")

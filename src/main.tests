@@ -197,6 +197,16 @@ test "and it's refused, at its weight, if a total does" with scenarios {
   })
 }
 
+test "a total names its unit only if the input's did" with scenarios {
+  with_tool(() => {
+    first = "UNB+X'UNH+?7'{our_box("TNE:9.5")}"
+    second = "UNH+8'{our_box("KGM:20")}CNT+7:20'UNT+7'UNZ+2+B1'"
+    input = "{first}{their_box}CNT+7:10:TNE'UNT+11+7'{second}"
+    expect run_with(small_layout.replace(":KGM", `:{unit}`), input)
+      == CommandResult { stdout: "{first}CNT+7:9500:KGM'UNT+7+7'{second}" }
+  })
+}
+
 test "a wrong command line, layout or file exits with 2" with scenarios {
   with_tool(() => {
     for arguments in [

@@ -59,7 +59,7 @@ fn Plan.layout(self) -> Layout {
   batch_end = `"UNZ++{reference}" }`
   group = `}, { "name": "group", "opens": "UNG", `
     + `"reference": { "opens": "UNG+++++{reference}", "closes": "UNE++{reference}" }, `
-    + `"closes": "UNE+{children}+*+{segments}:{containers}:{weight}"`
+    + `"closes": "UNE+{children}+*+{segments}:{containers}:{weight}:{unit}"`
   match self {
     :stowage => baplie()
     :only_own_boxes => baplie([(slot, "null")])
@@ -206,7 +206,7 @@ fn Voyage.share(self, plan: Plan) -> Part {
 
 fn group_around(plan: Plan, voyages: [Part]) -> Part {
   body = joined(voyages)
-  totals = "/{body.rows.size + 2},{body.boxes},{decimal(body.tenths)}"
+  totals = "/{body.rows.size + 2},{body.boxes},{decimal(body.tenths)},KGM"
   closer = row("UNE/{voyages.size}/G" + if plan is :load_list { "" } else { totals })
   Part { ..body, rows: [row("UNG/G////G")] + body.rows + [closer] }
 }

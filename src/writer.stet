@@ -5,8 +5,8 @@ import ./pattern { Name, Pattern }
 import ./segment { Segment }
 import ./weight { Reading }
 import ./written {
-  Entry, Role, are_headers, is_container, is_run, is_trailer, is_unweighed, lacks_a_weight, states,
-  weight_of,
+  Entry, Role, are_headers, is_container, is_run, is_trailer, is_unweighed, lacks_a_weight,
+  names_its_unit, states, weight_of,
 }
 
 // What's been written of one group, starting with its opening segment.
@@ -135,25 +135,31 @@ fn Writer.write_run(edit self, take segments: List<Segment>, role: Role) {
 }
 
 // Recomputes one of the innermost group's totals, unless nothing in that group survived.
-pub fn Writer.add_total(edit self, pattern: Pattern, source: Segment) {
+pub fn Writer.add_total(edit self, rules: layout.Container, pattern: Pattern, source: Segment) {
   proved require source.is_whole()
   claim fails == (old self).cannot_total(pattern)
-  claim if succeeds { wrote_trailer_if_begun(old self, self, pattern, source) }
+  claim if succeeds {
+    wrote_trailer_if_begun(old self, self, rules, pattern, source)
+  }
+
   claim @waiting == old @waiting and @depth() == (old self).depth()
 
-  if @waiting.is_empty() { @write_trailer(pattern, source) }
+  if @waiting.is_empty() { @write_trailer(rules, pattern, source) }
 }
 
 // Closes the innermost group, or forgets it if nothing in it survived.
-pub fn Writer.close_group(edit self, pattern: Pattern, source: Segment) {
+pub fn Writer.close_group(edit self, rules: layout.Container, pattern: Pattern, source: Segment) {
   proved require source.is_whole()
   claim fails == (old self).cannot_total(pattern)
-  claim if succeeds { wrote_trailer_if_begun(old self, self, pattern, source) }
+  claim if succeeds {
+    wrote_trailer_if_begun(old self, self, rules, pattern, source)
+  }
+
   claim @waiting == (old @waiting)[..max((old @waiting).size - 1, 0)]
   claim if succeeds { @depth() == (old self).depth() - 1 }
 
   if @waiting.pop() is not none { return }
-  @write_trailer(pattern, source)
+  @write_trailer(rules, pattern, source)
   _ = @begun.pop()
 }
 
@@ -166,27 +172,31 @@ spec fn Writer.cannot_total(self, pattern: Pattern) -> Bool {
 spec fn wrote_trailer_if_begun(
   before: Writer,
   after: Writer,
+  rules: layout.Container,
   pattern: Pattern,
   source: Segment,
 ) -> Bool {
   added = after.added_since(before)
   after.continues(before)
     and if before.waiting.is_empty() {
-      is_trailer(added, pattern, source, before.taken + before.ready, before.begun.size - 1)
+      is_trailer(added, rules, pattern, source, before.taken + before.ready, before.begun.size - 1)
     } else {
       added.is_empty()
     }
 }
 
-fn Writer.write_trailer(edit self, pattern: Pattern, source: Segment) {
+fn Writer.write_trailer(edit self, rules: layout.Container, pattern: Pattern, source: Segment) {
   proved require source.is_whole() and @waiting.is_empty()
   claim fails == (old self).cannot_total(pattern)
-  claim if succeeds { wrote_trailer_if_begun(old self, self, pattern, source) }
+  claim if succeeds {
+    wrote_trailer_if_begun(old self, self, rules, pattern, source)
+  }
+
   claim @waiting == old @waiting and @begun.size == old @begun.size and @begun.size > 0
 
   tally = @begun.last() else panic("a trailer comes inside a group")
   proof tally_starts_at_latest_opener(tally, @begun.size - 1, @taken + @ready)
-  @write(trailer(pattern, source, tally), :plain)
+  @write(trailer(rules, pattern, source, tally), :plain)
 }
 
 proof fn tally_starts_at_latest_opener(tally: Tally, depth: Int, written: [Entry]) {
@@ -196,13 +206,14 @@ proof fn tally_starts_at_latest_opener(tally: Tally, depth: Int, written: [Entry
     and start == written.size - tally.segments
 }
 
-fn trailer(pattern: Pattern, source: Segment, tally: Tally) -> Segment {
+fn trailer(rules: layout.Container, pattern: Pattern, source: Segment, tally: Tally) -> Segment {
   proved require source.is_whole() and tally.segments >= 0
   proved require tally.children >= 0 and tally.containers >= 0
   spec millionths = if tally.weight is :exact(total) { total } else { 0 }
   claim fails == (pattern.part_named(:weight) is not none and tally.weight is :unreadable(_))
   claim if succeeds {
     pattern.is_rewrite(result, source)
+      and names_its_unit(result, rules, pattern, source)
       and states(result, pattern, tally.segments + 1, tally.children, tally.containers, millionths)
   }
 
@@ -212,6 +223,11 @@ fn trailer(pattern: Pattern, source: Segment, tally: Tally) -> Segment {
   totals[:containers] = "{tally.containers}"
   if pattern.has_name(:weight) {
     totals[:weight] = weight.format(tally.weight.total(), source.delimiters.decimal)
+  }
+
+  if pattern.has_name(:unit) {
+    unit = rules.total_unit() else panic("the layout's units were checked")
+    totals[:unit] = if pattern.has_value(:unit, source) { unit } else { "" }
   }
 
   prove every _, text in totals { source.delimiters.is_one_value(text.bytes) } by {

@@ -1,19 +1,21 @@
 import ./helpers { baplie, split }
 
+fn box_rules() -> layout.Container {
+  baplie([(`MEA+WT++{unit}:{weight}`, `BOX+{weight}`)]).container
+}
+
 fn Writer.open(edit self, text: Str) { @open_group(helpers.segment(text)) }
 
-fn Writer.box(edit self, text: Str) {
-  @add_container(baplie([(`MEA+WT++{unit}:{weight}`, `BOX+{weight}`)]).container, split(text))
-}
+fn Writer.box(edit self, text: Str) { @add_container(box_rules(), split(text)) }
 
 // The trailer's values are its segments, children, containers and weight.
 fn Writer.close(edit self) {
   closer = helpers.pattern(`END+{segments}+{children}+{containers}+{weight}`)
-  @close_group(closer, helpers.segment("END+9+9+9+9'"))
+  @close_group(box_rules(), closer, helpers.segment("END+9+9+9+9'"))
 }
 
 fn Writer.total(edit self) {
-  @add_total(helpers.pattern(`SUM+{weight}`), helpers.segment("SUM+9'"))
+  @add_total(box_rules(), helpers.pattern(`SUM+{weight}`), helpers.segment("SUM+9'"))
 }
 
 fn Writer.output(edit self) -> Text {

@@ -105,6 +105,7 @@ proof fn headers_add_nothing(entries: [Entry], headers: [List<Segment>], depth: 
 // latest group at `depth` opened. A trailer counts itself as a segment.
 pub spec fn is_trailer(
   entries: [Entry],
+  rules: layout.Container,
   pattern: Pattern,
   source: Segment,
   earlier: [Entry],
@@ -118,6 +119,7 @@ pub spec fn is_trailer(
     and group[0].role is :opens_group(_)
     and pattern.is_rewrite(entries[0].segment, source)
     and not lacks_a_weight(pattern, earlier, depth)
+    and names_its_unit(entries[0].segment, rules, pattern, source)
     and states(
       entries[0].segment,
       pattern,
@@ -126,6 +128,20 @@ pub spec fn is_trailer(
       group.count(entry => entry.role is :opens_container(_, _)),
       group.sum(entry => weight_of(entry)),
     )
+}
+
+// Weights are summed in a unit of size 1, so a trailer has to name one wherever its source named
+// any.
+pub spec fn names_its_unit(
+  written: Segment,
+  rules: layout.Container,
+  pattern: Pattern,
+  source: Segment,
+) -> Bool {
+  opaque
+  unit = pattern.value_of(:unit, written)
+  if pattern.value_of(:unit, source).is_empty() { return unit.is_empty() }
+  any name, size in rules.units { size == 1 and name.bytes == unit }
 }
 
 // True if a reader of the trailer finds each of these numbers wherever the pattern names it.
