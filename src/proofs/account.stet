@@ -76,3 +76,47 @@ pub proof fn our_box_arrives(layout: Layout, codes: [LineCode], account: [Item],
     our_box_arrives(layout, codes, account[..account.size - 1], at)
   }
 }
+
+// True if the group that opens at `start` is still open at the end of the account.
+spec fn stays_open(account: [Item], start: Size) -> Bool {
+  start < account.size and every end in start + 1..=account.size {
+    depth_after(account[..end]) > depth_after(account[..start])
+  }
+}
+
+// No group ends with another's reference. This pairs a trailer with its header by their depths
+// alone, so it doesn't rest on the stack of openers that the rule and the code both keep.
+pub proof fn no_group_is_spliced(layout: Layout, codes: [LineCode], account: [Item], start: Size) {
+  require is_right(layout, codes, account), not account.is_empty()
+  require stays_open(account[..account.size - 1], start)
+  require depth_after(account) == depth_after(account[..start])
+
+  claim account[start].passage is :opener(opener)
+    and account[account.size - 1].passage is :closer(closer)
+    and layout.groups.get(depth_after(account)) is some(group)
+    and not references_differ(group, opener, closer)
+
+  opener_is_kept(layout, codes, account[..account.size - 1], start)
+}
+
+proof fn opener_is_kept(layout: Layout, codes: [LineCode], account: [Item], start: Size) {
+  require is_right(layout, codes, account), stays_open(account, start)
+
+  claim openers_after(account).size == depth_after(account)
+  claim account[start].passage is :opener(opener)
+    and openers_after(account).get(depth_after(account[..start])) == opener
+
+  earlier = account[..account.size - 1]
+  each_open_group_has_an_opener(layout, codes, earlier)
+  if start < earlier.size { opener_is_kept(layout, codes, earlier, start) }
+}
+
+proof fn each_open_group_has_an_opener(layout: Layout, codes: [LineCode], account: [Item]) {
+  require is_right(layout, codes, account)
+
+  claim openers_after(account).size == depth_after(account)
+
+  if not account.is_empty() {
+    each_open_group_has_an_opener(layout, codes, account[..account.size - 1])
+  }
+}
