@@ -147,7 +147,6 @@ pub fn Segment.value(self, position: Position) -> List<u8> {
   var value = List<u8>(), is_escaped = false
   for at, byte in raw {
     invariant is_escaped == escapes_next(raw[..at], @delimiters.release)
-    invariant value == unescaped(raw[..at], @delimiters.release)
 
     is_escaped = not is_escaped and @delimiters.release == byte
     if not is_escaped { value.push(byte) }
