@@ -76,8 +76,10 @@ something that the layout allows at that point, or the input is refused.
 Proved of the bytes that the filter returns, for every layout and every input that it accepts,
 however that arrives in pieces. src/account.stet states the rules, and `Filter.feed` and
 `Filter.finish` claim them.
-- Every byte of the input belongs to one container or one segment of a group, as the layout says,
-  unless the input is only white space.
+- The input has a batch, and every byte of it belongs to one container or one segment of a group, as
+  the layout says.
+- No group closes with a reference other than the one that it opened with, if the layout says where
+  they are and neither is empty.
 - A box is the line's exactly when the rule above holds. Then it's written whole, byte for byte and
   in its order, after any headers that were waiting.
 - Any other box is written as its slot if the layout has one and the box has a position, and
@@ -86,36 +88,49 @@ however that arrives in pieces. src/account.stet states the rules, and `Filter.f
   header is written only ahead of a box or a slot, and its trailers exactly if its header was.
 - The counts that are printed in a trailer are those of the segments, children and containers written
   since its group opened. Its weight is exactly the sum of what those containers' written weight
-  segments state, by the first `weight` pattern that each uses, and in the layout's units.
+  segments state, by the first `weight` pattern that each uses, and in the layout's units. Every
+  one of those weights could be read.
+- Where a trailer's pattern has `{unit}`, it names a unit of size 1 if the input had a value there,
+  and otherwise nothing.
 - An escaped terminator never ends a segment, and an escaped separator never ends a value. A value
   that's copied into a slot or a trailer keeps its escapes.
 - Nothing of a batch is returned until its last trailer has been accepted.
 - A run counts as complete only if the filter refused nothing and found every group closed.
 
 The proofs stop there. They take the layout as given, so they don't say that what it keeps is safe to
-show. They take the input as it arrived, so they don't cover the damage that's described below. A
-filter that refused everything would also meet them.
+show, or that a unit which it writes by a code or a `*` is the total's. They take the input as it
+arrived, so they don't cover the damage that's described below. A filter that refused everything
+would also meet them.
 
 Checked at run time: that a layout's fields and patterns make sense where they are.
 
 Only tested, by examples, by a model on generated messages in five layouts, and on damaged input:
-- that valid input is accepted, and the wording of refusals and warnings
+- that valid input is accepted, even with an unreadable weight that no written total includes
+- the wording of refusals and warnings, and the segment that each points to
 - reading a layout and its patterns, and refusing one that would keep what it says to omit
 - what may come ahead of a batch, which delimiters a UNA advice sets, and for how long
 - refusing a trailer that counts more than arrived, and so any run of segments lost within a batch
+- that a loss from one group into another is refused, if their references differ
 - that a total has no needless zeros, and a rewritten segment no needless separators
 - that the command gives the filter the right layout, codes and input, writes what it returns, sets
   the exit code, and saves `--out` whole or not at all, and never over the input
 
-## Damage that can give data away
+## Damage that can go unseen
 Another line's cargo can run into one of our boxes, or into a header:
 - If a terminator is lost within a line, two segments read as one.
 - If a box's opening segment is lost, or changed to one that a box may hold, it reads as part of the
   box before it. That's seen at once only if the two name different owners, or between them repeat a
   `once` segment.
 
-A trailer's count then shows the loss, and the input is refused before any of that batch is written.
-**The cargo is still given away, with exit code 0,** in these cases:
-- The input has no such count, or it's unreadable, or the sender counted after the loss.
-- The loss runs from one batch into a later one, whose trailers count no more than arrived.
+A trailer's count or reference then shows the loss, and the input is refused before any of that batch
+is written. **The cargo is still given away, with exit code 0,** in these cases:
+- The loss is within one voyage, and no count is too high: there's none, or it's unreadable, or the
+  sender counted too low or after the loss.
+- The loss runs from one voyage or batch into a later one, whose trailers count no more than arrived,
+  and no reference shows it: the two are the same, or one is empty, or the layout has none.
 - A change leaves a valid message, as when one of a box's two owners becomes a consignee.
+
+Other damage gives nothing away, but can leave a share short or wrong, also with exit code 0:
+- A whole batch is lost, or the input is cut exactly between two batches. Nothing counts batches.
+- A whole box, voyage or group is lost, and no count is too high.
+- A value is changed to another that's valid. The input's own total weights aren't checked.
