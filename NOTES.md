@@ -1,10 +1,10 @@
 # Notes
 
 ## Open questions about the spec
-- **Should a layout be refused if it mislabels a total?** A total is always in the unit of size 1.
-  `{unit}` names that, but `CNT+7:{weight}:TNE` or `CNT+7:{weight}:*` can put TNE beside kilograms,
-  against rule 9. Here such a layout is accepted, as it was before, since nothing says that the code
-  or the `*` is a unit. The supplied layouts have none.
+- **Should a layout be refused if a group's `recipient` is in the same place as its `reference`?**
+  An address then replaces the header's reference, and the trailer keeps the input's, so the line
+  gets a file whose references differ. Here such a layout is accepted, since it meets the rules that
+  were given for both fields. The supplied layouts have none.
 
 ## Rules that must always hold
 1. Another line's customers and cargo descriptions never appear in my share.
@@ -15,8 +15,12 @@
 6. Escaped delimiters inside values survive unchanged.
 7. A share of input that was empty, cut short or refused never passes for a complete one.
 8. Nothing of a batch is written if a group in it closes with another's reference.
-9. Every total that's written is the exact sum of the weights written under it, in the unit that it
-   names.
+9. Every total that's written is the exact sum of the weights written under it, in the unit that its
+   `{unit}` names. A label that the layout writes by a code or a `*` is its author's to get right.
+10. With a roster, every box is either whole in exactly one line's file, or listed as nobody's, and
+    never both.
+11. Apart from its address, a line's file is exactly what `--line` gives with its codes.
+12. The folder appears complete or not at all, even if the run is killed.
 
 ## Other rules
 - A slot counts as surviving, so a line gets a voyage on which it has no boxes, with every box as a
@@ -48,5 +52,14 @@
 - The input may have several batches.
 - `--out` can't name the layout or the input file, even on standard input. It can't tell which file
   is behind a pipe.
-- A run that's killed or interrupted can leave a hidden temporary file beside `--out`.
+- A run that's killed or interrupted can leave a hidden temporary file beside `--out`, or a hidden
+  folder beside `--into`. The next run that saves that folder removes it.
 - The input's own total weights are replaced without a check.
+- A roster is refused for an empty name, an unknown field or a null `address`. A line may repeat one
+  of its own codes. A space counts as printable.
+- An address goes in every group that has a `recipient`. One that can't be escaped refuses the input
+  only if that group's header is written to that line, and the refusal points to the header.
+- The folder that holds `--into` has to exist. A link at `--into` counts as existing, even if it
+  leads nowhere. If every share is empty, the folder is made, and is empty.
+- If the report can't be printed, the run exits with 2, and the complete folder stays.
+- A segment that matches several `owner` patterns names an owner for each, in the layout's order.
