@@ -3,6 +3,7 @@
     {
       "name": "batch",
       "opens": "UNB",
+      "recipient": "UNB+++{recipient}",
       "closes": "UNZ+{children}+*",
       "reference": { "opens": "UNB+++++{reference}", "closes": "UNZ++{reference}" }
     },
@@ -21,6 +22,7 @@
     "opens": "LOC+147",
     "holds": ["GID", "GDS", "FTX", "MEA", "DIM", "TMP", "RNG", "LOC", "RFF", "EQD", "EQA", "NAD", "DGS"],
     "once": ["EQD"],
+    "labels": ["LOC+147+{label}", "EQD+CN+{label}"],
     "owner": ["NAD+CA+{line}"],
     "weight": ["MEA+VGM++{unit}:{weight}", "MEA+WT++{unit}:{weight}"],
     "units": { "KGM": 1, "TNE": 1000 },

@@ -3,12 +3,14 @@
     {
       "name": "batch",
       "opens": "UNB",
+      "recipient": "UNB+++{recipient}",
       "closes": "UNZ+{children}+*",
       "reference": { "opens": "UNB+++++{reference}", "closes": "UNZ++{reference}" }
     },
     {
       "name": "functional group",
       "opens": "UNG",
+      "recipient": "UNG+++{recipient}",
       "closes": "UNE+{children}+*",
       "reference": { "opens": "UNG+++++{reference}", "closes": "UNE++{reference}" }
     },
@@ -27,6 +29,7 @@
     "opens": "EQD",
     "holds": ["RFF", "EQN", "TMD", "DTM", "LOC", "MEA", "DIM", "TMP", "RNG", "SEL", "FTX", "DGS", "EQA", "TDT", "NAD"],
     "once": ["LOC+11", "LOC+147"],
+    "labels": ["LOC+147+{label}", "EQD+CN+{label}"],
     "owner": ["NAD+CF+{line}"]
   }
 }

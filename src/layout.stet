@@ -33,6 +33,12 @@ pub type Stowage = Pattern
 pub type Reference = Pattern
   where it.names() == [Name.reference], `must have {reference} once, and no other name`
 
+pub type Recipient = Pattern
+  where it.names() == [Name.recipient], `must have {recipient} once, and no other name`
+
+pub type Label = Pattern
+  where it.names() == [Name.label], `must have {label} once, and no other name`
+
 pub type Reduction = Pattern where it.names().is_empty(), "can have only codes and *"
 pub type Factor = Int where it >= 1
 
@@ -54,12 +60,15 @@ pub data Group {
   omit_from_totals: List<Selector> = [],
   closes: Closer,
   reference: References? = none,
+  recipient: Recipient? = none,
 }
   where not overrides(header, omit_from_header),
     "has an entry in omit_from_header that header would keep",
     reference is not some(pair)
       or (pair.opens.has_codes_of(opens) and pair.closes.has_codes_of(closes)),
-    "has a reference whose patterns don't have the same codes as opens and closes"
+    "has a reference whose patterns don't have the same codes as opens and closes",
+    recipient is not some(pattern) or pattern.has_codes_of(opens),
+    "has a recipient that doesn't have the same codes as opens"
 
 // What's kept is asked first, so an entry that it covers would look like a protection and be none.
 fn overrides(kept: [Selector], omitted: [Selector]) -> Bool {
@@ -76,6 +85,7 @@ pub data Container {
   weight: List<Weight> = [],
   units: Map<Text, Factor> = Map(),
   slot: Slot? = none,
+  labels: List<Label> = [],
 }
   where slot is not some(rule) or begins_with(rule.keeps, opens),
     "has a slot whose first entry in keeps doesn't have the same codes as opens"

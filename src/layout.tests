@@ -68,6 +68,27 @@ test "a reference needs all of its segments' codes, and is named nowhere else" {
   expect complaint(`UNT+{segments}+*`, `UNT+{segments}+{reference}`).contains("no names but")
 }
 
+test "a recipient is named once, in a pattern with its opener's codes" {
+  pattern = `UNB+++{recipient}`
+  for wrong in ["UNB+++*", pattern + `:{recipient}`, pattern + `+{reference}`, `UNB+++{label}`] {
+    expect complaint(pattern, wrong).ends_with(`must have {recipient} once, and no other name`)
+  }
+
+  for wrong in [`UNB+UNOA++{recipient}`, `UNG+++{recipient}`] {
+    expect complaint(pattern, wrong).ends_with("the same codes as opens")
+  }
+
+  expect complaint(pattern, `UNB+*++:{recipient}`) == "none"
+}
+
+test "a label is named once, and neither name is used anywhere else" {
+  wrong = each("EQD+CN", `EQD+CN+{label}+{label}`, `EQD+CN+{label}+{line}`)
+  expect complaint(`EQD+CN+{label}`, wrong).ends_with(`must have {label} once, and no other name`)
+
+  pattern = each(`UNZ+{children}`, `CNT+16:{containers}`, `NAD+CA+{line}`, "EQD+CN++*")
+  expect complaint(pattern, pattern + each(`+{label}`, `+{recipient}`)) != "none"
+}
+
 test "a trailer has a unit only once, and only with a weight" {
   (from, to) = each(
     (`{weight}:{unit}`, `{weight}:{unit}:{unit}`),

@@ -8,7 +8,17 @@ import ./segment { Delimiters, Position, Segment, is_alphanumeric, value_in }
 part proofs/pattern
 
 // What a name in braces can stand for.
-pub type Name = line | position | reference | unit | weight | segments | children | containers
+pub type Name =
+  | line
+  | label
+  | position
+  | recipient
+  | reference
+  | unit
+  | weight
+  | segments
+  | children
+  | containers
 
 pub type Value = code(Text) | copied | named(Name)
 pub data Part { position: Position, value: Value }
