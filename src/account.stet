@@ -4,28 +4,22 @@ import ./container { LineCode, is_share }
 import ./escape { unescaped }
 import ./layout { Group, Layout }
 import ./pattern { Pattern, first_fit }
+import ./reader { Passage }
 import ./segment { Segment, bytes_of }
 import ./written { Entry, is_container, is_trailer }
 
 part proofs/account
 
-// A container, with the line's share of it, or else one segment of a group.
-pub spec type Passage =
-  | container(segments: List<Segment>, shown: List<Segment>)
-  | opener(Segment)
-  | header(Segment)
-  | omitted_header(Segment)
-  | total(Segment)
-  | omitted_total(Segment)
-  | closer(Segment)
+// `shown` is what the line sees of a container.
+pub spec data Item { passage: Passage, shown: List<Segment>, output: List<Entry> }
 
-pub spec data Item { passage: Passage, output: List<Entry> }
+pub spec fn passages_of(account: [Item]) -> [Passage] { account.map(item => item.passage) }
 
 pub spec fn is_right(layout: Layout, codes: [LineCode], account: [Item]) -> Bool {
   last = account.last() else return true
   earlier = account[..account.size - 1]
   is_right(layout, codes, earlier)
-    and is_allowed(layout, earlier, last.passage)
+    and is_allowed(layout, passages_of(earlier), last.passage)
     and is_written_right(layout, codes, earlier, last)
 }
 
@@ -38,15 +32,15 @@ pub spec fn is_written_right(
   item: Item,
 ) -> Bool {
   opaque
-  depth = depth_after(earlier)
+  depth = depth_after(passages_of(earlier))
   match item.passage {
-    :container(segments, shown) => is_share(layout.container, codes, segments, shown)
-      and is_container(item.output, waiting_after(earlier), depth, layout.container, shown)
+    :container(segments) => is_share(layout.container, codes, segments, item.shown)
+      and is_container(item.output, waiting_after(earlier), depth, layout.container, item.shown)
     :opener(_) | :header(_) | :omitted_header(_) | :omitted_total(_) => item.output.is_empty()
     :total(source) => layout.groups.get(depth - 1) is some(group)
       and first_fit(group.totals, source) is some(total)
       and ends_group(layout, earlier, item.output, total, source)
-    :closer(source) => layout.groups.get(depth - 1) is some(group)
+    :closer(source, _) => layout.groups.get(depth - 1) is some(group)
       and ends_group(layout, earlier, item.output, group.closes, source)
   }
 }
@@ -65,13 +59,13 @@ spec fn ends_group(
     pattern,
     source,
     output_of(earlier),
-    depth_after(earlier) - 1,
+    depth_after(passages_of(earlier)) - 1,
   )
 }
 
 // True if the layout has a place for the passage at this point. No part of a container can pass for
 // anything else, since a header comes before any, and a container runs as far as it can.
-pub spec fn is_allowed(layout: Layout, earlier: [Item], passage: Passage) -> Bool {
+pub spec fn is_allowed(layout: Layout, earlier: [Passage], passage: Passage) -> Bool {
   opaque
   depth = depth_after(earlier)
   stage = stage_after(earlier)
@@ -83,13 +77,13 @@ pub spec fn is_allowed(layout: Layout, earlier: [Item], passage: Passage) -> Boo
   }
 
   group = layout.groups.get(depth - 1) else return false
-  if passage is :container(segments, _) {
+  if passage is :container(segments) {
     return depth == layout.groups.size and stage is not :totals and is_one_box(layout, segments)
   }
 
   [segment] = segments_of(passage) else return false
   segment.is_whole() and not opens_child(layout, depth, segment) and match passage {
-    :closer(_) => group.closes.fits(segment)
+    :closer(_, _) => group.closes.fits(segment)
       and openers_after(earlier).last() is some(opener)
       and not references_differ(group, opener, segment)
     :total(_) => fits_any(group.totals, segment) and not group.closes.fits(segment)
@@ -101,8 +95,12 @@ pub spec fn is_allowed(layout: Layout, earlier: [Item], passage: Passage) -> Boo
     :omitted_total(_) => fits_any(group.omit_from_totals, segment)
       and not is_trailing(group, segment)
       and not (ends_in_container(earlier) and fits_any(layout.container.holds, segment))
-    :opener(_) | :container(_, _) => false
+    :opener(_) | :container(_) => false
   }
+}
+
+pub spec fn may_follow(layout: Layout, earlier: [Passage], passages: [Passage]) -> Bool {
+  every at, passage in passages { is_allowed(layout, earlier + passages[..at], passage) }
 }
 
 // True if a group's first and last segments both give a reference, and not the same one.
@@ -138,39 +136,39 @@ pub spec fn fits_any(patterns: [Pattern], segment: Segment) -> Bool {
   first_fit(patterns, segment) is not none
 }
 
-pub spec fn ends_in_container(account: [Item]) -> Bool {
-  account.last() is some(last) and last.passage is :container(_, _)
+pub spec fn ends_in_container(passages: [Passage]) -> Bool {
+  passages.last() is some(last) and last is :container(_)
 }
 
 // How far the input has got in the innermost open group.
 pub type Stage = header | body | totals
 
-pub spec fn stage_after(account: [Item]) -> Stage {
-  last = account.last() else return :body
-  match last.passage {
+pub spec fn stage_after(passages: [Passage]) -> Stage {
+  last = passages.last() else return :body
+  match last {
     :opener(_) | :header(_) | :omitted_header(_) => :header
-    :container(_, _) | :closer(_) => :body
+    :container(_) | :closer(_, _) => :body
     :total(_) | :omitted_total(_) => :totals
   }
 }
 
 // How many groups are open.
-pub spec fn depth_after(account: [Item]) -> Int {
-  last = account.last() else return 0
-  depth_after(account[..account.size - 1]) + match last.passage {
+pub spec fn depth_after(passages: [Passage]) -> Int {
+  last = passages.last() else return 0
+  depth_after(passages[..passages.size - 1]) + match last {
     :opener(_) => 1
-    :closer(_) => -1
+    :closer(_, _) => -1
     else => 0
   }
 }
 
 // The first segment of each open group, from the outermost.
-pub spec fn openers_after(account: [Item]) -> [Segment] {
-  last = account.last() else return []
-  openers = openers_after(account[..account.size - 1])
-  match last.passage {
+pub spec fn openers_after(passages: [Passage]) -> [Segment] {
+  last = passages.last() else return []
+  openers = openers_after(passages[..passages.size - 1])
+  match last {
     :opener(segment) => openers + [segment]
-    :closer(_) => openers[..max(openers.size - 1, 0)]
+    :closer(_, _) => openers[..max(openers.size - 1, 0)]
     else => openers
   }
 }
@@ -178,10 +176,14 @@ pub spec fn openers_after(account: [Item]) -> [Segment] {
 // The account up to the end of the last batch, or outermost group, that has closed. A later trailer
 // may yet show that anything after that is damaged.
 pub spec fn closed_part(account: [Item]) -> [Item] {
-  claim depth_after(result) == 0 and result.size <= account.size
+  claim depth_after(passages_of(result)) == 0 and result.size <= account.size
   claim result == account[..result.size]
 
-  if depth_after(account) == 0 { account } else { closed_part(account[..account.size - 1]) }
+  if depth_after(passages_of(account)) == 0 {
+    account
+  } else {
+    closed_part(account[..account.size - 1])
+  }
 }
 
 // The headers of the open groups in which nothing has survived yet, from the outermost.
@@ -190,24 +192,24 @@ pub spec fn waiting_after(account: [Item]) -> [List<Segment>] {
   waiting = waiting_after(account[..account.size - 1])
   outer = waiting[..max(waiting.size - 1, 0)]
   match last.passage {
-    :container(_, shown) => if shown.is_empty() { waiting } else { [] }
+    :container(_) => if last.shown.is_empty() { waiting } else { [] }
     :opener(segment) => waiting + [[segment]]
     :header(segment) => outer + [(waiting.last() else []) + [segment]]
-    :closer(_) => outer
+    :closer(_, _) => outer
     :omitted_header(_) | :total(_) | :omitted_total(_) => waiting
   }
 }
 
 pub spec fn segments_of(passage: Passage) -> [Segment] {
   match passage {
-    :container(segments, _) => segments
+    :container(segments) => segments
     :opener(segment) | :header(segment) | :omitted_header(segment) => [segment]
-    :total(segment) | :omitted_total(segment) | :closer(segment) => [segment]
+    :total(segment) | :omitted_total(segment) | :closer(segment, _) => [segment]
   }
 }
 
-pub spec fn input_of(account: [Item]) -> [Segment] {
-  account.flat_map(item => segments_of(item.passage))
+pub spec fn input_of(passages: [Passage]) -> [Segment] {
+  passages.flat_map(passage => segments_of(passage))
 }
 
 pub spec fn output_of(account: [Item]) -> [Entry] { account.flat_map(item => item.output) }

@@ -22,6 +22,13 @@ pub fn Audit.new() -> Audit {
   Audit {}
 }
 
+// How many groups are open.
+pub fn Audit.depth(self) -> Int {
+  claim result == @openers().size
+
+  @groups.size
+}
+
 pub fn Audit.open_group(edit self, opener: Segment) {
   claim @openers() == (old self).openers() + [opener]
 

@@ -1,3 +1,4 @@
+import ./damage { Damage }
 import ./helpers { baplie, coprar, filtered }
 
 const ours = "LOC+147+1'FTX+AAA+++TEA'MEA+WT++KGM:10'EQD+CN+MSKU1+22G1'NAD+CA+MSK'"

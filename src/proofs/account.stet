@@ -4,13 +4,13 @@ part of account
 // True if the passage is a fair reason for this segment to be in the share.
 spec fn explains(layout: Layout, codes: [LineCode], passage: Passage, written: Segment) -> Bool {
   match passage {
-    :container(segments, _) => container.may_show(layout.container, codes, segments, written)
+    :container(segments) => container.may_show(layout.container, codes, segments, written)
     :opener(segment) | :header(segment) => written == segment
     :omitted_header(_) | :omitted_total(_) => false
     :total(source) => any group in layout.groups {
       any total in group.totals { total.is_rewrite(written, source) }
     }
-    :closer(source) => any group in layout.groups { group.closes.is_rewrite(written, source) }
+    :closer(source, _) => any group in layout.groups { group.closes.is_rewrite(written, source) }
   }
 }
 
@@ -48,14 +48,14 @@ proof fn written_is_explained(
   claim explains(layout, codes, item.passage, entry.segment)
     or any header in waiting_after(earlier) { header.has(entry.segment) }
 
-  if item.passage is :container(segments, shown) {
-    container.share_shows_no_more(layout.container, codes, segments, shown)
+  if item.passage is :container(segments) {
+    container.share_shows_no_more(layout.container, codes, segments, item.shown)
     written.container_adds_nothing(
       item.output,
       waiting_after(earlier),
-      depth_after(earlier),
+      depth_after(passages_of(earlier)),
       layout.container,
-      shown,
+      item.shown,
     )
   }
 }
@@ -65,7 +65,7 @@ pub proof fn our_box_arrives(layout: Layout, codes: [LineCode], account: [Item],
   require is_right(layout, codes, account), at < account.size
 
   claim output_of(account[..at + 1]).is_prefix_of(output_of(account))
-  claim if account[at].passage is :container(segments, _)
+  claim if account[at].passage is :container(segments)
       and container.is_clearly_ours(layout.container, codes, segments) {
     so_far = output_of(account[..at + 1])
     start = so_far.size - segments.size
@@ -80,7 +80,7 @@ pub proof fn our_box_arrives(layout: Layout, codes: [LineCode], account: [Item],
 // True if the group that opens at `start` is still open at the end of the account.
 spec fn stays_open(account: [Item], start: Size) -> Bool {
   start < account.size and every end in start + 1..=account.size {
-    depth_after(account[..end]) > depth_after(account[..start])
+    depth_after(passages_of(account[..end])) > depth_after(passages_of(account[..start]))
   }
 }
 
@@ -89,11 +89,11 @@ spec fn stays_open(account: [Item], start: Size) -> Bool {
 pub proof fn no_group_is_spliced(layout: Layout, codes: [LineCode], account: [Item], start: Size) {
   require is_right(layout, codes, account), not account.is_empty()
   require stays_open(account[..account.size - 1], start)
-  require depth_after(account) == depth_after(account[..start])
+  require depth_after(passages_of(account)) == depth_after(passages_of(account[..start]))
 
   claim account[start].passage is :opener(opener)
-    and account[account.size - 1].passage is :closer(closer)
-    and layout.groups.get(depth_after(account)) is some(group)
+    and account[account.size - 1].passage is :closer(closer, _)
+    and layout.groups.get(depth_after(passages_of(account))) is some(group)
     and not references_differ(group, opener, closer)
 
   opener_is_kept(layout, codes, account[..account.size - 1], start)
@@ -102,9 +102,10 @@ pub proof fn no_group_is_spliced(layout: Layout, codes: [LineCode], account: [It
 proof fn opener_is_kept(layout: Layout, codes: [LineCode], account: [Item], start: Size) {
   require is_right(layout, codes, account), stays_open(account, start)
 
-  claim openers_after(account).size == depth_after(account)
+  claim openers_after(passages_of(account)).size == depth_after(passages_of(account))
   claim account[start].passage is :opener(opener)
-    and openers_after(account).get(depth_after(account[..start])) == opener
+    and openers_after(passages_of(account)).get(depth_after(passages_of(account[..start])))
+      == opener
 
   earlier = account[..account.size - 1]
   each_open_group_has_an_opener(layout, codes, earlier)
@@ -114,7 +115,7 @@ proof fn opener_is_kept(layout: Layout, codes: [LineCode], account: [Item], star
 proof fn each_open_group_has_an_opener(layout: Layout, codes: [LineCode], account: [Item]) {
   require is_right(layout, codes, account)
 
-  claim openers_after(account).size == depth_after(account)
+  claim openers_after(passages_of(account)).size == depth_after(passages_of(account))
 
   if not account.is_empty() {
     each_open_group_has_an_opener(layout, codes, account[..account.size - 1])

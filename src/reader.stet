@@ -1,0 +1,234 @@
+// Follows the input through the layout's groups, and cuts it into passages. Nothing here depends on
+// whose share is wanted.
+import ./account {
+  Stage, depth_after, ends_in_container, input_of, may_follow, openers_after, stage_after, text_of,
+}
+import ./audit { Audit }
+import ./damage { Damage }
+import ./layout { Group, Layout }
+import ./pattern { Pattern, first_match }
+import ./segment { Place, Segment, bytes_of }
+import ./splitter { Splitter }
+
+// A whole container, or else one segment of a group.
+pub type Passage =
+  | container(List<Segment>)
+  | opener(Segment)
+  | header(Segment)
+  | omitted_header(Segment)
+  | total(Segment)
+  | omitted_total(Segment)
+  | closer(Segment, is_miscounted: Bool)
+
+// What a segment is for, given where it comes.
+type Step =
+  | open_group
+  | open_container
+  | add_to_container
+  | add_to_header
+  | omit_from_header
+  | add_total(read Pattern)
+  | omit_from_totals
+  | close_group(read Pattern)
+
+pub type Reader {
+  pub readonly layout: read Layout,
+  splitter: Splitter,
+  stage: Stage = :body,
+  audit: Audit,
+  last_place: Place = Place {},
+  container: List<Segment> = [],  // This is empty unless a container is open.
+  pub readonly passages: ProofOnly<List<Passage>> = proof_only([]),  // All that it has returned.
+}
+
+// True between calls. A refusal can leave this false.
+pub spec fn Reader.is_ready(self) -> Bool {
+  @audit.openers() == openers_after(@passages)
+    and @depth() == depth_after(@passages)
+    and @depth() <= @layout.groups.size
+    and @is_in_step()
+}
+
+spec fn Reader.is_in_step(self) -> Bool {
+  if @container.is_empty() {
+    return @stage == stage_after(@passages) and not ends_in_container(@passages)
+  }
+
+  @stage is :body
+    and account.is_one_box(@layout, @container)
+    and depth_after(@passages) == @layout.groups.size
+    and stage_after(@passages) is not :totals
+}
+
+// The bytes that have been fed in: the passages, the open container, and the held segment.
+pub spec fn Reader.input(self) -> [u8] {
+  text_of(input_of(@passages) + @container) + bytes_of(@splitter.held)
+}
+
+// True if the reader has gone on from `before` by these passages, each of which has its place.
+pub spec fn Reader.has_read(self, before: Reader, passages: [Passage]) -> Bool {
+  @is_ready()
+    and identical(@layout, before.layout)
+    and @passages == before.passages + passages
+    and may_follow(@layout, before.passages, passages)
+}
+
+pub spec fn Reader.has_whole_segment(self) -> Bool { @splitter.is_complete() }
+
+// True if all of the input is in the passages, and every group is closed. There was a batch, since
+// the passages can begin with nothing else.
+pub spec fn Reader.is_finished(self) -> Bool {
+  not @passages.is_empty()
+    and depth_after(@passages) == 0
+    and @container.is_empty()
+    and bytes_of(@splitter.held).is_empty()
+}
+
+pub fn Reader.new(layout: Layout) -> Reader {
+  claim result.is_ready() and result.input().is_empty() and result.passages.is_empty()
+  claim identical(result.layout, layout)
+
+  Reader { layout, splitter: Splitter(layout.delimiters), audit: Audit() }
+}
+
+// How many groups are open.
+fn Reader.depth(self) -> Int { @audit.depth() }
+
+// True if `byte` begins a new segment, so that `take_passages` has to come before it's pushed.
+pub fn Reader.ends_before(self, byte: u8) -> Bool { @splitter.ends_before(byte) }
+
+pub fn Reader.push(edit self, byte: u8) {
+  proved require @is_ready()
+  claim if succeeds {
+    @has_read(old self, []) and @input() == (old self).input() + [byte]
+  }
+
+  @splitter.push(byte)
+}
+
+// Returns the passages that the held segment completes.
+pub fn Reader.take_passages(edit self) -> List<Passage> {
+  proved require @is_ready() and @has_whole_segment()
+  claim if succeeds {
+    @has_read(old self, result) and @input() == (old self).input()
+  }
+
+  @accept(@splitter.take_segment())
+}
+
+// Returns the passages that the input's last segment completes.
+pub fn Reader.finish(edit self) -> List<Passage> {
+  proved require @is_ready()
+  claim if succeeds {
+    @has_read(old self, result) and @input() == (old self).input()
+  }
+
+  claim if succeeds and depth_after(@passages) == 0 { @is_finished() }
+
+  place = @splitter.held.place
+  last = @splitter.finish() else fail Damage { place, reason: :empty(@layout.groups[0].name) }
+  @accept(last)
+}
+
+// Refuses input that has ended inside a group.
+pub fn Reader.check_closed(self) {
+  proved require @is_ready()
+  claim succeeds == (depth_after(@passages) == 0)
+
+  if @depth() > 0 {
+    fail Damage { place: @last_place, reason: :no_trailer(@layout.groups[@depth() - 1].name) }
+  }
+}
+
+fn Reader.accept(edit self, take segment: Segment) -> List<Passage> {
+  proved require @is_ready() and segment.is_whole() and bytes_of(@splitter.held).is_empty()
+  claim if succeeds {
+    @has_read(old self, result) and bytes_of(@splitter.held).is_empty()
+  }
+
+  claim if succeeds { @input() == (old self).input() + bytes_of(old segment) }
+  claim if succeeds { not (result.is_empty() and @container.is_empty()) }
+
+  step = step_for(@layout, @depth(), @stage, not @container.is_empty(), segment)
+  is_counted_right = @check_trailers(step, segment)
+  var passages = List<Passage>()
+  if step is not :add_to_container and not @container.is_empty() {
+    passages.push(:container(replace(edit @container, [])))
+  }
+
+  @last_place = segment.place
+  @stage = match step {
+    :open_group | :add_to_header | :omit_from_header => :header
+    :open_container | :add_to_container | :close_group(_) => :body
+    :add_total(_) | :omit_from_totals => :totals
+  }
+
+  match step {
+    :open_group => passages.push(:opener(segment))
+    :open_container | :add_to_container => @container.push(segment)
+    :add_to_header => passages.push(:header(segment))
+    :omit_from_header => passages.push(:omitted_header(segment))
+    :add_total(_) => passages.push(:total(segment))
+    :omit_from_totals => passages.push(:omitted_total(segment))
+    :close_group(_) => {
+      passages.push(:closer(segment, is_miscounted: not is_counted_right))
+      if @depth() == 0 { @splitter.expect_batch(@layout.delimiters) }
+    }
+  }
+
+  @passages = proof_only(@passages + passages)
+  passages
+}
+
+// Refuses a trailer that shows a loss. Returns false for any other whose segment count is wrong.
+fn Reader.check_trailers(edit self, step: Step, segment: Segment) -> Bool {
+  is_right =
+    step is not (:add_total(pattern) | :close_group(pattern)) or @audit.check(pattern, segment)
+  match step {
+    :open_group => @audit.open_group(segment)
+    :open_container => @audit.open_container()
+    :close_group(_) => @audit.close_group(@layout.groups[@depth() - 1], segment)
+    else => {}
+  }
+
+  is_right
+}
+
+// Segments that shape a group are tried first, so `holds` can list LOC though LOC+147 opens the
+// next container. A segment that the layout doesn't expect is refused, since it may be a damaged
+// opener, and what follows it may be another line's.
+fn step_for(
+  layout: Layout,
+  depth: Int,
+  stage: Stage,
+  in_container: Bool,
+  segment: Segment,
+) -> Step {
+  if depth == 0 {
+    if layout.groups[0].opens.matches(segment) { return :open_group }
+    fail Damage { place: segment.place, reason: :outside(layout.groups[0].name) }
+  }
+
+  group = layout.groups[depth - 1]
+  child = layout.groups.get(depth)
+  if (child?.opens else layout.container.opens).matches(segment) {
+    if stage is :totals { fail misplaced(group, segment) }  // The totals would be wrong.
+    return if child is none { :open_container } else { :open_group }
+  }
+
+  if group.closes.matches(segment) { return :close_group(group.closes) }
+  if first_match(group.totals, segment) is some(total) { return :add_total(total) }
+  if in_container and is_listed(layout.container.holds, segment) { return :add_to_container }
+  if stage is :header and is_listed(group.header, segment) { return :add_to_header }
+  if stage is :header and is_listed(group.omit_from_header, segment) { return :omit_from_header }
+  if is_listed(group.omit_from_totals, segment) { return :omit_from_totals }
+  fail misplaced(group, segment)
+}
+
+fn misplaced(group: Group, segment: Segment) -> Damage {
+  Damage { place: segment.place, reason: :misplaced(group.name) }
+}
+
+fn is_listed(patterns: [Pattern], segment: Segment) -> Bool {
+  first_match(patterns, segment) is not none
+}
