@@ -1,9 +1,10 @@
 import ./container { LineCode }
-import ./filter { Filter, Warning }
+import ./filter { Filter }
 import ./layout { Layout }
 import ./pattern { Pattern }
 import ./segment { Delimiters, Segment }
 import ./splitter { Splitter }
+import ./warning { Warning }
 
 pub fn split(input: [u8], delimiters: Delimiters = Delimiters {}) -> List<Segment> {
   var splitter = Splitter(delimiters), segments = List<Segment>()

@@ -4,8 +4,9 @@ import io
 import system
 import ./container { LineCode }
 import ./damage { Damage }
-import ./filter { Filter, Warning }
+import ./filter { Filter }
 import ./layout
+import ./warning { Warning }
 
 // Filters cargo messages down to one shipping line's boxes.
 data Options {

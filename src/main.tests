@@ -28,7 +28,7 @@ const msk_share = """
 
   """
 
-const warning = "carrier-share: segment 18 (line 19): "
+const box_warning = "carrier-share: segment 18 (line 19): "
   + "the box is treated as another line's, since it names no owner\n"
 
 fn with_tool(scene: fn()) {
@@ -42,11 +42,11 @@ fn with_tool(scene: fn()) {
 
 test "a share is read from a file or standard input, and printed or saved" with scenarios {
   with_tool(() => {
-    printed = CommandResult { stdout: msk_share, stderr: warning }
+    printed = CommandResult { stdout: msk_share, stderr: box_warning }
     expect run_command("{for_msk} in") == printed
     expect run_command(for_msk, input: stowage) == printed
     expect run_command("{for_msk} -", input: stowage) == printed
-    expect run_command("{for_msk} in --out old") == CommandResult { stderr: warning }
+    expect run_command("{for_msk} in --out old") == CommandResult { stderr: box_warning }
     expect read_file("old") == msk_share
   })
 }
