@@ -2,7 +2,7 @@
 // can't give away a line's cargo.
 import ./segment { Place }
 
-// Each `group` is a name from the layout.
+// Each `group` is a name from the layout, and an `address` is from the roster.
 pub type Reason =
   | bad_advice
   | line_break
@@ -10,6 +10,7 @@ pub type Reason =
   | lost
   | bad_weight
   | unknown_unit
+  | no_escape(address: Text)
   | empty(group: Text)
   | spliced(group: Text)
   | outside(group: Text)
@@ -24,6 +25,7 @@ pub fn Reason.message(self) -> Text {
     :lost => "the trailer counts more than arrived, so some of the input may be lost"
     :bad_weight => "the weight is too large, or isn't a plain number of at most 6 decimal places"
     :unknown_unit => "the weight's unit isn't one of the layout's units"
+    :no_escape(address) => "the address {address} needs an escape, and the input has none here"
     :empty(group) => "the input has no {group}"
     :spliced(group) =>
       "the trailer's reference isn't the {group}'s, so some of the input may be lost"

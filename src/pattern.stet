@@ -142,6 +142,11 @@ pub fn Pattern.value_is(self, name: Name, segment: Segment, text: [u8]) -> Bool 
   segment.value_is(@position_of(name), text)
 }
 
+// Returns the segment with `value`, which has its escapes, where the pattern has `name`.
+pub fn Pattern.with_value(self, name: Name, segment: Segment, value: [u8]) -> Segment {
+  segment.with_value(@position_of(name), value)
+}
+
 fn Pattern.position_of(self, name: Name) -> Position {
   part = @parts.first_where(candidate => candidate.value == :named(name))
     else panic("the layout's names were checked")

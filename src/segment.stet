@@ -162,6 +162,28 @@ pub fn Segment.value_is(self, position: Position, text: [u8]) -> Bool {
   is_spelled(@raw_value(position), @delimiters.release, text)
 }
 
+// True if this is one segment, and it's `other` except for the value at one position.
+pub spec fn Segment.differs_only_at(self, changed: Position, other: Segment) -> Bool {
+  @is_whole() and self == Segment { ..other, body: @body } and every position: Position {
+    position == changed or @value_at(position) == other.value_at(position)
+  }
+}
+
+// Returns the segment with one value replaced. `value` has its escapes.
+pub fn Segment.with_value(self, position: Position, value: [u8]) -> Segment {
+  claim if @is_whole() and @delimiters.is_one_value(value) {
+    result.value_at(position) == value and result.differs_only_at(position, self)
+  }
+
+  release = @delimiters.release
+  element = piece(@body, @delimiters.element, release, position.element)
+  changed = with_piece(element, @delimiters.component, release, position.component, value)
+  Segment {
+    ..self,
+    body: with_piece(@body, @delimiters.element, release, position.element, changed),
+  }
+}
+
 fn is_spelled(raw: [u8], release: u8?, text: [u8]) -> Bool {
   claim result == (unescaped(raw, release) == text and not escapes_next(raw, release))
 
@@ -207,4 +229,17 @@ fn piece(bytes: [u8], separator: u8, release: u8?, index: Size) -> [u8] {
   }
 
   if passed == index { bytes[start..] } else { bytes[..0] }
+}
+
+// Replaces one of those pieces, and adds separators if there are too few to reach it.
+fn with_piece(bytes: [u8], separator: u8, release: u8?, index: Size, new: [u8]) -> List<u8> {
+  var before = List<u8>(), rest = bytes
+  for _ in 0..index {
+    kept = piece(rest, separator, release, 0)
+    before.extend(kept)
+    before.push(separator)
+    rest = rest[min(kept.size + 1, rest.size)..]
+  }
+
+  concat([before, new, rest[piece(rest, separator, release, 0).size..]])
 }
