@@ -1,0 +1,69 @@
+// Tells the terminal's operator how many boxes each line got, and which reached nobody.
+import ./layout
+import ./roster { Reason, Roster, is_printable }
+import ./segment { Segment }
+
+// A box that no line got whole. `details` has a tab before each of its labels and owners.
+pub data Stray { first_segment: Int, reason: Reason, details: Text }
+
+pub type Report {
+  pub readonly roster: read Roster,
+  pub readonly counts: List<Int>,  // The boxes that each line got whole, in the roster's order.
+  pub readonly strays: List<Stray> = [],
+}
+  claim @counts.size == @roster.lines.size
+
+pub fn Report.new(roster: Roster) -> Report {
+  Report { roster, counts: List.filled(roster.lines.size, 0) }
+}
+
+pub fn Report.add_box(edit self, rules: layout.Container, segments: [Segment]) {
+  match @roster.fate(rules, segments) {
+    :line(at) => @counts[at] += 1
+    :nobody(reason) => @strays.push(Stray {
+      first_segment: segments[0].place.segment,
+      reason,
+      details: details_of(rules, segments),
+    })
+  }
+}
+
+fn details_of(rules: layout.Container, segments: [Segment]) -> Text {
+  var details = ""
+  for label in rules.labels {
+    labeled = segments.first_where(segment => label.matches(segment))
+    details.add(field(if labeled is some(segment) { label.value(:label, segment) } else { [] }))
+  }
+
+  for segment in segments {
+    for owner in rules.owner {
+      if owner.matches(segment) { details.add(field(owner.value(:line, segment))) }
+    }
+  }
+
+  details
+}
+
+// A tab, and then the value.
+fn field(value: [u8]) -> Text {
+  // So the input can't add a field or a row, or send codes to the operator's terminal.
+  claim result.size == value.size + 1 and every at in 1..result.size { 32 <= result[at] <= 126 }
+
+  var text = "\t"
+  for byte in value {
+    text.push(if is_printable(byte) { byte } else { '?' })
+  }
+
+  text
+}
+
+pub fn Report.text(self) -> Text {
+  var text = ""
+  for at, line in @roster.lines { text.add("{line.name}\t{@counts[at]}\n") }
+  text.add("(nobody)\t{@strays.size}\n")
+  for stray in @strays {
+    text.add("{stray.first_segment}\t{stray.reason.word}{stray.details}\n")
+  }
+
+  text
+}
