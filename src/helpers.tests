@@ -1,7 +1,9 @@
 import ./container { LineCode }
+import ./distributor { Distributor }
 import ./filter { Filter }
 import ./layout { Layout }
 import ./pattern { Pattern }
+import ./roster
 import ./segment { Delimiters, Segment }
 import ./splitter { Splitter }
 import ./warning { Warning }
@@ -44,9 +46,15 @@ fn changed_layout(json: Str, changes: [(Str, Str)]) -> Layout {
 // `output` is `bytes` as text, which loses whatever isn't UTF-8.
 pub data Filtered { bytes: List<u8>, output: Text, warnings: List<Warning> }
 
-// Returns MSK's share of the input, which is fed to the filter `chunk_size` bytes at a time.
-pub fn filtered(input: [u8], rules: Layout = baplie(), chunk_size: Int = 4096) -> Filtered {
-  codes: List<LineCode> = ["MSK"]
+const msk: List<LineCode> = ["MSK"]
+
+// Returns a line's share of the input, which is fed to the filter `chunk_size` bytes at a time.
+pub fn filtered(
+  input: [u8],
+  rules: Layout = baplie(),
+  chunk_size: Int = 4096,
+  codes: [LineCode] = msk,
+) -> Filtered {
   var filter = Filter(rules, codes), output = List<u8>(), warnings = List<Warning>()
   for chunk in input.chunks(chunk_size) {
     output += filter.feed(chunk, warning => warnings.push(warning))
@@ -54,4 +62,24 @@ pub fn filtered(input: [u8], rules: Layout = baplie(), chunk_size: Int = 4096) -
 
   output += filter.finish(warning => warnings.push(warning))
   Filtered { bytes: output, output: output.utf8_lossy(), warnings }
+}
+
+// `files` has one for each line, in the roster's order.
+pub data Distributed { files: List<List<u8>>, report: Text, warnings: List<Warning> }
+
+pub fn distributed(
+  input: [u8],
+  roster_json: Str,
+  rules: Layout = baplie(),
+  chunk_size: Int = 4096,
+) -> Distributed {
+  lines = roster.parse(roster_json, rules)
+  var distributor = Distributor(rules, lines), warnings = List<Warning>()
+  for chunk in input.chunks(chunk_size) {
+    distributor.feed(chunk, warning => warnings.push(warning))
+  }
+
+  distributor.finish(warning => warnings.push(warning))
+  files = distributor.deliveries.map(delivery => delivery.bytes)
+  Distributed { files, report: distributor.report.text(), warnings }
 }
