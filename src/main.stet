@@ -1,28 +1,46 @@
 // carrier-share --layout FILE --line CODE [--out FILE] [FILE]
+// carrier-share --layout FILE --roster FILE --into FOLDER [FILE]
 import cli
+import error
+import file_trees
 import io
 import system
 import ./container { LineCode }
 import ./damage { Damage }
+import ./distributor { Delivery, Distributor }
 import ./filter { Filter }
 import ./layout
+import ./roster
 import ./warning { Warning }
 
-// Filters cargo messages down to one shipping line's boxes.
+// Filters cargo messages down to one shipping line's boxes, or shares them among a roster of lines.
 data Options {
   layout: cli.File,       // the JSON file that describes the messages
-  line: LineCodes,        // a code by which the messages name the line
+  line: List<LineCode>,   // a code by which the messages name the line
   out: cli.File?,         // save the share here, whole or not at all, instead of printing it
+  roster: cli.File?,      // the JSON file that lists all the lines, instead of --line
+  into: cli.File?,        // the new folder for their shares
   file: cli.FileOrDash?,  // the messages, or else standard input
 }
+  where (roster is none) == (into is none), "--roster and --into go together",
+    roster is none or (line.is_empty() and out is none), "--roster can't go with --line or --out",
+    roster is not none or not line.is_empty(), "--line or --roster is required"
 
-type LineCodes = List<LineCode> where not it.is_empty()
-
-Options is cli.Cli { line as "--line CODE", file as "FILE" }
+Options is cli.Cli {
+  line as "--line CODE", into as "--into FOLDER", file as "FILE"
+}
 
 type OverwritesInput {}
 
 fn run(options: Options) {
+  if options.roster is some(lines) and options.into is some(folder) {
+    share_among_lines(options, lines.path(), folder.path())
+  } else {
+    share_with_line(options)
+  }
+}
+
+fn share_with_line(options: Options) {
   // A share never passes for complete if the filter refused it, or didn't check how it ends.
   claim if succeeds { Filter.finish returned _ and Filter.feed never failed }
 
@@ -56,6 +74,32 @@ fn write_share(
   write(filter.finish(warn))
 }
 
+fn share_among_lines(options: Options, roster_path: Path, folder: Path) {
+  rules = layout.parse(io.read(options.layout.path()))
+  lines = roster.parse(io.read(roster_path), rules)
+
+  // The save checks this too, but by then a pipe would have been used up.
+  if io.exists(folder) { fail io.error(folder, :exists) }
+
+  var input = io.reader_or_stdin(options.file?.path())
+  var distributor = Distributor(rules, lines)
+  while input.next() is some(chunk) { distributor.feed(chunk, warn) }
+  distributor.finish(warn)
+  save_folder(folder, distributor.deliveries)
+  io.write_stdout(distributor.report.text())
+}
+
+fn save_folder(folder: Path, deliveries: [Delivery]) {
+  // The files get the usual permissions, as `--out` does.
+  tree_options = system.TreeOptions { max_total_bytes: Size.largest(), mode: 0o666 }
+  file_trees.save_tree_with(folder, tree_options, tree => {
+    for delivery in deliveries {
+      if delivery.bytes.is_empty() { continue }
+      tree.add_file("{delivery.line.name}.edi", add => add(delivery.bytes))
+    }
+  })
+}
+
 fn warn(warning: Warning) {
   io.print_error("carrier-share: {warning.place.describe()}: {warning.concern.message()}")
 }
@@ -70,8 +114,10 @@ fn main() -> u8 {
     return match failure {
       Damage(damage) => report(1, "{damage.place.describe()}: {damage.reason.message()}")
       layout.Invalid(invalid) => report(2, "the layout is invalid: {invalid.message}")
+      roster.Invalid(invalid) => report(2, "the roster is invalid: {invalid.message}")
       OverwritesInput(_) => report(2, "--out names one of the input files")
-      io.Error(error) => report(2, "{error}")
+      io.Error(problem) => report(2, "{problem}")
+      error.Error(problem) => report(2, "can't save the folder: {problem.detail()}")
     }
   }
 
