@@ -1,7 +1,10 @@
 #!/usr/bin/env python3
-"""Runs the built program on ten of the largest ships, and on one huge container."""
+"""Runs the built program on ten of the largest ships, for one line and for eight, and on one huge
+container."""
+import json
 import os
 import subprocess
+import time
 from pathlib import Path
 
 LAYOUT = Path(__file__).resolve().parent.parent / "layouts" / "baplie.json"
@@ -28,11 +31,29 @@ def batch(segments, voyages):
     return "".join(f"{s}'\n" for s in ["UNB+B", *segments * voyages, f"UNZ+{voyages}+B"]).encode()
 
 
-def share(messages):
-    command = [os.environ["PROGRAM"], "--layout", LAYOUT, "--line", "MSK"]
+def share(messages, line="MSK"):
+    command = [os.environ["PROGRAM"], "--layout", LAYOUT, "--line", line]
     done = subprocess.run(command, input=messages, capture_output=True, check=True)
     assert done.stderr == b"", done.stderr
     return done.stdout
+
+
+def roster_command(folder):
+    return [os.environ["PROGRAM"], "--layout", LAYOUT, "--roster", "roster.json", "--into", folder]
+
+
+def report(messages, folder):
+    done = subprocess.run(roster_command(folder), input=messages, capture_output=True, check=True)
+    assert done.stderr == b"", done.stderr
+    return done.stdout.decode()
+
+
+def files_in(folder):
+    return {path.name: path.read_bytes() for path in Path(folder).iterdir()}
+
+
+def cpu_seconds():
+    return os.times().children_user + os.times().children_system
 
 
 everything, ours, total_weight, our_weight = [], [], 0, 0
@@ -53,3 +74,47 @@ assert share(messages) == batch(voyage(ours, BOXES, our_weight), VOYAGES)
 huge = box(0, "MSK") + ["FTX+AAA+++" + "?+" * 5_000_000] + ["NAD+CA+MSK"] * 100_000
 messages = batch(voyage(huge, 1, 2000), 1)
 assert share(messages) == messages
+
+# Eight lines share the ships, and every ninth box is nobody's.
+LINES = ["MSK", "CMA", "ONE", "HLC", "MSC", "EMC", "COS", "YML"]
+roster = [{"name": line.lower(), "codes": [line], "address": f"TO+{line}"} for line in LINES]
+Path("roster.json").write_text(json.dumps(roster))
+assert report(messages, "huge").startswith("msk\t1\ncma\t0\n")
+
+owners = [[*LINES, "ZIM"][number % 9] for number in range(BOXES)]
+everything = [segment for number, line in enumerate(owners) for segment in box(number, line)]
+ship = voyage(everything, BOXES, total_weight)
+messages = batch(ship, VOYAGES)
+
+start = cpu_seconds()
+alone = {line: share(messages, line) for line in LINES}
+middle = cpu_seconds()
+printed = report(messages, "shares")
+assert cpu_seconds() - middle < middle - start, "eight lines took longer than eight runs"
+
+files = {
+    f"{line.lower()}.edi": alone[line].replace(b"UNB+B'", f"UNB+B++TO?+{line}'".encode())
+    for line in LINES
+}
+assert files_in("shares") == files
+
+rows = [f"{line.lower()}\t{owners.count(line) * VOYAGES}" for line in LINES]
+rows.append(f"(nobody)\t{owners.count('ZIM') * VOYAGES}")
+for earlier in range(VOYAGES):
+    for number in range(8, BOXES, 9):
+        first_segment = 3 + earlier * len(ship) + 6 * number
+        rows.append(f"{first_segment}\tunknown-line\t{number:07}\tZIMU{number:07}\tZIM")
+assert printed == "".join(f"{row}\n" for row in rows)
+
+# A run that's killed as it saves leaves the whole folder or none, and the next one tidies up.
+Path("messages").write_bytes(messages)
+Path("killed").mkdir()
+run = subprocess.Popen([*roster_command("killed/shares"), "messages"], stdout=subprocess.DEVNULL)
+while run.poll() is None and not any("msk.edi" in names for _, _, names in os.walk("killed")):
+    time.sleep(0.001)
+run.kill()
+run.wait()
+if not Path("killed/shares").exists():
+    assert report(messages, "killed/shares") == printed
+    assert os.listdir("killed") == ["shares"]
+assert files_in("killed/shares") == files

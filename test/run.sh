@@ -50,3 +50,30 @@ cmp printed saved
 code=0
 share --line MSK --out /dev/null < /dev/null || code=$?
 [ "$code" = 1 ]  # It's refused only for being empty.
+
+# A roster's input may be a pipe, and its files get the same permissions as --out.
+distribute() {
+  "$PROGRAM" --layout "$project/layouts/baplie.json" --roster "$project/examples/roster.json" "$@"
+}
+
+cat messages | distribute --into shares/ > report
+printf 'maersk\t1\ncma-cgm\t1\n(nobody)\t1\n18\tno-owner\t0180186\tTGHU1111119\n' | cmp - report
+sed 's/+LINES+/+MAEU+/' printed | cmp - shares/maersk.edi
+[ "$(ls -l shares/maersk.edi | cut -c 1-10)" = "$(ls -l saved | cut -c 1-10)" ]
+
+# Nothing that's already there is replaced or followed.
+mkdir empty
+ln -s nowhere dangling
+for folder in shares empty dangling messages; do
+  code=0
+  distribute --into "$folder" messages > report || code=$?
+  [ "$code" = 2 ]
+  [ ! -s report ]
+done
+[ ! -e nowhere ]
+
+# A refusal leaves nothing at all.
+code=0
+head -n 12 messages | distribute --into empty/shares || code=$?
+[ "$code" = 1 ]
+rmdir empty

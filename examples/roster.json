@@ -1,0 +1,4 @@
+[
+  { "name": "maersk", "codes": ["MSK", "MAEU"], "address": "MAEU" },
+  { "name": "cma-cgm", "codes": ["CMA"] }
+]
