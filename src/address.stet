@@ -18,6 +18,7 @@ pub spec fn is_addressed(sent: Segment, entry: Entry, rules: Layout, address: St
 // Returns a written segment as it's sent to a line. Since this comes after the writer, an address
 // can't affect anything else, and only a header that's written can be refused.
 pub fn addressed(take entry: Entry, rules: Layout, address: Str?) -> Segment {
+  proved require entry.segment.is_whole()
   claim if succeeds { is_addressed(result, old entry, rules, address) }
 
   if address is some(text)
@@ -33,6 +34,7 @@ pub fn addressed(take entry: Entry, rules: Layout, address: Str?) -> Segment {
 
 // Returns none if the text needs an escape, and the delimiters have none.
 fn escaped(text: [u8], delimiters: Delimiters) -> List<u8>? {
+  proved require delimiters.are_distinct()
   claim (result is none)
     == (delimiters.release is none and any byte in text { delimiters.has(byte) })
   claim if result is some(value) {

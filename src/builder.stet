@@ -1,5 +1,7 @@
 // Builds one line's share from the input's passages.
-import ./account { Item, depth_after, is_allowed, output_of, passages_of, waiting_after }
+import ./account {
+  Item, closed_part, depth_after, is_allowed, output_of, passages_of, waiting_after,
+}
 import ./container { LineCode }
 import ./layout { Layout }
 import ./pattern { first_match }
@@ -57,6 +59,7 @@ pub fn Builder.add(edit self, take passage: Passage) -> Warning? {
   }
 
   claim if succeeds { @passages() == (old self).passages() + [old passage] }
+  claim if succeeds and @writer.depth() > 0 { closed_part(@account) == closed_part(old @account) }
 
   rules = @layout.container
   var unclear: Warning? = none

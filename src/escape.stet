@@ -84,6 +84,135 @@ pub proof fn piece_is_whole(bytes: [u8], mark: u8, release: u8?, index: Int, oth
   }
 }
 
+// The converse: the whole has no other delimiter unless one of its pieces does.
+proof fn marks_are_in_pieces(bytes: [u8], mark: u8, release: u8?, other: u8) {
+  require other != mark
+  require every index: Int {
+    marks_in(piece_of(bytes, mark, release, index), other, release) == 0
+  }
+
+  claim marks_in(bytes, other, release) == 0
+
+  if bytes.is_empty() { return }
+  before = bytes[..bytes.size - 1]
+  prove every index: Int {
+    marks_in(piece_of(before, mark, release, index), other, release) == 0
+  } by {
+    prove marks_in(piece_of(bytes, mark, release, index), other, release) == 0
+  }
+
+  marks_are_in_pieces(before, mark, release, other)
+  piece_is_whole(before, mark, release, marks_in(before, mark, release), other)
+  prove marks_in(piece_of(bytes, mark, release, marks_in(before, mark, release)), other, release)
+    == 0
+}
+
+// Changing one piece adds no other delimiter, unless that piece has one.
+pub proof fn no_mark_is_added(
+  bytes: [u8],
+  changed: [u8],
+  mark: u8,
+  release: u8?,
+  index: Int,
+  other: u8,
+) {
+  require every at: Int {
+    at == index or piece_of(changed, mark, release, at) == piece_of(bytes, mark, release, at)
+  }
+
+  claim other == mark
+    or marks_in(changed, other, release) == 0
+    or marks_in(bytes, other, release)
+        + marks_in(piece_of(changed, mark, release, index), other, release)
+      > 0
+
+  if other == mark
+      or marks_in(bytes, other, release)
+          + marks_in(piece_of(changed, mark, release, index), other, release)
+        > 0 {
+    return
+  }
+
+  prove every at: Int {
+    marks_in(piece_of(changed, mark, release, at), other, release) == 0
+  } by {
+    piece_is_whole(bytes, mark, release, at, other)
+  }
+
+  marks_are_in_pieces(changed, mark, release, other)
+}
+
+proof fn first_piece_is_prefix(bytes: [u8], mark: u8, release: u8?) {
+  spec first = piece_of(bytes, mark, release, 0)
+  claim marks_in(bytes, mark, release) == 0 or (first + [mark]).is_prefix_of(bytes)
+
+  if not bytes.is_empty() {
+    first_piece_is_prefix(bytes[..bytes.size - 1], mark, release)
+  }
+}
+
+// Bytes that have no delimiter only lengthen the last piece.
+pub proof fn piece_extends(a: [u8], b: [u8], mark: u8, release: u8?) {
+  require not escapes_next(a, release),
+    not escapes_next(b, release),
+    marks_in(b, mark, release) == 0
+
+  claim not escapes_next(a + b, release)
+  claim marks_in(a + b, mark, release) == marks_in(a, mark, release)
+  claim every index: Int {
+    piece_of(a + b, mark, release, index)
+      == piece_of(a, mark, release, index)
+        + if index == marks_in(a, mark, release) { b } else { [] }
+  } by {
+    pieces_join(a, b, mark, release, index)
+  }
+
+  escapes_join(a, b, release)
+  pieces_join(a, b, mark, release, 0)
+}
+
+// A delimiter and then more bytes add those bytes' pieces.
+pub proof fn pieces_follow(a: [u8], b: [u8], mark: u8, release: u8?) {
+  require release != mark, not escapes_next(a, release)
+
+  spec joined = a + [mark] + b
+  claim escapes_next(joined, release) == escapes_next(b, release)
+  claim marks_in(joined, mark, release)
+    == marks_in(a, mark, release) + 1 + marks_in(b, mark, release)
+  claim every index: Int {
+    piece_of(joined, mark, release, index)
+      == if index <= marks_in(a, mark, release) {
+        piece_of(a, mark, release, index)
+      } else {
+        piece_of(b, mark, release, index - marks_in(a, mark, release) - 1)
+      }
+  } by {
+    pieces_join(a + [mark], b, mark, release, index)
+  }
+
+  escapes_join(a + [mark], b, release)
+  pieces_join(a + [mark], b, mark, release, 0)
+}
+
+// What's left after the first piece and its delimiter has the other pieces.
+pub proof fn rest_has_later_pieces(bytes: [u8], mark: u8, release: u8?) {
+  require release != mark, not escapes_next(bytes, release)
+
+  spec first = piece_of(bytes, mark, release, 0)
+  spec rest = bytes[min(first.size + 1, bytes.size)..]
+  claim marks_in(first, mark, release) == 0 and not escapes_next(first, release)
+  claim marks_in(bytes, mark, release) == 0 or bytes == first + [mark] + rest
+  claim not escapes_next(rest, release)
+  claim marks_in(rest, mark, release) == max(marks_in(bytes, mark, release) - 1, 0)
+  claim every index: Int {
+    index < 1 or piece_of(bytes, mark, release, index) == piece_of(rest, mark, release, index - 1)
+  }
+
+  first_piece_is_prefix(bytes, mark, release)
+  piece_is_whole(bytes, mark, release, 0, mark)
+  pieces_follow(first, rest, mark, release)
+}
+
 // How a sender writes a text: each of `marks` gets a release character before it.
 pub spec fn escaped(text: [u8], marks: [u8], release: u8) -> [u8] {
   last = text.last() else return []

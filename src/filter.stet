@@ -3,7 +3,7 @@ import ./account { closed_part, may_follow, output_of, print_of }
 import ./builder { Builder }
 import ./container { LineCode }
 import ./layout { Layout }
-import ./reader { Passage, Reader }
+import ./reader { Passage, Reader, is_one_step }
 import ./warning { Warning, miscount }
 import ./written { Entry }
 
@@ -83,6 +83,7 @@ pub fn Filter.finish(edit self, warn: fn(Warning)) -> List<u8> {
 // since a trailer can be the first sign that another line's cargo has run into one of our boxes.
 fn Filter.advance(edit self, take passages: List<Passage>, warn: fn(Warning)) -> List<u8> {
   proved require @is_sound() and may_follow(@builder.layout, @builder.passages(), passages)
+  proved require is_one_step(passages)
   claim if succeeds { @is_sound() and @has_rules_of(old self) }
   claim if succeeds {
     @builder.passages() == (old @builder).passages() + old passages
@@ -91,7 +92,14 @@ fn Filter.advance(edit self, take passages: List<Passage>, warn: fn(Warning)) ->
   claim if succeeds { @output() == (old self).output() + result }
   claim identical(@reader, old @reader)
 
-  for passage in take passages {
+  for at, passage in take passages {
+    invariant @builder.is_sound() and @has_rules_of(old self)
+    invariant @builder.passages() == (old @builder).passages() + (old passages)[..at]
+    invariant @builder.writer.taken == old @builder.writer.taken
+    invariant (old @builder.account).is_prefix_of(@builder.account)
+    invariant (at == (old passages).size and @builder.writer.depth() == 0)
+      or closed_part(@builder.account) == closed_part(old @builder.account)
+
     if miscount(passage) is some(warning) { warn(warning) }
     if @builder.add(passage) is some(warning) { warn(warning) }
   }

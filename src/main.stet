@@ -75,6 +75,19 @@ fn write_share(
 }
 
 fn share_among_lines(options: Options, roster_path: Path, folder: Path) {
+  // The report comes only after the folder is complete, and that only after all the input is read.
+  claim before io.write_stdout(_) { file_trees.save_tree_with returned _ }
+  claim before file_trees.save_tree_with(_, _, _) {
+    Distributor.finish returned _ and Distributor.feed never failed
+  }
+
+  // The disk is changed in no way but by the save that's whole or not at all.
+  claim never uses files except [
+    files.read,
+    file_trees.save_tree_with,
+    file_trees.TreeWriter.add_file,
+  ]
+
   rules = layout.parse(io.read(options.layout.path()))
   lines = roster.parse(io.read(roster_path), rules)
 
@@ -83,7 +96,12 @@ fn share_among_lines(options: Options, roster_path: Path, folder: Path) {
 
   var input = io.reader_or_stdin(options.file?.path())
   var distributor = Distributor(rules, lines)
-  while input.next() is some(chunk) { distributor.feed(chunk, warn) }
+  while input.next() is some(chunk) {
+    invariant distributor.is_ready()
+
+    distributor.feed(chunk, warn)
+  }
+
   distributor.finish(warn)
   save_folder(folder, distributor.deliveries)
   io.write_stdout(distributor.report.text())

@@ -144,6 +144,8 @@ pub fn Pattern.value_is(self, name: Name, segment: Segment, text: [u8]) -> Bool 
 
 // Returns the segment with `value`, which has its escapes, where the pattern has `name`.
 pub fn Pattern.with_value(self, name: Name, segment: Segment, value: [u8]) -> Segment {
+  proved require segment.is_whole() and segment.delimiters.is_one_value(value)
+
   segment.with_value(@position_of(name), value)
 }
 

@@ -46,6 +46,7 @@ pub spec fn Reader.is_ready(self) -> Bool {
   @audit.openers() == openers_after(@passages)
     and @depth() == depth_after(@passages)
     and @depth() <= @layout.groups.size
+    and (@depth() > 0 or @stage is :body)
     and @is_in_step()
 }
 
@@ -71,6 +72,12 @@ pub spec fn Reader.has_read(self, before: Reader, passages: [Passage]) -> Bool {
     and identical(@layout, before.layout)
     and @passages == before.passages + passages
     and may_follow(@layout, before.passages, passages)
+    and is_one_step(passages)
+}
+
+// A segment can complete the container before it, and then itself.
+pub spec fn is_one_step(passages: [Passage]) -> Bool {
+  passages.size <= 1 or (passages.size == 2 and passages[0] is :container(_))
 }
 
 pub spec fn Reader.has_whole_segment(self) -> Bool { @splitter.is_complete() }

@@ -1,6 +1,8 @@
 // Tells the terminal's operator how many boxes each line got, and which reached nobody.
+import ./container { is_clearly_ours }
 import ./layout
-import ./roster { Reason, Roster, is_printable }
+import ./reader { Passage }
+import ./roster { Line, Reason, Roster, is_printable }
 import ./segment { Segment }
 
 // A box that no line got whole. `details` has a tab before each of its labels and owners.
@@ -13,11 +15,51 @@ pub type Report {
 }
   claim @counts.size == @roster.lines.size
 
+// True if each line's count is of the boxes that are clearly its own, and the strays are all the
+// other boxes, in order.
+pub spec fn Report.is_of(self, rules: layout.Container, passages: [Passage]) -> Bool {
+  (every at, line in @roster.lines {
+    @counts[at] == passages.count(passage => is_box_of(rules, line, passage))
+  })
+    and @strays.map(stray => stray.first_segment)
+      == passages.flat_map(passage => listing_of(rules, @roster, passage))
+}
+
+spec fn is_box_of(rules: layout.Container, line: Line, passage: Passage) -> Bool {
+  passage is :container(segments) and is_clearly_ours(rules, line.codes, segments)
+}
+
+// The number of the passage's first segment if it's nobody's box, and otherwise nothing.
+spec fn listing_of(rules: layout.Container, roster: Roster, passage: Passage) -> [Int] {
+  :container([first, ..]) = passage else return []
+  if any line in roster.lines { is_box_of(rules, line, passage) } {
+    []
+  } else {
+    [first.place.segment]
+  }
+}
+
 pub fn Report.new(roster: Roster) -> Report {
+  claim result.roster == roster and result.strays.is_empty()
+  claim every count in result.counts { count == 0 }
+
   Report { roster, counts: List.filled(roster.lines.size, 0) }
 }
 
-pub fn Report.add_box(edit self, rules: layout.Container, segments: [Segment]) {
+pub fn Report.add(edit self, rules: layout.Container, passage: Passage) {
+  claim @roster == old @roster
+  claim every at, line in @roster.lines {
+    @counts[at] == (old @counts)[at] + if is_box_of(rules, line, passage) { 1 } else { 0 }
+  }
+
+  claim @strays.map(stray => stray.first_segment)
+    == (old @strays).map(stray => stray.first_segment) + listing_of(rules, @roster, passage)
+
+  // No box is lost, and none is counted twice.
+  claim @counts.sum() + @strays.size
+    == (old @counts).sum() + (old @strays).size + if passage is :container(_) { 1 } else { 0 }
+
+  :container(segments) = passage else return
   match @roster.fate(rules, segments) {
     :line(at) => @counts[at] += 1
     :nobody(reason) => @strays.push(Stray {

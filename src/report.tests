@@ -3,7 +3,7 @@ import ./helpers { baplie, split }
 fn report_of(boxes: [Str], rules: layout.Layout = baplie()) -> Text {
   lines = roster.parse(`[{"name": "z", "codes": ["MSK"]}, {"name": "a", "codes": ["CMA"]}]`, rules)
   var report = Report(lines)
-  for box in boxes { report.add_box(rules.container, split(box)) }
+  for box in boxes { report.add(rules.container, :container(split(box))) }
   report.text()
 }
 

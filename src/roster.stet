@@ -41,7 +41,12 @@ pub fn parse(bytes: [u8], rules: Layout) -> Roster {
   }
 
   var names = Set<Text>(), codes = Set<Text>()
-  for line in lines {
+  for at, line in lines {
+    invariant share_no_code(lines[..at])
+    invariant every i in 0..at {
+      every code in lines[i].codes { codes.has(code) }
+    }
+
     if names.has(line.name) { fail Invalid { message: "two lines are named {line.name}" } }
     if line.codes.any(code => codes.has(code)) {
       fail Invalid { message: "{line.name} has one of an earlier line's codes" }

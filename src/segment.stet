@@ -171,17 +171,17 @@ pub spec fn Segment.differs_only_at(self, changed: Position, other: Segment) -> 
 
 // Returns the segment with one value replaced. `value` has its escapes.
 pub fn Segment.with_value(self, position: Position, value: [u8]) -> Segment {
-  claim if @is_whole() and @delimiters.is_one_value(value) {
-    result.value_at(position) == value and result.differs_only_at(position, self)
-  }
+  proved require @is_whole() and @delimiters.is_one_value(value)
+  claim result.value_at(position) == value and result.differs_only_at(position, self)
 
   release = @delimiters.release
   element = piece(@body, @delimiters.element, release, position.element)
+  proof piece_is_whole(
+    @body, @delimiters.element, release, position.element, @delimiters.terminator,
+  )
   changed = with_piece(element, @delimiters.component, release, position.component, value)
-  Segment {
-    ..self,
-    body: with_piece(@body, @delimiters.element, release, position.element, changed),
-  }
+  body = with_piece(@body, @delimiters.element, release, position.element, changed)
+  Segment { ..self, body }
 }
 
 fn is_spelled(raw: [u8], release: u8?, text: [u8]) -> Bool {
@@ -233,13 +233,60 @@ fn piece(bytes: [u8], separator: u8, release: u8?, index: Size) -> [u8] {
 
 // Replaces one of those pieces, and adds separators if there are too few to reach it.
 fn with_piece(bytes: [u8], separator: u8, release: u8?, index: Size, new: [u8]) -> List<u8> {
+  proved require release != separator and not escapes_next(bytes, release)
+  proved require marks_in(new, separator, release) == 0 and not escapes_next(new, release)
+  claim not escapes_next(result, release)
+  claim marks_in(result, separator, release) == max(marks_in(bytes, separator, release), index)
+  claim every at: Int {
+    piece_of(result, separator, release, at)
+      == if at == index { new } else { piece_of(bytes, separator, release, at) }
+  }
+
+  claim every other: u8 {
+    if other != separator and marks_in(bytes, other, release) + marks_in(new, other, release) == 0 {
+      marks_in(result, other, release) == 0
+    }
+  } by {
+    escape.no_mark_is_added(bytes, result, separator, release, index, other)
+  }
+
   var before = List<u8>(), rest = bytes
-  for _ in 0..index {
+  for passed in 0..index {
+    invariant not escapes_next(before, release) and not escapes_next(rest, release)
+    invariant marks_in(before, separator, release) == passed
+    invariant marks_in(rest, separator, release)
+      == max(marks_in(bytes, separator, release) - passed, 0)
+    invariant piece_of(before, separator, release, passed).is_empty()
+    invariant every at: Int {
+      piece_of(bytes, separator, release, at)
+        == if at < passed {
+          piece_of(before, separator, release, at)
+        } else {
+          piece_of(rest, separator, release, at - passed)
+        }
+    }
+
     kept = piece(rest, separator, release, 0)
+    proof escape.rest_has_later_pieces(rest, separator, release)
+    proof escape.piece_extends(before, kept, separator, release)
+    proof escape.pieces_follow(before + kept, [], separator, release)
     before.extend(kept)
     before.push(separator)
     rest = rest[min(kept.size + 1, rest.size)..]
   }
 
-  concat([before, new, rest[piece(rest, separator, release, 0).size..]])
+  replaced = piece(rest, separator, release, 0)
+  proof escape.rest_has_later_pieces(rest, separator, release)
+  proof escape.piece_extends(before, new, separator, release)
+  proof escape.pieces_follow(
+    before + new,
+    rest[min(replaced.size + 1, rest.size)..],
+    separator,
+    release,
+  )
+  prove marks_in(rest, separator, release) > 0 or rest[replaced.size..].is_empty()
+  prove marks_in(rest, separator, release) == 0
+    or before + new + rest[replaced.size..]
+      == before + new + [separator] + rest[min(replaced.size + 1, rest.size)..]
+  concat([before, new, rest[replaced.size..]])
 }

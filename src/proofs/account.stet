@@ -60,6 +60,24 @@ proof fn written_is_explained(
   }
 }
 
+// All that's written is whole segments.
+pub proof fn output_is_whole(layout: Layout, codes: [LineCode], account: [Item]) {
+  require is_right(layout, codes, account)
+
+  claim every entry in output_of(account) { entry.segment.is_whole() }
+  claim every header in waiting_after(account) {
+    every segment in header { segment.is_whole() }
+  }
+
+  last = account.last() else return
+  earlier = account[..account.size - 1]
+  output_is_whole(layout, codes, earlier)
+  prove every segment in segments_of(last.passage) { segment.is_whole() }
+  prove every entry in last.output { entry.segment.is_whole() } by {
+    written_is_explained(layout, codes, earlier, last, entry)
+  }
+}
+
 // Each of our boxes is in the output in one piece, after all that was written for earlier input.
 pub proof fn our_box_arrives(layout: Layout, codes: [LineCode], account: [Item], at: Size) {
   require is_right(layout, codes, account), at < account.size
