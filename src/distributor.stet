@@ -48,10 +48,9 @@ fn Delivery.add(edit self, passage: Passage) {
   _ = @builder.add(passage)  // The report takes the place of warnings about boxes.
   proof account.output_is_whole(@builder.layout, @builder.codes, @builder.account)
   entries = @builder.take_ready()
-  spec all = entries
-  prove output_of(@builder.account) == output_of(old @builder.account) + all
+  spec written = entries
   for at, entry in take entries {
-    invariant @has_sent(output_of(old @builder.account) + all[..at])
+    invariant @has_sent(output_of(old @builder.account) + written[..at])
 
     segment = addressed(entry, @builder.layout, @line.address)
     @bytes.extend(segment.bytes())

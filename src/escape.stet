@@ -95,11 +95,6 @@ proof fn marks_are_in_pieces(bytes: [u8], mark: u8, release: u8?, other: u8) {
 
   if bytes.is_empty() { return }
   before = bytes[..bytes.size - 1]
-  prove every index: Int {
-    marks_in(piece_of(before, mark, release, index), other, release) == 0
-  } by {
-    prove marks_in(piece_of(bytes, mark, release, index), other, release) == 0
-  }
 
   marks_are_in_pieces(before, mark, release, other)
   piece_is_whole(before, mark, release, marks_in(before, mark, release), other)
@@ -167,7 +162,6 @@ pub proof fn piece_extends(a: [u8], b: [u8], mark: u8, release: u8?) {
     pieces_join(a, b, mark, release, index)
   }
 
-  escapes_join(a, b, release)
   pieces_join(a, b, mark, release, 0)
 }
 
@@ -186,12 +180,7 @@ pub proof fn pieces_follow(a: [u8], b: [u8], mark: u8, release: u8?) {
       } else {
         piece_of(b, mark, release, index - marks_in(a, mark, release) - 1)
       }
-  } by {
-    pieces_join(a + [mark], b, mark, release, index)
   }
-
-  escapes_join(a + [mark], b, release)
-  pieces_join(a + [mark], b, mark, release, 0)
 }
 
 // What's left after the first piece and its delimiter has the other pieces.

@@ -56,8 +56,8 @@ pub fn Filter.feed(edit self, input: [u8], warn: fn(Warning)) -> List<u8> {
   var share = List<u8>()
   for at, byte in input {
     invariant @is_ready() and @has_rules_of(old self)
-    invariant @input() == (old self).input() + input[..at]
-    invariant @output() == (old self).output() + share  // An open batch adds nothing yet.
+    invariant @input() == (old self).input() + input[..at]  // No byte is skipped.
+    invariant @output() == (old self).output() + share      // An open batch adds nothing yet.
 
     if @reader.ends_before(byte) { share.append(@advance(@reader.take_passages(), warn)) }
     @reader.push(byte)
@@ -93,10 +93,7 @@ fn Filter.advance(edit self, take passages: List<Passage>, warn: fn(Warning)) ->
   claim identical(@reader, old @reader)
 
   for at, passage in take passages {
-    invariant @builder.is_sound() and @has_rules_of(old self)
     invariant @builder.passages() == (old @builder).passages() + (old passages)[..at]
-    invariant @builder.writer.taken == old @builder.writer.taken
-    invariant (old @builder.account).is_prefix_of(@builder.account)
     invariant (at == (old passages).size and @builder.writer.depth() == 0)
       or closed_part(@builder.account) == closed_part(old @builder.account)
 

@@ -96,11 +96,7 @@ fn share_among_lines(options: Options, roster_path: Path, folder: Path) {
 
   var input = io.reader_or_stdin(options.file?.path())
   var distributor = Distributor(rules, lines)
-  while input.next() is some(chunk) {
-    invariant distributor.is_ready()
-
-    distributor.feed(chunk, warn)
-  }
+  while input.next() is some(chunk) { distributor.feed(chunk, warn) }
 
   distributor.finish(warn)
   save_folder(folder, distributor.deliveries)

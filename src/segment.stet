@@ -252,7 +252,6 @@ fn with_piece(bytes: [u8], separator: u8, release: u8?, index: Size, new: [u8]) 
 
   var before = List<u8>(), rest = bytes
   for passed in 0..index {
-    invariant not escapes_next(before, release) and not escapes_next(rest, release)
     invariant marks_in(before, separator, release) == passed
     invariant marks_in(rest, separator, release)
       == max(marks_in(bytes, separator, release) - passed, 0)
@@ -269,24 +268,17 @@ fn with_piece(bytes: [u8], separator: u8, release: u8?, index: Size, new: [u8]) 
     kept = piece(rest, separator, release, 0)
     proof escape.rest_has_later_pieces(rest, separator, release)
     proof escape.piece_extends(before, kept, separator, release)
-    proof escape.pieces_follow(before + kept, [], separator, release)
     before.extend(kept)
     before.push(separator)
     rest = rest[min(kept.size + 1, rest.size)..]
   }
 
   replaced = piece(rest, separator, release, 0)
+  spec later = rest[min(replaced.size + 1, rest.size)..]
   proof escape.rest_has_later_pieces(rest, separator, release)
   proof escape.piece_extends(before, new, separator, release)
-  proof escape.pieces_follow(
-    before + new,
-    rest[min(replaced.size + 1, rest.size)..],
-    separator,
-    release,
-  )
-  prove marks_in(rest, separator, release) > 0 or rest[replaced.size..].is_empty()
+  proof escape.pieces_follow(before + new, later, separator, release)
   prove marks_in(rest, separator, release) == 0
-    or before + new + rest[replaced.size..]
-      == before + new + [separator] + rest[min(replaced.size + 1, rest.size)..]
+    or before + new + rest[replaced.size..] == before + new + [separator] + later
   concat([before, new, rest[replaced.size..]])
 }

@@ -72,7 +72,6 @@ pub proof fn output_is_whole(layout: Layout, codes: [LineCode], account: [Item])
   last = account.last() else return
   earlier = account[..account.size - 1]
   output_is_whole(layout, codes, earlier)
-  prove every segment in segments_of(last.passage) { segment.is_whole() }
   prove every entry in last.output { entry.segment.is_whole() } by {
     written_is_explained(layout, codes, earlier, last, entry)
   }
