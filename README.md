@@ -2,7 +2,8 @@
 
 Filters a container terminal's cargo messages down to one shipping line's boxes. The line's own
 boxes are kept byte for byte. Any other box is reduced to an occupied slot, or dropped. A batch or a
-voyage with nothing left in it disappears, and every trailer is recomputed.
+voyage with nothing left in it disappears, and every trailer is recomputed. Given a roster, it does
+that for every line in one run, and reports the boxes that reached nobody.
 
 A batch's share is written when its last trailer has been checked, and takes about twice its size in
 memory until then. A 24,000-box ship takes about a tenth of a second and a few megabytes.
@@ -36,10 +37,55 @@ terminal's operator, and never quote the input. A trailer that counts more segme
 groups than arrived is damage. So is one whose reference isn't its header's, even in a group that has
 nothing of the line's. References are compared exactly, with escapes removed, unless one is empty.
 
+## Sharing a ship among all its lines
+    tmp/carrier-share --layout layouts/baplie.json --roster examples/roster.json --into tmp/shares examples/stowage.edi
+
+`--roster` and `--into` go together, and never with `--line` or `--out`. The input may be a pipe. A
+roster is a JSON list of one line or more:
+
+    [{"name": "maersk", "codes": ["MSK", "MAEU"], "address": "MAEU"}]
+
+| Field | Meaning |
+|-|-|
+| `name` | Lowercase ASCII letters, digits and hyphens. No two lines have the same one. |
+| `codes` | One or more, as for `--line`. None is blank, and no two lines share one. |
+| `address` | Optional: printable ASCII that replaces the `recipient` in the line's headers. The layout has to have one. |
+
+The folder mustn't exist yet. It appears complete or not at all, with NAME.edi for each line whose
+share isn't empty. Apart from its address, that's exactly what `--line` gives with the line's codes.
+An address is escaped as each batch needs, and the input is refused if it has to be written in a batch
+that has no escape for it. If any line's share is refused, the run exits with 1, and there's no folder
+and no report. A wrong roster, or a folder that exists or can't be saved, exits with 2.
+
+Once the folder is complete, the report is printed, with tabs between its fields. **It's for the
+terminal's operator,** since it quotes the input.
+
+    maersk      1
+    cma-cgm     1
+    (nobody)    1
+    18          no-owner    0180186    TGHU1111119
+
+It gives how many boxes each line got whole, and how many no line did. Each of those then has a row:
+its first segment's number, the reason, its `labels`, and each owner that it names. Values are shown
+without their escapes, and with `?` for each byte that isn't printable ASCII. Such boxes draw no
+warnings, and leave the exit code at 0. The reason is the first of these that's true:
+
+| Reason | Meaning |
+|-|-|
+| `no-owner` | It names none, or only empty ones. |
+| `unknown-line` | None of its owners is on the roster. |
+| `mixed-owners` | Its owners aren't all one line's. |
+| `repeats` | It repeats a `once` segment. |
+
+Eight lines take a little over half as long as eight runs. **All of the files are held in memory until
+the input ends:** about 10 MB for a 24,000-box ship and eight lines.
+
 ## Layouts
 A layout is a JSON file. layouts/ has one for BAPLIE stowage plans and one for COPRAR load lists.
 **Check yours against your own messages:** it decides what's safe to show, and a header segment that
-it keeps is kept whole.
+it keeps is kept whole. A total is always in the unit of size 1, and `{unit}` names that. A layout
+that labels a total by a code or a `*` instead, as in `CNT+7:{weight}:TNE`, is valid, and **that label
+is its author's to get right.**
 
 It describes segments by patterns, which always use `+` between elements and `:` between components.
 `NAD+CA+{line}` matches a segment that has the codes NAD and CA in those places, whatever else it
@@ -62,12 +108,14 @@ something that the layout allows at that point, or the input is refused.
 | `omit_from_totals` | Optional: other segments after its last child, to leave out. |
 | `closes` | Its last segment, rewritten in the same way. It can also have `{segments}`, which counts from `opens` to `closes`, both included. |
 | `reference` | Optional: where its first and last segments give its reference, as in `{"opens": "UNH+{reference}", "closes": "UNT++{reference}"}`. Each has `{reference}` once, no other name, and the same codes as the group's own pattern. |
+| `recipient` | Optional: where a roster's address goes in its first segment, as in `UNB+++{recipient}`. It has `{recipient}` once, no other name, and the same codes as `opens`. Separators are added if the segment is too short. |
 
 | In `container` | Meaning |
 |-|-|
 | `opens`, `holds` | Its first segment, and those that may follow. |
 | `once` | Optional: segments that a box has at most once. A repeat means that two boxes have run together. |
 | `owner` | Segments that name its owner, at `{line}`. |
+| `labels` | Optional: patterns such as `EQD+CN+{label}`, each with `{label}` once and no other name. Each makes a field of the report, from the box's first segment that matches, or else an empty one. |
 | `weight` | Optional: segments that give its `{weight}`, and perhaps a `{unit}`. Only the first of these patterns that a box uses is counted. |
 | `units` | Each unit's size, as a whole number of the totals' unit. If a trailer has `{unit}`, exactly one has size 1, and its name is letters and digits. |
 | `slot` | Optional: another line's box that has a `position` is rewritten by the patterns in `keeps`, the first of which is for its opening segment. Other such boxes are dropped. |
@@ -97,6 +145,17 @@ however that arrives in pieces. src/account.stet states the rules, and `Filter.f
 - Nothing of a batch is returned until its last trailer has been accepted.
 - A run counts as complete only if the filter refused nothing and found every group closed.
 
+Proved of a run with a roster, by the claims in src/distributor.stet and src/main.stet:
+- A roster that's accepted gives no code to two lines, so no box is clearly two lines'.
+- The bytes that are built for each line follow the rules above for its codes, apart from the address.
+- A header that has a `recipient` reads back with the line's address there, and with every other
+  value unchanged. No other segment is changed, and none is for a line with no address.
+- Each line's count is of the boxes that are written whole for it. Every other box is listed as
+  nobody's, once and in order, by its first segment's number.
+- A label or an owner is shown only in printable ASCII.
+- The folder is saved only after all of the input was accepted, and only by the standard library's
+  whole-or-nothing save. The report is printed only after that has succeeded.
+
 The proofs stop there. They take the layout as given, so they don't say that what it keeps is safe to
 show, or that a unit which it writes by a code or a `*` is the total's. They take the input as it
 arrived, so they don't cover the damage that's described below. A filter that refused everything
@@ -114,6 +173,12 @@ Only tested, by examples, by a model on generated messages in five layouts, and 
 - that a total has no needless zeros, and a rewritten segment no needless separators
 - that the command gives the filter the right layout, codes and input, writes what it returns, sets
   the exit code, and saves `--out` whole or not at all, and never over the input
+- that a line's file is byte for byte what `--line` gives apart from its address, and that a run is
+  refused only if some line's share would be, or an address can't be escaped
+- that an address adds no needless separators or escapes
+- the other checks on a roster, and the report's reasons, labels, owners and printed form
+- that the command saves each line's bytes under its name, and that the folder is complete or absent
+  after a kill, a power loss, a failing disk or a second run at the same time
 
 ## Damage that can go unseen
 Another line's cargo can run into one of our boxes, or into a header:
