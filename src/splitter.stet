@@ -64,7 +64,7 @@ pub fn Splitter.take_segment(edit self) -> Segment {
   replace(edit @held, next)
 }
 
-pub fn Splitter.push(edit self, byte: u8) {
+pub inline fn Splitter.push(edit self, byte: u8) {
   require not @ends_before(byte)
 
   // No byte is lost, changed or moved, whatever is escaped.
@@ -98,7 +98,7 @@ pub fn Splitter.push(edit self, byte: u8) {
   if byte == '\n' { @line += 1 }
 }
 
-fn Splitter.push_inside(edit self, byte: u8) {
+inline fn Splitter.push_inside(edit self, byte: u8) {
   proved require @state is :before | :inside
 
   if byte == @held.delimiters.terminator {
