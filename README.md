@@ -145,16 +145,16 @@ however that arrives in pieces. src/account.stet states the rules, and `Filter.f
 - Nothing of a batch is returned until its last trailer has been accepted.
 - A run counts as complete only if the filter refused nothing and found every group closed.
 
-Proved of a run with a roster, by the claims in src/distributor.stet and src/main.stet:
+Proved of a run with a roster, by the claims in src/distributor.stet, src/roster.stet and
+src/main.stet:
 - A roster that's accepted gives no code to two lines, so no box is clearly two lines'.
 - The bytes that are built for each line follow the rules above for its codes, apart from the address.
 - A header that has a `recipient` reads back with the line's address there, and with every other
   value unchanged. No other segment is changed, and none is for a line with no address.
 - Each line's count is of the boxes that are written whole for it. Every other box is listed as
   nobody's, once and in order, by its first segment's number.
-- A label or an owner is shown only in printable ASCII.
-- The folder is saved only after all of the input was accepted, and only by the standard library's
-  whole-or-nothing save. The report is printed only after that has succeeded.
+- The folder is saved only if nothing was refused and every group was closed, and only by the
+  standard library's whole-or-nothing save. The report is printed only after that has succeeded.
 
 The proofs stop there. They take the layout as given, so they don't say that what it keeps is safe to
 show, or that a unit which it writes by a code or a `*` is the total's. They take the input as it
@@ -177,8 +177,9 @@ Only tested, by examples, by a model on generated messages in five layouts, and 
   refused only if some line's share would be, or an address can't be escaped
 - that an address adds no needless separators or escapes
 - the other checks on a roster, and the report's reasons, labels, owners and printed form
-- that the command saves each line's bytes under its name, and that the folder is complete or absent
-  after a kill, a power loss, a failing disk or a second run at the same time
+- that the command shares all of the input, and saves each line's bytes under its name
+- that the folder is complete or absent after a kill, a power loss, a failing disk or a second run at
+  the same time
 
 ## Damage that can go unseen
 Another line's cargo can run into one of our boxes, or into a header:

@@ -33,6 +33,8 @@ Options is cli.Cli {
 type OverwritesInput {}
 
 fn run(options: Options) {
+  claim if succeeds { share_with_line returned _ or share_among_lines returned _ }
+
   if options.roster is some(lines) and options.into is some(folder) {
     share_among_lines(options, lines.path(), folder.path())
   } else {
@@ -75,7 +77,12 @@ fn write_share(
 }
 
 fn share_among_lines(options: Options, roster_path: Path, folder: Path) {
-  // The report comes only after the folder is complete, and that only after all the input is read.
+  claim if succeeds {
+    file_trees.save_tree_with returned _ and io.write_stdout returned _
+  }
+
+  // The report comes only after the folder is complete, and that only if nothing was refused.
+  claim never uses Stdout except [io.write_stdout]
   claim before io.write_stdout(_) { file_trees.save_tree_with returned _ }
   claim before file_trees.save_tree_with(_, _, _) {
     Distributor.finish returned _ and Distributor.feed never failed
