@@ -1,10 +1,7 @@
 # Notes
 
 ## Open questions about the spec
-- **Should a layout be refused if a group's `recipient` is in the same place as its `reference`?**
-  An address then replaces the header's reference, and the trailer keeps the input's, so the line
-  gets a file whose references differ. Here such a layout is accepted, since it meets the rules that
-  were given for both fields. The supplied layouts have none.
+None.
 
 ## Rules that must always hold
 1. Another line's customers and cargo descriptions never appear in my share.
@@ -21,6 +18,9 @@
     never both.
 11. Apart from its address, a line's file is exactly what `--line` gives with its codes.
 12. The folder appears complete or not at all, even if the run is killed.
+13. Any number that can be read as a weight in kilograms can be read in pounds too.
+14. Input that's all in kilograms and tonnes gives the same shares whether or not the layout lists
+    pounds.
 
 ## Other rules
 - A slot counts as surviving, so a line gets a voyage on which it has no boxes, with every box as a
@@ -34,9 +34,12 @@
   sender whose `CNT+16` counts both is refused.
 - A slot counts as a container in the trailers. Its weight counts only if the slot shows it.
 - A total that the input doesn't have isn't added, and a recomputed number has no leading zeros.
-- A box with no weight segment weighs nothing. A weight can be read if it's an unsigned number
-  below about 9.2 trillion, with the batch's decimal mark and at most 6 places, in one of the
-  layout's units. Pounds aren't converted.
+- A box with no weight segment weighs nothing. A weight can be read if it's an unsigned number with
+  the batch's decimal mark and at most 6 places, in one of the layout's units. It has to be below
+  about 9.2 trillion, both as it's written and in the unit of size 1.
+- A total is never rounded, so one that includes pounds can have up to 14 decimal places.
+- A unit's size may have zeros past its 8th place, and has no upper limit. It's always written with a
+  point, whatever the layout's decimal mark is.
 - A weight that can't be read refuses the input only if a total that's written, at any depth, would
   include it. The refusal points to the first such weight in that total. Otherwise its box goes out
   as usual, with no warning.
@@ -59,6 +62,8 @@
   of its own codes. A space counts as printable.
 - An address goes in every group that has a `recipient`. One that can't be escaped refuses the input
   only if that group's header is written to that line, and the refusal points to the header.
+- A group's `recipient` is in its `reference`'s place, and so is refused, only if both the element and
+  the component are the same.
 - The folder that holds `--into` has to exist. A link at `--into` counts as existing, even if it
   leads nowhere. If every share is empty, the folder is made, and is empty.
 - If the report can't be printed, the run exits with 2, and the complete folder stays.
