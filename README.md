@@ -108,7 +108,7 @@ something that the layout allows at that point, or the input is refused.
 | `omit_from_totals` | Optional: other segments after its last child, to leave out. |
 | `closes` | Its last segment, rewritten in the same way. It can also have `{segments}`, which counts from `opens` to `closes`, both included. |
 | `reference` | Optional: where its first and last segments give its reference, as in `{"opens": "UNH+{reference}", "closes": "UNT++{reference}"}`. Each has `{reference}` once, no other name, and the same codes as the group's own pattern. |
-| `recipient` | Optional: where a roster's address goes in its first segment, as in `UNB+++{recipient}`. It has `{recipient}` once, no other name, and the same codes as `opens`. Separators are added if the segment is too short. |
+| `recipient` | Optional: where a roster's address goes in its first segment, as in `UNB+++{recipient}`. It has `{recipient}` once, no other name, and the same codes as `opens`. It can't be in the same place as that segment's `reference`. Separators are added if the segment is too short. |
 
 | In `container` | Meaning |
 |-|-|

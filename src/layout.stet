@@ -68,7 +68,15 @@ pub data Group {
       or (pair.opens.has_codes_of(opens) and pair.closes.has_codes_of(closes)),
     "has a reference whose patterns don't have the same codes as opens and closes",
     recipient is not some(pattern) or pattern.has_codes_of(opens),
-    "has a recipient that doesn't have the same codes as opens"
+    "has a recipient that doesn't have the same codes as opens",
+    recipient is not some(pattern)
+      or reference is not some(pair)
+      or not overwrites(pattern, pair.opens), "has a recipient in the same place as its reference"
+
+// An address there would leave the header with a reference that its trailer doesn't have.
+fn overwrites(recipient: Recipient, reference: Reference) -> Bool {
+  recipient.position_of(:recipient) == reference.position_of(:reference)
+}
 
 // What's kept is asked first, so an entry that it covers would look like a protection and be none.
 fn overrides(kept: [Selector], omitted: [Selector]) -> Bool {

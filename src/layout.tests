@@ -81,6 +81,28 @@ test "a recipient is named once, in a pattern with its opener's codes" {
   expect complaint(pattern, `UNB+*++:{recipient}`) == "none"
 }
 
+test "a recipient can't be where its own header's reference is, in any group" {
+  tag = each("UNB", "UNG")
+  recipient = tag + `+++{recipient}`
+  change = each(
+    (recipient, tag + `+++++{recipient}`),
+    (recipient, tag + `+*++++{recipient}:*`),
+    (tag + `+++++{reference}`, tag + `+++{reference}`),
+  )
+  _ = coprar([(change.0, change.1)]) catch e {
+    expect e.message.ends_with("has a recipient in the same place as its reference")
+    return
+  }
+
+  panic("the layout was accepted")
+}
+
+test "it can be beside that, or where only a trailer or another group has a reference" {
+  place = each(`UNB+++++:{recipient}`, `UNB++{recipient}`, `UNB+{recipient}`)
+  expect complaint(`UNB+++{recipient}`, place) == "none"
+  expect complaint(`UNB+++++{reference}`, `UNB+++*++{reference}`) == "none"
+}
+
 test "a label is named once, and neither name is used anywhere else" {
   wrong = each("EQD+CN", `EQD+CN+{label}+{label}`, `EQD+CN+{label}+{line}`)
   expect complaint(`EQD+CN+{label}`, wrong).ends_with(`must have {label} once, and no other name`)

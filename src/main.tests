@@ -477,6 +477,15 @@ test "a wrong roster, or a wrong use of one, exits with 2" with scenarios {
   })
 }
 
+test "a layout whose address would replace a reference exits with 2" with scenarios {
+  with_roster(baplie.replace(`UNB+++{recipient}`, `UNB+++++{recipient}`), () => {
+    expect run_command(each(for_roster, "--layout layout.json --line MSK"), input: ship) == refusal(
+      2,
+      `the layout is invalid: "groups[0]": has a recipient in the same place as its reference`,
+    )
+  })
+}
+
 test "whatever fails, the folder is complete or isn't there" with scenarios {
   with_roster(baplie, () => check_all_or_nothing(for_roster, input: ship))
 }

@@ -149,7 +149,7 @@ pub fn Pattern.with_value(self, name: Name, segment: Segment, value: [u8]) -> Se
   segment.with_value(@position_of(name), value)
 }
 
-fn Pattern.position_of(self, name: Name) -> Position {
+pub fn Pattern.position_of(self, name: Name) -> Position {
   part = @parts.first_where(candidate => candidate.value == :named(name))
     else panic("the layout's names were checked")
   part.position
