@@ -1,6 +1,7 @@
 // What the writer puts out, and what has to be true of it. The writer's and the filter's claims are
 // stated in these terms, which don't mention its tallies.
 import ./layout
+import ./number { is_number, worth_of }
 import ./pattern { Pattern }
 import ./segment { Segment }
 import ./weight { Reading }
@@ -161,8 +162,7 @@ pub spec fn states(
       :named(:segments) => value == signed_decimal(segments)
       :named(:children) => value == signed_decimal(children)
       :named(:containers) => value == signed_decimal(containers)
-      :named(:weight) =>
-        weight.is_number(value, mark) and weight.worth_of(value, mark) == millionths
+      :named(:weight) => is_number(value, mark, 6) and worth_of(value, mark, 6) == millionths
       else => true
     }
   }
