@@ -117,7 +117,7 @@ something that the layout allows at that point, or the input is refused.
 | `owner` | Segments that name its owner, at `{line}`. |
 | `labels` | Optional: patterns such as `EQD+CN+{label}`, each with `{label}` once and no other name. Each makes a field of the report, from the box's first segment that matches, or else an empty one. |
 | `weight` | Optional: segments that give its `{weight}`, and perhaps a `{unit}`. Only the first of these patterns that a box uses is counted. |
-| `units` | Each unit's size, as a whole number of the totals' unit. If a trailer has `{unit}`, exactly one has size 1, and its name is letters and digits. |
+| `units` | Each unit's size in the totals' unit: a number above 0 that has no exponent and needs at most 8 decimal places. If a trailer has `{unit}`, exactly one has size 1 (or 1.0), and its name is letters and digits. |
 | `slot` | Optional: another line's box that has a `position` is rewritten by the patterns in `keeps`, the first of which is for its opening segment. Other such boxes are dropped. |
 
 ## What's proved, and what's tested

@@ -1,6 +1,7 @@
 // The layout: which segments make up each group and container, and which of them may be written.
 // README.md describes each field.
 import json { Json }
+import ./factor { Factor }
 import ./pattern { Name, Pattern }
 import ./segment { Delimiters, is_alphanumeric }
 
@@ -40,7 +41,6 @@ pub type Label = Pattern
   where it.names() == [Name.label], `must have {label} once, and no other name`
 
 pub type Reduction = Pattern where it.names().is_empty(), "can have only codes and *"
-pub type Factor = Int where it >= 1
 
 fn is_total(name: Name) -> Bool { name is :children | :containers | :weight | :unit }
 
@@ -105,10 +105,13 @@ fn begins_with(keeps: [Reduction], opens: Pattern) -> Bool {
 // The unit that totals are in, if there's exactly one, and its name can be written without escapes.
 pub fn Container.total_unit(self) -> Text? {
   claim if result is some(name) {
-    @units.get(name) == 1 and every byte in name.bytes { is_alphanumeric(byte) }
+    @units.get(name) is some(size)
+      and size.is_one()
+      and every byte in name.bytes { is_alphanumeric(byte) }
   }
 
-  [name] = @units.keys().filter(unit => @units.get(unit) == 1) else return none
+  [name] =
+    @units.keys().filter(unit => @units.get(unit) is some(size) and size.is_one()) else return none
   if name.is_empty() or not name.bytes.all(byte => byte.is_letter() or byte.is_digit()) {
     return none
   }

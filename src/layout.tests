@@ -13,7 +13,7 @@ test "the stowage plan's layout is read" {
   plan = baplie()
   expect plan.groups.map(group => group.name) == ["batch", "voyage"]
   expect plan.delimiters == Delimiters {}
-  expect plan.container.units.get("TNE") == 1000
+  expect plan.container.units.get("TNE") is some(size) and size.times(1) == 100_000_000_000
 }
 
 test "a layout can have its own delimiters, if they're usable" {
@@ -123,7 +123,17 @@ test "a trailer has a unit only once, and only with a weight" {
 }
 
 test "a trailer's unit needs exactly one unit of size 1, named by letters and digits" {
-  units = each(`"KGM": 2`, `"KGM": 1, "KG": 1`, `"KGM": 1, "K+G": 1`, `"K+G": 1`, `"É": 1`, `"": 1`)
+  units = each(
+    `"KGM": 2`,
+    `"KGM": 1.00000001`,
+    `"KGM": 0.00000001`,
+    `"KGM": 1, "KG": 1`,
+    `"KGM": 1, "KG": 1.0`,
+    `"KGM": 1, "K+G": 1`,
+    `"K+G": 1`,
+    `"É": 1`,
+    `"": 1`,
+  )
   changes: List<(Str, Str)> = [(`"KGM": 1`, units), (`{weight}:{unit}`, `{weight}`)]
   _ = baplie(changes)  // No trailer has a unit here, so any will do.
 
@@ -131,6 +141,37 @@ test "a trailer's unit needs exactly one unit of size 1, named by letters and di
   with_unit = trailer + if trailer.contains("UNZ") { `+{weight}:{unit}` } else { `:{unit}` }
   expect baplie(changes + [(trailer, with_unit)]) fails Invalid {
     message: `a trailer has {unit}, so exactly one unit must have size 1, named by letters and digits`,
+  }
+}
+
+test "a size is any number above 0 that has no exponent and needs at most 8 places" {
+  size =
+    each("0.00000001", "0.4535923700", "1000.0", "9223372036854775807.99999999", "9".repeat(60))
+  expect complaint("1000", size) == "none"
+}
+
+test "and anything else is refused" {
+  for size in [
+    "0", "0.0", "-0", "-1", "-0.5", "1e3", "1E0", "1.5e1", "0.000000001", "0.453592371",
+  ] {
+    expect complaint("1000", size).ends_with("with no exponent and at most 8 decimal places")
+  }
+
+  for size in [
+    `"1000"`,
+    `"0.5"`,
+    "null",
+    "true",
+    "[1]",
+    `{}`,
+    ".5",
+    "1.",
+    "01",
+    "+1",
+    "0,5",
+    "NaN",
+  ] {
+    expect complaint("1000", size) != "none"
   }
 }
 

@@ -207,6 +207,25 @@ test "a total names its unit only if the input's did" with scenarios {
   })
 }
 
+test "a size may have a decimal point, and 1.0 is size 1" with scenarios {
+  with_tool(() => {
+    grams = baplie.replace(`"KGM": 1, "TNE": 1000`, `"KGM": 1.0, "TNE": 1000.0, "GRM": 0.001`)
+    start = "{unb}UNH+V1'{our_box("TNE:2'MEA+WT++GRM:1500'MEA+WT++KGM:7")}"
+    expect run_with(grams, "{start}CNT+7:2:TNE'UNT+9+V1'UNZ+1+B1'")
+      == CommandResult { stdout: "{start}CNT+7:2008.5:KGM'UNT+9+V1'UNZ+1+B1'" }
+  })
+}
+
+test "a size of 0 exits with 2, even if no weight is in that unit" with scenarios {
+  with_tool(() => {
+    expect run_with(baplie.replace("1000", "0.0"), stowage) == refusal(
+      2,
+      `the layout is invalid: "container.units.*, line 28": `
+        + "must be a number above 0, with no exponent and at most 8 decimal places",
+    )
+  })
+}
+
 test "a wrong command line, layout or file exits with 2" with scenarios {
   with_tool(() => {
     for arguments in [

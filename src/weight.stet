@@ -1,17 +1,21 @@
-// Weights are exact, so they're counted in millionths of the unit that totals are written in.
+// Weights are exact. One has up to 6 decimal places, and its unit's size has up to 8, so they're
+// counted in ticks, which are 10^-14 of the unit that totals are written in.
 import ./damage { Damage }
+import ./factor { Factor }
 import ./layout
 import ./number { is_number, worth_of }
 import ./segment { Segment }
 
-const places = 6
+const weight_places = 6
+const total_places = 14
 
-// This is wide enough that no input can make a total overflow, since each term fits in an Int.
-pub type Millionths = i128 where it >= 0
+// This can total over 180 billion of the heaviest weights, which is far more than a batch's share
+// can hold in memory.
+pub type Ticks = i128 where it >= 0
 
 // What some boxes weigh, or else what's wrong with the first weight that can't be read. That isn't
 // damage until a total needs it.
-pub type Reading = exact(Millionths) | unreadable(Damage)
+pub type Reading = exact(Ticks) | unreadable(Damage)
 
 pub fn Reading.add(edit self, other: Reading) {
   :exact(sum) = self else return
@@ -22,9 +26,9 @@ pub fn Reading.add(edit self, other: Reading) {
 }
 
 // Returns the weight for a total, or refuses the input.
-pub fn Reading.total(self) -> Millionths {
+pub fn Reading.total(self) -> Ticks {
   match self {
-    :exact(millionths) => millionths
+    :exact(ticks) => ticks
     :unreadable(damage) => fail damage
   }
 }
@@ -39,36 +43,39 @@ spec fn way_of(rules: layout.Container, segments: [Segment]) -> layout.Weight? {
   rules.weight.first_where(pattern => segments.any(segment => pattern.fits(segment)))
 }
 
-spec fn stated_as(way: layout.Weight, units: Map<Text, layout.Factor>, segments: [Segment]) -> Int {
+spec fn stated_as(way: layout.Weight, units: Map<Text, Factor>, segments: [Segment]) -> Int {
   segments.sum(segment => if way.fits(segment) { stated_in(way, units, segment) } else { 0 })
 }
 
-spec fn stated_in(way: layout.Weight, units: Map<Text, layout.Factor>, segment: Segment) -> Int {
+spec fn stated_in(way: layout.Weight, units: Map<Text, Factor>, segment: Segment) -> Int {
   opaque
   worth_of(way.value_of(:weight, segment), segment.delimiters.decimal, 6)
     * (factor_of(way, units, segment) else 0)
 }
 
-spec fn factor_of(way: layout.Weight, units: Map<Text, layout.Factor>, segment: Segment) -> Int? {
-  if way.part_named(:unit) is none { return 1 }
+spec fn factor_of(way: layout.Weight, units: Map<Text, Factor>, segment: Segment) -> Int? {
+  if way.part_named(:unit) is none { return 100_000_000 }
   unit = units.entry_list().first_where(entry => way.finds(:unit, segment, entry.key.bytes))
     else return none
-  unit.value
+  unit.value.worth()
 }
 
-// A weight can be read if it's a number, in a known unit, and isn't too large.
-spec fn is_readable(way: layout.Weight, units: Map<Text, layout.Factor>, segment: Segment) -> Bool {
+// A weight can be read if it's a number, in a known unit, and isn't too large, either as it's
+// written or once it's converted.
+spec fn is_readable(way: layout.Weight, units: Map<Text, Factor>, segment: Segment) -> Bool {
   opaque
-  is_number(way.value_of(:weight, segment), segment.delimiters.decimal, 6)
+  amount = way.value_of(:weight, segment)
+  is_number(amount, segment.delimiters.decimal, 6)
+    and worth_of(amount, segment.delimiters.decimal, 6) <= Int.max_value()
     and factor_of(way, units, segment) is not none
-    and stated_in(way, units, segment) <= Int.max_value()
+    and stated_in(way, units, segment) <= Int.max_value() * 100_000_000
 }
 
 // True if the reading is the weight that the segments state, or points to one that can't be read.
 pub spec fn is_reading_of(reading: Reading, rules: layout.Container, segments: [Segment]) -> Bool {
   opaque
   match reading {
-    :exact(millionths) => millionths == stated_by(rules, segments)
+    :exact(ticks) => ticks == stated_by(rules, segments)
       and every segment in segments { not spoils(rules, segments, segment) }
     :unreadable(damage) => any segment in segments {
       spoils(rules, segments, segment) and segment.place == damage.place
@@ -91,7 +98,7 @@ pub fn of_container(rules: layout.Container, segments: [Segment]) -> Reading {
   way = rules.weight.first_where(pattern => segments.any(segment => pattern.matches(segment)))
     else return :exact(0)
   prove identical(way_of(rules, segments), some(way))
-  var total: Millionths = 0
+  var total: Ticks = 0
   for at, segment in segments {
     invariant total == stated_as(way, rules.units, segments[..at])
 
@@ -102,29 +109,30 @@ pub fn of_container(rules: layout.Container, segments: [Segment]) -> Reading {
   :exact(total)
 }
 
-fn of_segment(way: layout.Weight, units: Map<Text, layout.Factor>, segment: Segment) -> Int {
+fn of_segment(way: layout.Weight, units: Map<Text, Factor>, segment: Segment) -> Ticks {
   claim if succeeds { result == stated_in(way, units, segment) and result >= 0 }
   claim succeeds == is_readable(way, units, segment)
 
   unreadable = Damage { place: segment.place, reason: :bad_weight }
   amount = parse(way.raw_value(:weight, segment), segment.delimiters.decimal) else fail unreadable
-  if not way.has_name(:unit) { return amount }
+  if not way.has_name(:unit) { return i128(amount) * factor.scale }
 
-  for unit, factor in units {
-    if way.value_is(:unit, segment, unit) { return amount.checked_mul(factor) else fail unreadable }
+  for unit, size in units {
+    if way.value_is(:unit, segment, unit) { return size.times(amount) else fail unreadable }
   }
 
   fail Damage { place: segment.place, reason: :unknown_unit }
 }
 
+// Returns a weight's number, in millionths of its own unit.
 fn parse(text: [u8], decimal_mark: u8) -> Int? {
   claim (result is not none)
     == (is_number(text, decimal_mark, 6) and worth_of(text, decimal_mark, 6) <= Int.max_value())
   claim if result is some(amount) { amount == worth_of(text, decimal_mark, 6) and amount >= 0 }
 
-  Int.of(try number.parse(text, decimal_mark, places))
+  Int.of(try number.parse(text, decimal_mark, weight_places))
 }
 
-pub fn format(weight: Millionths, decimal_mark: u8) -> Text {
-  number.format(weight, decimal_mark, places)
+pub fn format(weight: Ticks, decimal_mark: u8) -> Text {
+  number.format(weight, decimal_mark, total_places)
 }

@@ -20,6 +20,29 @@ test "units are converted, and one that the layout doesn't have is refused" {
   expect weighed("MEA+WT++:5'", [(`WT++{unit}`, "WT++")]) == "5"
 }
 
+// What `amount` weighs in a unit of this size.
+fn converted(amount: Str, size: Str) -> Text { weighed("MEA+WT++TNE:{amount}'", [("1000", size)]) }
+
+test "a size may have decimal places, and the product keeps them all" {
+  expect converted("1500", "0.001") == "1.5"
+  expect converted("2.5", each("1000", "1000.0", "1000.0000000000")) == "2500"
+  expect converted("0.000001", "0.00000001") == "0.00000000000001"
+  expect converted("1", "99999999999.99999999") == "99999999999.99999999"
+}
+
+test "a weight is too large if its number is, or what that comes to, however large its unit" {
+  expect converted("0.000001", "9223372036854775807") == "9223372036854.775807"
+  expect converted("0", each("9223372036854775807", "9".repeat(60))) == "0"
+  (amount, size) = each(
+    ("9223372036854.775808", "0.5"),
+    ("9223372036854.775807", "1.00000001"),
+    ("9223372036854.775807", "9223372036854775807"),
+    ("0.000001", "9223372036854775807.00000001"),
+    ("0.000001", "9223372036854775808"),
+  )
+  expect converted(amount, size) fails Damage { reason: :bad_weight, .. }
+}
+
 test "the decimal mark is the batch's own" {
   expect weighed("UNA:+,? 'MEA+WT++KGM:1,500'") == "1.5"
   expect weighed(each("MEA+WT++KGM:1,500'", "UNA:+,? 'MEA+WT++KGM:1.500'")) fails Damage {
@@ -27,7 +50,7 @@ test "the decimal mark is the batch's own" {
     ..,
   }
 
-  expect format(1_050_000, ',') == "1,05"
+  expect format(105_000_000_000_000, ',') == "1,05"
 }
 
 test "a weight is never rounded or guessed" {
@@ -43,5 +66,5 @@ test "the heaviest weights add up without overflow" {
 
 test "a weight reads back as it was written" (weight: Size, has_comma: Bool) {
   mark: u8 = if has_comma { ',' } else { '.' }
-  expect parse(format(weight, mark), mark) == weight
+  expect parse(format(i128(weight) * 100_000_000, mark), mark) == weight
 }

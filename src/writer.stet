@@ -209,12 +209,12 @@ proof fn tally_starts_at_latest_opener(tally: Tally, depth: Int, written: [Entry
 fn trailer(rules: layout.Container, pattern: Pattern, source: Segment, tally: Tally) -> Segment {
   proved require source.is_whole() and tally.segments >= 0
   proved require tally.children >= 0 and tally.containers >= 0
-  spec millionths = if tally.weight is :exact(total) { total } else { 0 }
+  spec ticks = if tally.weight is :exact(total) { total } else { 0 }
   claim fails == (pattern.part_named(:weight) is not none and tally.weight is :unreadable(_))
   claim if succeeds {
     pattern.is_rewrite(result, source)
       and names_its_unit(result, rules, pattern, source)
-      and states(result, pattern, tally.segments + 1, tally.children, tally.containers, millionths)
+      and states(result, pattern, tally.segments + 1, tally.children, tally.containers, ticks)
   }
 
   var totals = Map<Name, Text>()

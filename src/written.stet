@@ -142,7 +142,7 @@ pub spec fn names_its_unit(
   opaque
   unit = pattern.value_of(:unit, written)
   if pattern.value_of(:unit, source).is_empty() { return unit.is_empty() }
-  any name, size in rules.units { size == 1 and name.bytes == unit }
+  any name, size in rules.units { size.worth() == 100_000_000 and name.bytes == unit }
 }
 
 // True if a reader of the trailer finds each of these numbers wherever the pattern names it.
@@ -152,7 +152,7 @@ pub spec fn states(
   segments: Int,
   children: Int,
   containers: Int,
-  millionths: Int,
+  ticks: Int,
 ) -> Bool {
   opaque
   mark = written.delimiters.decimal
@@ -162,7 +162,7 @@ pub spec fn states(
       :named(:segments) => value == signed_decimal(segments)
       :named(:children) => value == signed_decimal(children)
       :named(:containers) => value == signed_decimal(containers)
-      :named(:weight) => is_number(value, mark, 6) and worth_of(value, mark, 6) == millionths
+      :named(:weight) => is_number(value, mark, 14) and worth_of(value, mark, 14) == ticks
       else => true
     }
   }
