@@ -85,7 +85,9 @@ A layout is a JSON file. layouts/ has one for BAPLIE stowage plans and one for C
 **Check yours against your own messages:** it decides what's safe to show, and a header segment that
 it keeps is kept whole. A total is always in the unit of size 1, and `{unit}` names that. A layout
 that labels a total by a code or a `*` instead, as in `CNT+7:{weight}:TNE`, is valid, and **that label
-is its author's to get right.**
+is its author's to get right.** The BAPLIE layout reads kilograms, tonnes and pounds, and totals them
+in kilograms. Nothing is rounded, so `LBR:44000` counts as 19958.06428, and a total can have up to 14
+decimal places. A box's own segments keep the unit that they came in.
 
 It describes segments by patterns, which always use `+` between elements and `:` between components.
 `NAD+CA+{line}` matches a segment that has the codes NAD and CA in those places, whatever else it

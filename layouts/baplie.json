@@ -25,7 +25,7 @@
     "labels": ["LOC+147+{label}", "EQD+CN+{label}"],
     "owner": ["NAD+CA+{line}"],
     "weight": ["MEA+VGM++{unit}:{weight}", "MEA+WT++{unit}:{weight}"],
-    "units": { "KGM": 1, "TNE": 1000 },
+    "units": { "KGM": 1, "TNE": 1000, "LBR": 0.45359237 },
     "slot": { "position": "LOC+147+{position}", "keeps": ["LOC+147+*::*", "EQD+CN++*"] }
   }
 }

@@ -40,6 +40,6 @@ test "damaged input is refused exactly if some line's share is" (at: u16, byte: 
 }
 
 test "one line's unreadable weight refuses every line's share" {
-  input = stowage.replace(each("KGM:18250", "KGM:21400"), "LBR:40000")
+  input = stowage.replace(each("KGM:18250", "KGM:21400"), "STN:20")
   expect distributed(input, lines) fails Damage { reason: :unknown_unit, .. }
 }

@@ -63,9 +63,9 @@ test "a slot's weight counts only if it's written" {
 }
 
 test "a refusal points to the first unreadable weight that its total includes" {
-  pounds = ours.replace("KGM", "LBR")
-  first = "UNB+A'UNH+1'{pounds}CNT+16:1'UNT+8+1'"
-  input = "{first}UNH+2'{ours}{ours.replace(":10", ":X")}{pounds}CNT+7:0'UNT+18+2'UNZ+2+B'"
+  short_tons = ours.replace("KGM", "STN")
+  first = "UNB+A'UNH+1'{short_tons}CNT+16:1'UNT+8+1'"
+  input = "{first}UNH+2'{ours}{ours.replace(":10", ":X")}{short_tons}CNT+7:0'UNT+18+2'UNZ+2+B'"
   expect output(input) fails Damage { place: Place { segment: 18, line: 1 }, reason: :bad_weight }
 
   // Here only the batch has a total.

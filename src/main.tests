@@ -179,7 +179,7 @@ test "a batch with nothing of ours gives an empty share" with scenarios {
   })
 }
 
-test "a box in pounds goes out as usual if no total needs its weight" with scenarios {
+test "a box in an unlisted unit goes out as usual if no total needs its weight" with scenarios {
   with_tool(() => {
     first = "{unb}UNH+1'{our_box("LBR:40000")}"
     second = "UNH+2'{our_box("KGM:20")}"
@@ -204,6 +204,35 @@ test "a total names its unit only if the input's did" with scenarios {
     input = "{first}{their_box}CNT+7:10:TNE'UNT+11+7'{second}"
     expect run_with(small_layout.replace(":KGM", `:{unit}`), input)
       == CommandResult { stdout: "{first}CNT+7:9500:KGM'UNT+7+7'{second}" }
+  })
+}
+
+test "a total may mix pounds with other units, and the boxes go out as they came" with scenarios {
+  with_tool(() => {
+    start = "{unb}UNH+V1'{our_box("LBR:44000")}{our_box("KGM:18250")}{our_box("TNE:2.5")}"
+    input = "{start}{their_box.replace("KGM:500", "LBR:30000")}CNT+16:4'CNT+7:119746:LBR'UNT+20+V1'UNZ+1+B1'"
+    expect run_with(baplie, input) == CommandResult {
+      stdout: "{start}LOC+147+2'EQD+CN++22G1'CNT+16:4'CNT+7:40708.06428:KGM'UNT+18+V1'UNZ+1+B1'",
+    }
+
+    expect run_with(baplie, input.replace("KGM:18250", "STN:20"))
+      == refusal(1, "segment 8 (line 1): the weight's unit isn't one of the layout's units")
+  })
+}
+
+test "pounds count in a slot and at any depth, with the batch's decimal mark" with scenarios {
+  with_tool(() => {
+    rules = baplie
+      .replace(`"UNB",`, `"UNB", "totals": ["CNT+99:{weight}:{unit}"],`)
+      .replace(`"EQD+CN++*"`, `"EQD+CN++*", "MEA+VGM++*:*"`)
+    start =
+      "UNA:+,? '{unb}UNH+V1'{our_box("LBR:10000'MEA+WT++KGM:2200,5")}LOC+147+2'MEA+VGM++LBR:30000'"
+    second = "UNH+V2'{our_box("LBR:100")}"
+    input = "{start}EQD+CN+CMAU2+22G1'NAD+CA+CMA'CNT+7:0:KGM'UNT+12+V1'"
+      + "{second}CNT+7:100:LBR'UNT+7+V2'CNT+99:0:KGM'UNZ+2+B1'"
+    share = "{start}EQD+CN++22G1'CNT+7:20344,1948:KGM'UNT+11+V1'"
+      + "{second}CNT+7:45,359237:KGM'UNT+7+V2'CNT+99:20389,554037:KGM'UNZ+2+B1'"
+    expect run_with(rules, input) == CommandResult { stdout: share }
   })
 }
 
@@ -364,6 +393,18 @@ test "a ship is shared among a roster's lines, and nobody's boxes are listed" wi
   })
 }
 
+test "a box in pounds counts in its own line's total, and changes no other file" with scenarios {
+  with_roster(baplie, () => {
+    input = ship.replace("KGM:18250", "LBR:44000")
+    expect run_command(for_roster, input: input) == CommandResult { stdout: ship_report }
+    expect_maersk_file(
+      maersk_file.replace("KGM:18250", "LBR:44000").replace("CNT+7:18250", "CNT+7:19958.06428")
+    )
+    cma_share = run_command("--layout layout.json --line CMA", input: ship).stdout
+    expect read_file("out/cma-cgm.edi") == cma_share and cma_share.contains("CNT+7:21400:KGM'")
+  })
+}
+
 const load_lists = """
   UNB+UNOA:2'
   UNG+COPRAR+SGSIN+LINES+270107:0900+G1'
@@ -417,7 +458,7 @@ test "the folder is made even if every share is empty" with scenarios {
   })
 }
 
-const box_in_pounds = """
+const box_in_short_tons = """
   UNB+UNOA:2+SGSIN+LINES+270107:0900+B1'
   UNH+V1'
   LOC+147+0100282'
@@ -425,7 +466,7 @@ const box_in_pounds = """
   EQD+CN+MSKU1234565+22G1'
   NAD+CA+MSK'
   LOC+147+0140284'
-  MEA+VGM++LBR:47000'
+  MEA+VGM++STN:23.5'
   EQD+CN+TGHU1111119+45R1'
   NAD+CA+CMA'
   CNT+7:0:KGM'
@@ -436,7 +477,7 @@ const box_in_pounds = """
 
 test "if any line's share is refused, there's no report and no folder" with scenarios {
   with_roster(baplie, () => {
-    expect run_command(for_roster, input: box_in_pounds)
+    expect run_command(for_roster, input: box_in_short_tons)
       == refusal(1, "segment 8 (line 8): the weight's unit isn't one of the layout's units")
     expect run_command(for_roster, input: "{ship}UNB'") == refusal(
       1,
@@ -450,9 +491,10 @@ test "if any line's share is refused, there's no report and no folder" with scen
     )
 
     // No total needs the weight of nobody's box, and the folder's name is still free.
-    expect run_command(for_roster, input: box_in_pounds.replace("CMA", "cma")) == CommandResult {
-      stdout: "maersk\t1\ncma-cgm\t0\none\t0\n(nobody)\t1\n7\tunknown-line\t0140284\tTGHU1111119\tcma\n",
-    }
+    expect run_command(for_roster, input: box_in_short_tons.replace("CMA", "cma"))
+      == CommandResult {
+        stdout: "maersk\t1\ncma-cgm\t0\none\t0\n(nobody)\t1\n7\tunknown-line\t0140284\tTGHU1111119\tcma\n",
+      }
   })
 }
 

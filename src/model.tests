@@ -22,9 +22,11 @@ type Owner = msk | cma | blank
 type Owners = List<Owner> where it.size <= 2
 type Marks = List<Mark> where it.size <= 4
 
-table Unit | code: Str | kilograms: Int {
-  kilogram | "KGM"     | 1
-  tonne    | "TNE"     | 1000
+// `micrograms` is what a tenth of the unit weighs.
+table Unit | code: Str | micrograms: Int {
+  kilogram | "KGM"     | 100_000_000
+  tonne    | "TNE"     | 100_000_000_000
+  pound    | "LBR"     | 45_359_237
 }
 
 data Weighing { is_verified: Bool, unit: Unit, tenths: u16 }
@@ -107,6 +109,12 @@ fn decimal(tenths: Int) -> Text {
   if tenths % 10 == 0 { "{tenths / 10}" } else { "{tenths / 10}.{tenths % 10}" }
 }
 
+fn kilograms(micrograms: Int) -> Text {
+  var digits = (micrograms % 1_000_000_000).zero_pad(9)
+  while digits.ends_with("0") { _ = digits.pop() }
+  "{micrograms / 1_000_000_000}" + if digits.is_empty() { "" } else { ".{digits}" }
+}
+
 fn looks_ours(owners: [Owner], labels: Int) -> Bool {
   not owners.is_empty() and owners.all(owner => owner is :msk) and labels <= 1
 }
@@ -130,22 +138,22 @@ fn Weighing.row(self) -> Row {
   row("MEA/{if @is_verified { "VGM" } else { "WT" }}//{@unit.code},{decimal(@tenths)}")
 }
 
-// Verified weights take the place of declared ones. The result is in tenths of a kilogram.
+// Verified weights take the place of declared ones. The result is in micrograms.
 fn total_of(weighings: [Weighing]) -> Int {
   is_verified = weighings.any(weighing => weighing.is_verified)
   weighings
     .filter(weighing => weighing.is_verified == is_verified)
-    .sum(weighing => Int(weighing.tenths) * weighing.unit.kilograms)
+    .sum(weighing => Int(weighing.tenths) * weighing.unit.micrograms)
 }
 
-// A part of a message, and the boxes and the tenths of a kilogram that are in it.
-data Part { rows: List<Row> = [], boxes: Int = 0, tenths: Int = 0 }
+// A part of a message, and the boxes and the micrograms that are in it.
+data Part { rows: List<Row> = [], boxes: Int = 0, micrograms: Int = 0 }
 
 fn joined(parts: [Part]) -> Part {
   Part {
     rows: parts.flat_map(part => part.rows),
     boxes: parts.sum(part => part.boxes),
-    tenths: parts.sum(part => part.tenths),
+    micrograms: parts.sum(part => part.micrograms),
   }
 }
 
@@ -170,7 +178,7 @@ fn Crate.whole(self, plan: Plan) -> Part {
     )
   }
 
-  Part { rows, boxes: 1, tenths: total_of(@weighings) }
+  Part { rows, boxes: 1, micrograms: total_of(@weighings) }
 }
 
 fn Crate.share(self, plan: Plan) -> Part {
@@ -180,18 +188,20 @@ fn Crate.share(self, plan: Plan) -> Part {
   rows = [@whole(plan).rows[0]]
     + shown.map(weighing => weighing.row())
     + List.filled(@labels, row("EQD/CN//22G1"))
-  Part { rows, boxes: 1, tenths: total_of(shown) }
+  Part { rows, boxes: 1, micrograms: total_of(shown) }
 }
 
-fn weight_total(tenths: Int, unit: Unit?) -> Row {
-  named = unit else return row("CNT/7,{decimal(tenths)}")
-  row("CNT/7,{decimal(tenths / named.kilograms)},{named.code}")
+// Only the input has a total in another unit than kilograms, and its sender cuts that to a tenth.
+fn weight_total(micrograms: Int, unit: Unit?) -> Row {
+  named = unit else return row("CNT/7,{kilograms(micrograms)}")
+  if named is :kilogram { return row("CNT/7,{kilograms(micrograms)},KGM") }
+  row("CNT/7,{decimal(micrograms / named.micrograms)},{named.code}")
 }
 
 fn Voyage.around(self, plan: Plan, body: Part, unit: Unit?) -> Part {
   var rows: List<Row> = [row("UNH", "V'+|"), row("BGM//PLAN")] + body.rows
   if @has_totals { rows.push(row("CNT/16,{body.boxes}")) }
-  if @has_totals and plan is not :load_list { rows.push(weight_total(body.tenths, unit)) }
+  if @has_totals and plan is not :load_list { rows.push(weight_total(body.micrograms, unit)) }
   Part { ..body, rows: rows + [row("UNT/{rows.size + 1}", "V'+|")] }
 }
 
@@ -207,7 +217,7 @@ fn Voyage.share(self, plan: Plan) -> Part {
 
 fn group_around(plan: Plan, voyages: [Part]) -> Part {
   body = joined(voyages)
-  totals = "/{body.rows.size + 2},{body.boxes},{decimal(body.tenths)},KGM"
+  totals = "/{body.rows.size + 2},{body.boxes},{kilograms(body.micrograms)},KGM"
   closer = row("UNE/{voyages.size}/G" + if plan is :load_list { "" } else { totals })
   Part { ..body, rows: [row("UNG/G////G")] + body.rows + [closer] }
 }
@@ -424,12 +434,13 @@ test "an address goes in each header that has a recipient" (seed: u64, plan: Pla
 }
 
 // The ways in which a weight can't be read.
-table Flaw  | unit: Str | amount: Str {
-  pounds    | "LBR"     | "40000"
-  no_unit   | ""        | "5"
-  no_number | "KGM"     | "HEAVY"
-  too_fine  | "KGM"     | "0.0000001"
-  too_heavy | "TNE"     | "999999999999"
+table Flaw    | unit: Str | amount: Str {
+  short_tons  | "STN"     | "20"
+  no_unit     | ""        | "5"
+  no_number   | "KGM"     | "HEAVY"
+  too_fine    | "KGM"     | "0.0000001"
+  fine_pounds | "LBR"     | "0.0000001"
+  too_heavy   | "TNE"     | "999999999999"
 }
 
 fn differences(rows: [Row], others: [Row]) -> List<Int> {

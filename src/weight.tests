@@ -16,7 +16,8 @@ test "a box with a declared and a verified weight counts once" {
 
 test "units are converted, and one that the layout doesn't have is refused" {
   expect weighed("MEA+WT++TNE:24.0005'") == "24000.5"
-  expect weighed("MEA+WT++{each("LBR", "")}:5'") fails Damage { reason: :unknown_unit, .. }
+  expect weighed("MEA+VGM++LBR:44000'") == "19958.06428"
+  expect weighed("MEA+WT++{each("STN", "")}:5'") fails Damage { reason: :unknown_unit, .. }
   expect weighed("MEA+WT++:5'", [(`WT++{unit}`, "WT++")]) == "5"
 }
 
@@ -62,6 +63,20 @@ test "a weight is never rounded or guessed" {
 
 test "the heaviest weights add up without overflow" {
   expect weighed("MEA+WT++KGM:9223372036854.775807'".repeat(2)) == "18446744073709.551614"
+}
+
+test "the lightest and the heaviest numbers are exact in pounds" {
+  expect weighed("MEA+WT++LBR:0.000001'") == "0.00000045359237"
+  expect weighed("MEA+WT++LBR:9223372036854.775807'") == "4183651181588.68510411579259"
+}
+
+fn can_read(amount: Str, unit: Str) -> Bool {
+  of_container(baplie().container, split("MEA+WT++{unit}:{amount}'")) is :exact(_)
+}
+
+test "a number can be read in pounds exactly if it can in kilograms" (whole: Size, fraction: u32) {
+  amount = each("{whole}", "{whole}.{fraction}", "9223372036854.{fraction}")
+  expect can_read(amount, "LBR") == can_read(amount, "KGM")
 }
 
 test "a weight reads back as it was written" (weight: Size, has_comma: Bool) {
