@@ -1,6 +1,7 @@
 #!/usr/bin/env python3
 """Runs the built program on ten of the largest ships, for one line and for eight, and on one huge
 container."""
+import decimal
 import json
 import os
 import subprocess
@@ -69,6 +70,17 @@ for number in range(BOXES):
 
 messages = batch(voyage(everything, BOXES, total_weight), VOYAGES)
 assert share(messages) == batch(voyage(ours, BOXES, our_weight), VOYAGES)
+
+# A total is exact even if every box has the heaviest weight that can be read, in pounds.
+heaviest = [
+    "MEA+VGM++LBR:9223372036854.775807" if segment.startswith("MEA") else segment
+    for number in range(BOXES)
+    for segment in box(number, "MSK")
+]
+decimal.getcontext().prec = 50
+kilograms = decimal.Decimal("9223372036854.775807") * decimal.Decimal("0.45359237") * BOXES
+messages = batch(voyage(heaviest, BOXES, 0), 1)
+assert share(messages) == batch(voyage(heaviest, BOXES, kilograms.normalize()), 1)
 
 # Neither a long segment nor a long container may take quadratic time.
 huge = box(0, "MSK") + ["FTX+AAA+++" + "?+" * 5_000_000] + ["NAD+CA+MSK"] * 100_000
