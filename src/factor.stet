@@ -23,6 +23,10 @@ pub Factor is StandIn {
   fn stand_in(self) -> json.Number { @source }
 
   fn from_stand_in(take source: json.Number) -> Factor? {
+    spec text = (old source).source.bytes
+    claim (result is not none) == (is_number(text, '.', 8) and worth_of(text, '.', 8) > 0)
+    claim if result is some(size) { size.worth() == worth_of(text, '.', 8) }
+
     scaled = number.parse(source.source, '.', places)
     if scaled == 0 or not number.is_valid(source.source, '.', places) { return none }
     Factor { source, scaled }

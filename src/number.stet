@@ -76,11 +76,26 @@ pub fn format(worth: Scaled, mark: u8, places: Places) -> Text {
   }
 
   var whole = worth, fraction = ""
-  for _ in 0..places {
-    digit = u8(whole % 10)
-    if digit != 0 or not fraction.is_empty() { fraction = "{digit}{fraction}" }
+  for moved in 0..places {
+    invariant whole >= 0 and shifted(whole, fraction.bytes, moved) == worth
+    invariant fraction.size <= moved and (fraction.is_empty() or are_digits(fraction.bytes))
+
+    spec before = fraction.bytes
+    digit = '0' + u8(whole % 10)
+    if digit != '0' or not fraction.is_empty() { fraction = "{Char(digit)}{fraction}" }
+    proof digit_moves_past_mark(whole, before, fraction.bytes, moved)
     whole /= 10
   }
 
+  proof decimal_back(whole)
   if fraction.is_empty() { "{whole}" } else { "{whole}{Char(mark)}{fraction}" }
+}
+
+proof fn digit_moves_past_mark(whole: Int, before: [u8], after: [u8], places: Int) {
+  require whole >= 0, places >= 0, digit_at(after, 0) == whole % 10
+  require every at in 0..places { digit_at(after, at + 1) == digit_at(before, at) }
+
+  claim shifted(whole / 10, after, places + 1) == shifted(whole, before, places)
+
+  if places > 0 { digit_moves_past_mark(whole, before, after, places - 1) }
 }

@@ -124,6 +124,22 @@ fn of_segment(way: layout.Weight, units: Map<Text, Factor>, segment: Segment) ->
   fail Damage { place: segment.place, reason: :unknown_unit }
 }
 
+// A number that can be read in one unit can be read in any smaller one, as in pounds for kilograms.
+pub proof fn smaller_unit_is_readable(
+  way: layout.Weight,
+  units: Map<Text, Factor>,
+  in_larger: Segment,
+  in_smaller: Segment,
+) {
+  require way.value_of(:weight, in_larger) == way.value_of(:weight, in_smaller)
+  require in_larger.delimiters == in_smaller.delimiters
+  require factor_of(way, units, in_larger) is some(larger)
+    and factor_of(way, units, in_smaller) is some(smaller)
+    and smaller <= larger
+
+  claim if is_readable(way, units, in_larger) { is_readable(way, units, in_smaller) }
+}
+
 // Returns a weight's number, in millionths of its own unit.
 fn parse(text: [u8], decimal_mark: u8) -> Int? {
   claim (result is not none)
