@@ -87,7 +87,6 @@ pub fn format(worth: Scaled, mark: u8, places: Places) -> Text {
     whole /= 10
   }
 
-  proof decimal_back(whole)
   if fraction.is_empty() { "{whole}" } else { "{whole}{Char(mark)}{fraction}" }
 }
 
