@@ -140,6 +140,8 @@ however that arrives in pieces. src/account.stet states the rules, and `Filter.f
   since its group opened. Its weight is exactly the sum of what those containers' written weight
   segments state, by the first `weight` pattern that each uses, and in the layout's units. Every
   one of those weights could be read.
+- A unit's size is exactly the number that the JSON reader found for it. A number that can be read as
+  a weight in one of the layout's units can be read in any smaller one, as in pounds for kilograms.
 - Where a trailer's pattern has `{unit}`, it names a unit of size 1 if the input had a value there,
   and otherwise nothing.
 - An escaped terminator never ends a segment, and an escaped separator never ends a value. A value
@@ -168,7 +170,8 @@ Checked at run time: that a layout's fields and patterns make sense where they a
 Only tested, by examples, by a model on generated messages in five layouts, and on damaged input:
 - that valid input is accepted, even with an unreadable weight that no written total includes
 - the wording of refusals and warnings, and the segment that each points to
-- reading a layout and its patterns, and refusing one that would keep what it says to omit
+- reading a layout and its patterns, and refusing one that would keep what it says to omit, or put an
+  address in a reference's place
 - what may come ahead of a batch, which delimiters a UNA advice sets, and for how long
 - refusing a trailer that counts more than arrived, and so any run of segments lost within a batch
 - that a loss from one group into another is refused, if their references differ
