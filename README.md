@@ -123,61 +123,68 @@ something that the layout allows at that point, or the input is refused.
 | `slot` | Optional: another line's box that has a `position` is rewritten by the patterns in `keeps`, the first of which is for its opening segment. Other such boxes are dropped. |
 
 ## What's proved, and what's tested
-Proved of the bytes that the filter returns, for every layout and every input that it accepts,
-however that arrives in pieces. src/account.stet states the rules, and `Filter.feed` and
-`Filter.finish` claim them.
-- The input has a batch, and every byte of it belongs to one container or one segment of a group, as
-  the layout says.
-- No group closes with a reference other than the one that it opened with, if the layout says where
-  they are and neither is empty.
-- A box is the line's exactly when the rule above holds. Then it's written whole, byte for byte and
-  in its order, after any headers that were waiting.
+Proved of a line's share, for every layout and every input that's accepted. src/account.stet states
+the rules, and `Filter.feed` and `Filter.finish` claim them.
+- The input has a batch, and every byte of it belongs to one box or one segment of a group, as the
+  layout says.
+- No group of the input closes with a reference other than the one that it opened with, if the layout
+  says where they are and neither is empty.
+- A box is the line's exactly when it names an owner, names none but the line's codes, and repeats no
+  `once` segment. Then it's written whole, byte for byte and in its order, under its headers.
 - Any other box is written as its slot if the layout has one and the box has a position, and
   otherwise not at all. A slot has only the layout's codes and the values marked `*`.
 - Nothing else is written but the header segments that the layout keeps, and trailers. A group's
   header is written only ahead of a box or a slot, and its trailers exactly if its header was.
-- The counts that are printed in a trailer are those of the segments, children and containers written
-  since its group opened. Its weight is exactly the sum of what those containers' written weight
-  segments state, by the first `weight` pattern that each uses, and in the layout's units. Every
-  one of those weights could be read.
-- A unit's size is exactly the number that the JSON reader found for it. A number that can be read as
-  a weight in one of the layout's units can be read in any smaller one, as in pounds for kilograms.
+- A trailer's counts are those of the segments, children and containers written in its group.
+- A trailer's weight is the exact sum of the weights written in its group, and all of those could be
+  read. A box's weights are its segments that match the first `weight` pattern that it uses, so a box
+  that uses none adds nothing.
+- Each weight is multiplied by its unit's size, and neither is rounded. **If its pattern has no
+  `{unit}`, it isn't converted,** even if the pattern names a unit, as `MEA+VGM++LBR:{weight}` does.
+- A number that can be read as a weight in one of the layout's units can be read in any smaller one.
+  So whatever can be read in kilograms can be read in pounds.
 - Where a trailer's pattern has `{unit}`, it names a unit of size 1 if the input had a value there,
   and otherwise nothing.
 - An escaped terminator never ends a segment, and an escaped separator never ends a value. A value
   that's copied into a slot or a trailer keeps its escapes.
-- Nothing of a batch is returned until its last trailer has been accepted.
-- A run counts as complete only if the filter refused nothing and found every group closed.
+- Nothing of a batch leaves the filter until its last trailer has been accepted.
+- A run succeeds only if nothing was refused and every group was closed.
 
 Proved of a run with a roster, by the claims in src/distributor.stet, src/roster.stet and
 src/main.stet:
-- A roster that's accepted gives no code to two lines, so no box is clearly two lines'.
-- The bytes that are built for each line follow the rules above for its codes, apart from the address.
-- A header that has a `recipient` reads back with the line's address there, and with every other
-  value unchanged. No other segment is changed, and none is for a line with no address.
+- A roster that's accepted gives no code to two lines, so no box goes whole to two lines.
+- Each line's share follows the rules above for its codes, apart from the address.
+- A header that has a `recipient` gets the line's address there, and keeps every other value. The
+  address changes no other segment, and a line with no address keeps the input's.
 - Each line's count is of the boxes that are written whole for it. Every other box is listed as
   nobody's, once and in order, by its first segment's number.
 - The folder is saved only if nothing was refused and every group was closed, and only by the
   standard library's whole-or-nothing save. The report is printed only after that has succeeded.
 
-The proofs stop there. They take the layout as given, so they don't say that what it keeps is safe to
-show, or that a unit which it writes by a code or a `*` is the total's. They take the input as it
-arrived, so they don't cover the damage that's described below. A filter that refused everything
-would also meet them.
+The proofs stop there.
+- They take the layout as given. They don't say that what it keeps is safe to show, or that a unit
+  which it writes by a code or a `*` is the total's. A written trailer keeps its reference only if
+  `closes` has a `*` there.
+- They take the input as it arrived. So **it isn't proved that another line's cargo never appears:**
+  the damage that's described below can make it part of one of the line's boxes.
+- They don't cover reading the input, printing or saving the right bytes, or the exit code. A filter
+  that refused everything would also meet them. All of that is tested.
 
 Checked at run time: that a layout's fields and patterns make sense where they are.
 
 Only tested, by examples, by a model on generated messages in five layouts, and on damaged input:
 - that valid input is accepted, even with an unreadable weight that no written total includes
 - the wording of refusals and warnings, and the segment that each points to
-- reading a layout and its patterns, and refusing one that would keep what it says to omit, or put an
-  address in a reference's place
+- reading a layout's JSON and its patterns, and refusing one that would keep what it says to omit, or
+  put an address in a reference's place
 - what may come ahead of a batch, which delimiters a UNA advice sets, and for how long
 - refusing a trailer that counts more than arrived, and so any run of segments lost within a batch
+  whose counts were right
 - that a loss from one group into another is refused, if their references differ
 - that a total has no needless zeros, and a rewritten segment no needless separators
 - that the command gives the filter the right layout, codes and input, writes what it returns, sets
-  the exit code, and saves `--out` whole or not at all, and never over the input
+  the exit code, and saves `--out` whole or not at all, and never over the input, unless that comes
+  through a pipe
 - that a line's file is byte for byte what `--line` gives apart from its address, and that a run is
   refused only if some line's share would be, or an address can't be escaped
 - that an address adds no needless separators or escapes
@@ -199,7 +206,10 @@ is written. **The cargo is still given away, with exit code 0,** in these cases:
   sender counted too low or after the loss.
 - The loss runs from one voyage or batch into a later one, whose trailers count no more than arrived,
   and no reference shows it: the two are the same, or one is empty, or the layout has none.
-- A change leaves a valid message, as when one of a box's two owners becomes a consignee.
+- A stretch of a voyage arrives twice, and joins the start of another line's box to the end of one of
+  ours. The counts are then too low, which only draws a warning. REVIEWS.md lists this as a bug.
+- A change leaves a valid message, as when one of a box's two owners becomes a consignee, or a segment
+  moves into another box.
 
 Other damage gives nothing away, but can leave a share short or wrong, also with exit code 0:
 - A whole batch is lost, or the input is cut exactly between two batches. Nothing counts batches.
