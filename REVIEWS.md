@@ -1,5 +1,54 @@
 # Reviews
 
+## 2027-01-07, again, at 175335b
+No new bug was found. Each case uses `--line MSK`, with the layout for its example: `$f` is
+examples/stowage.edi, and `$g` is examples/load-list.edi.
+
+### The earlier review's bug is still there, and is wider than it says
+It needs no repeated stretch, and COPRAR has it too. One stray segment is enough: after
+`sed "19i FTX+AAA+++WINE'" $g`, MSK's box has CMA's WINE. And with lines 7 to 12 of `$f` sent twice, MSK
+gets the header's remark about LIM PHARMA, which the layout omits. Both have too low a segment count,
+so they should give nothing away, but exit with 0 after a warning. Try a fix on these too.
+
+### For the owner to decide
+These go on from the earlier review's seven. Each was seen, and exits with 0.
+
+8. **Should a voyage that arrives twice be refused?** `{ head -n 21 $g; tail -n +11 $g; }` has V2 twice,
+   and a `UNE` that counts too few. MSK is told twice to load its box, the count is made to agree, and
+   there's no warning, since only a segment count draws one.
+9. **Should what follows an omitted header segment go with it?** A header with `LOC+9+SGSIN`,
+   `LOC+7+NLRTM` and `DTM+132:20270201:102` loses the second. Rotterdam's date then follows Singapore,
+   with no warning.
+10. **Should COPRAR's `once` have `LOC+11`?** A box of MSK's with `LOC+11+NLRTM`, and then an onward leg
+    of `TDT+30++8` and `LOC+11+DEDUI`, is left off its load list. Only the operator is warned.
+11. **Should a code that matches no box draw a warning?** `--line msk` or `--line MSK,MAEU` on `$g`
+    empties `--out`, and says nothing.
+12. **Should a slot's values be checked?** With one `+` too many, `EQD+CN++CMAU7654327+45R1` shows MSK
+    the number of CMA's box in place of its size, with no warning.
+13. **Should a share wait for the next batch to begin?** On a pipe that stays open, as in
+    `{ cat $g; sleep 4; }`, a complete batch's share isn't printed until more input comes, or it ends.
+14. **Should a reference be a whole element?** `UNH+V1:A` may close with `UNT+23+V1:B`. If it closes
+    with `V1:A`, the share's trailer has just `V1`, which no longer matches its header.
+15. **Is it enough that README.md warns of a loss between batches with the same references?** If a
+    sender numbers every batch and voyage 1, a loss from the end of MSK's box to just after CMA's owner
+    in the next batch gives MSK `NAD+CZ+LIM PHARMA`. The counts can agree, and then there's no warning.
+
+Question 6 touches addresses too: after `UNA:+.?*'`, the address `MSK*SIN` is written with no escape.
+
+### Tried, and found right
+- 20,000 random layouts of one to six groups, whose patterns overlap. The 16,600 that were valid all
+  agreed with an independent model, on 5,100 shares and 11,500 refusals. None panicked. An X12 layout
+  with a roster worked too.
+- 95,000 damaged copies of the two examples, mostly with no line breaks: a byte changed or added, a
+  stretch lost, zeroed or repeated, a stray segment, and a transfer that starts over. None panicked,
+  and only the bug and question 12 gave anything away.
+- Signals between two batches, a connection that's reset, a limit on file size, streams that don't
+  block, input at an offset, and output that's appended to the input.
+- Pipes as the layout and roster, names that are long or not UTF-8, other spellings of the input as
+  `--out`, a link in the hidden folder's place, umasks, and 25 races of four runs for one `--out`.
+- Size: a million header segments, or 300,000 owners, totals or voyages, take under 4 s. 24,000 boxes
+  take 3 s among eight lines of 500 codes each, and 23 s and 600 MB among 600 lines.
+
 ## 2027-01-07, at 9f4e47c
 One bug was found. Each case uses layouts/baplie.json and `--line MSK`, unless it says otherwise.
 
