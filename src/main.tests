@@ -2,7 +2,9 @@
 import server/scenarios { CommandResult, check_all_or_nothing, read_file, run_command, write_file }
 
 const baplie: Str = embed "../layouts/baplie.json"
+const coprar: Str = embed "../layouts/coprar.json"
 const stowage: Str = embed "../examples/stowage.edi"
+const load_list: Str = embed "../examples/load-list.edi"
 const for_msk = "--layout baplie.json --line MSK"
 
 const msk_share = """
@@ -161,6 +163,50 @@ test "a wrong reference is damage even in a voyage with nothing of ours" with sc
   })
 }
 
+// Sends the lines from `first` to `last` twice, as a transfer does if it resumes too early.
+fn with_repeat(input: Str, first: Int, last: Int) -> Text {
+  lines = input.lines()
+  lines[..last].join("\n") + "\n" + lines[first - 1..].join("\n")
+}
+
+fn expect_miscount(layout_json: Str, input: Str, place: Str) {
+  result = run_with(layout_json, input)
+  expect result.exit_code == 1 and result.stdout == ""
+  expect result.stderr.ends_with(
+    "{place}: the trailer's count isn't what arrived, so the input may be damaged\n"
+  )
+}
+
+test "a stretch of a voyage that arrives twice is refused" with scenarios {
+  with_tool(() => {
+    expect_miscount(baplie, with_repeat(stowage, 10, 14), "segment 29 (line 30)")
+    expect run_with(baplie, with_repeat(stowage, 7, 12)).stdout == ""
+  })
+}
+
+test "a stray segment in our box is refused" with scenarios {
+  with_tool(() => {
+    expect_miscount(
+      coprar,
+      load_list.replace("TEA'", "TEA'FTX+AAA+++WINE'"),
+      "segment 22 (line 21)",
+    )
+  })
+}
+
+test "a loss under an empty count is refused" with scenarios {
+  with_tool(() => {
+    lost = ["LOC+147+0140284", "EQD+CN+CMAU", "NAD+CA+CMA", "CNT"]
+    left = stowage.lines().filter(line => not lost.any(start => line.starts_with(start)))
+    result = run_with(baplie, left.join("\n").replace("UNT+23", "UNT+"))
+    expect result.exit_code == 1 and result.stdout == ""
+  })
+}
+
+test "a voyage that arrives twice is refused" with scenarios {
+  with_tool(() => expect_miscount(coprar, with_repeat(load_list, 11, 21), "segment 33 (line 33)"))
+}
+
 test "input with no batch exits with 1, and leaves the last share alone" with scenarios {
   with_tool(() => {
     refused = refusal(1, "segment 1 (line 1): the input has no batch")
@@ -278,7 +324,6 @@ test "whatever fails, the saved share is the old one or the new one" with scenar
   with_tool(() => check_all_or_nothing("{for_msk} in --out old"))
 }
 
-const coprar: Str = embed "../layouts/coprar.json"
 const for_roster = "--layout layout.json --roster roster.json --into out"
 
 const three_lines = `[{"name": "maersk", "codes": ["MSK", "MAEU"], "address": "MSK+SIN"},`
