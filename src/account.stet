@@ -86,7 +86,10 @@ pub spec fn is_allowed(layout: Layout, earlier: [Passage], passage: Passage) -> 
     :closer(_, _) => group.closes.fits(segment)
       and openers_after(earlier).last() is some(opener)
       and not references_differ(group, opener, segment)
-    :total(_) => fits_any(group.totals, segment) and not group.closes.fits(segment)
+      and counts_what_arrived(group.closes, segment, earlier)
+    :total(_) => first_fit(group.totals, segment) is some(total)
+      and not group.closes.fits(segment)
+      and counts_what_arrived(total, segment, earlier)
     :header(_) =>
       stage is :header and fits_any(group.header, segment) and not is_trailing(group, segment)
     :omitted_header(_) => stage is :header
@@ -110,6 +113,37 @@ pub spec fn references_differ(group: Group, opener: Segment, closer: Segment) ->
   opened = unescaped(pair.opens.value_of(:reference, opener), opener.delimiters.release)
   closed = unescaped(pair.closes.value_of(:reference, closer), closer.delimiters.release)
   not opened.is_empty() and not closed.is_empty() and opened != closed
+}
+
+// True if every count of segments or children in a trailer is that of the innermost open group. A
+// trailer counts itself as a segment.
+pub spec fn counts_what_arrived(pattern: Pattern, trailer: Segment, earlier: [Passage]) -> Bool {
+  opaque
+  depth = depth_after(earlier) - 1
+  every part in pattern.parts {
+    stated = trailer.value_at(part.position).parse_digits(10)
+    match part.value {
+      :named(:segments) => stated is some(count) and count == segments_in(earlier, depth) + 1
+      :named(:children) => stated is some(count) and count == children_in(earlier, depth)
+      else => true
+    }
+  }
+}
+
+// How many segments have arrived of the group that's open at `depth`. The outermost is at 0.
+pub spec fn segments_in(passages: [Passage], depth: Int) -> Int {
+  last = passages.last() else return 0
+  if depth_after(passages) <= depth { return 0 }
+  segments_in(passages[..passages.size - 1], depth) + segments_of(last).size
+}
+
+// How many groups or containers have arrived directly in it.
+pub spec fn children_in(passages: [Passage], depth: Int) -> Int {
+  last = passages.last() else return 0
+  if depth_after(passages) <= depth { return 0 }
+  earlier = passages[..passages.size - 1]
+  is_child = last is :opener(_) | :container(_) and depth_after(earlier) == depth + 1
+  children_in(earlier, depth) + if is_child { 1 } else { 0 }
 }
 
 // True of an opening segment, and then only segments that a container may hold.

@@ -595,6 +595,39 @@ test "and so it is across voyages and groups, whether or not they have totals" {
   for from in 0..batch.rows(plan).size { lose_each_run(batch, plan, from) }
 }
 
+// Repeats each run of segments that begins at `from`, but not the whole batch, which is valid
+// twice.
+fn repeat_each_run(batch: Batch, plan: Plan, from: Int) {
+  rules = plan.layout()
+  rows = batch.rows(plan)
+  start = from % rows.size
+  for end in start + 1..=rows.size {
+    if end - start == rows.size { continue }
+    expect filtered(batch.print(rows[..end] + rows[start..]), rules) fails Damage { .. }
+  }
+}
+
+test "repeating any run of a batch's segments is refused" (batch: Batch, plan: Plan, from: u8) {
+  repeat_each_run(batch, plan, from)
+}
+
+test "and so it is for every run of two small voyages" {
+  crates = [plain_crate([:msk], 1), plain_crate([:cma], 1)]
+  voyage = Voyage { crates, has_totals: each(true, false), starts_group: each(true, false) }
+  batch = Batch { voyages: [voyage, voyage], has_advice: false, has_line_breaks: false }
+  plan = each(Plan.stowage, Plan.load_list)
+  for from in 0..batch.rows(plan).size { repeat_each_run(batch, plan, from) }
+}
+
+test "a stray copy of a segment is refused wherever it lands" (batch: Batch, plan: Plan, from: u8) {
+  rules = plan.layout()
+  rows = batch.rows(plan)
+  stray = rows[Int(from) % rows.size]
+  for at in 0..=rows.size {
+    expect filtered(batch.print(rows[..at] + [stray] + rows[at..]), rules) fails Damage { .. }
+  }
+}
+
 // Gives every group a reference of its own, which is the last element of its opener.
 fn with_own_references(take rows: List<Row>) -> List<Row> {
   var open = List<Text>()
