@@ -21,14 +21,15 @@ None.
 13. Any number that can be read as a weight in kilograms can be read in pounds too.
 14. Input that's all in kilograms and tonnes gives the same shares whether or not the layout lists
     pounds.
+15. Nothing of a batch is written unless all its counts of segments and children are what arrived.
 
 ## Other rules
 - A slot counts as surviving, so a line gets a voyage on which it has no boxes, with every box as a
   slot. A layout with no `slot` gives it only its own voyages.
 - Another line's box becomes a slot only if it has a position. Otherwise it's dropped.
 - A missing trailer, or a segment that has no place in the layout, is refused and never repaired.
-- A trailer that counts more segments, containers, voyages or groups than arrived is refused. Any
-  other wrong count is replaced.
+- A count can be read only if it's all digits, with no sign, space or escape. A trailer that gives a
+  count of segments or children twice has to have it right both times.
 - A batch's share waits for its last trailer.
 - A bundle is one container: two EQDs in one BAPLIE slot count once, and are never shown whole. So a
   sender whose `CNT+16` counts both is refused.

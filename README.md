@@ -31,11 +31,16 @@ no batch, and with 2 for a wrong option, layout or file. Nothing of a refused ba
 earlier batches may have been, so **only the exit code says that a printed share is complete.** After
 a failure, a file named by `--out` is left as it was.
 
-Standard error has a warning for each box that names no owner, for each that names the line but isn't
-clearly its own, and for each segment count that's too low or unreadable. Those are for the
-terminal's operator, and never quote the input. A trailer that counts more segments, containers or
-groups than arrived is damage. So is one whose reference isn't its header's, even in a group that has
-nothing of the line's. References are compared exactly, with escapes removed, unless one is empty.
+Standard error has a warning for each box that names no owner, and for each that names the line but
+isn't clearly its own. Those are for the terminal's operator, and never quote the input.
+
+The input's trailers are checked, even in a group that has nothing of the line's:
+- A `{segments}` or `{children}` count is damage unless it's exactly what arrived, so it can't be
+  empty. Leading zeros are fine.
+- A `{containers}` count is damage only if it's more than arrived, since a sender may not count a
+  cell with no equipment.
+- A reference is damage if it isn't its header's. They're compared exactly, with escapes removed,
+  unless one is empty.
 
 ## Sharing a ship among all its lines
     tmp/carrier-share --layout layouts/baplie.json --roster examples/roster.json --into tmp/shares examples/stowage.edi
@@ -129,6 +134,7 @@ the rules, and `Filter.feed` and `Filter.finish` claim them.
   layout says.
 - No group of the input closes with a reference other than the one that it opened with, if the layout
   says where they are and neither is empty.
+- Every count of segments or children in the input's trailers is exactly what arrived in its group.
 - A box is the line's exactly when it names an owner, names none but the line's codes, and repeats no
   `once` segment. Then it's written whole, byte for byte and in its order, under its headers.
 - Any other box is written as its slot if the layout has one and the box has a position, and
@@ -178,8 +184,9 @@ Only tested, by examples, by a model on generated messages in five layouts, and 
 - reading a layout's JSON and its patterns, and refusing one that would keep what it says to omit, or
   put an address in a reference's place
 - what may come ahead of a batch, which delimiters a UNA advice sets, and for how long
-- refusing a trailer that counts more than arrived, and so any run of segments lost within a batch
-  whose counts were right
+- refusing a trailer that counts more containers than arrived
+- refusing a stray segment, or any run of segments that's lost or repeated, within a batch whose
+  counts were right
 - that a loss from one group into another is refused, if their references differ
 - that a total has no needless zeros, and a rewritten segment no needless separators
 - that the command gives the filter the right layout, codes and input, writes what it returns, sets
@@ -202,16 +209,16 @@ Another line's cargo can run into one of our boxes, or into a header:
 
 A trailer's count or reference then shows the loss, and the input is refused before any of that batch
 is written. **The cargo is still given away, with exit code 0,** in these cases:
-- The loss is within one voyage, and no count is too high: there's none, or it's unreadable, or the
-  sender counted too low or after the loss.
-- The loss runs from one voyage or batch into a later one, whose trailers count no more than arrived,
-  and no reference shows it: the two are the same, or one is empty, or the layout has none.
-- A stretch of a voyage arrives twice, and joins the start of another line's box to the end of one of
-  ours. The counts are then too low, which only draws a warning. REVIEWS.md lists this as a bug.
+- Segments are lost, repeated or added, and the counts still agree: the layout has none, or they were
+  made after the damage, or as many segments were added as lost.
+- A loss runs from one voyage or batch into a later one, whose counts happen to be what arrived, and
+  no reference shows it: the two are the same, as when a sender numbers every batch and voyage 1, or
+  one is empty, or the layout has none.
 - A change leaves a valid message, as when one of a box's two owners becomes a consignee, or a segment
   moves into another box.
 
 Other damage gives nothing away, but can leave a share short or wrong, also with exit code 0:
-- A whole batch is lost, or the input is cut exactly between two batches. Nothing counts batches.
-- A whole box, voyage or group is lost, and no count is too high.
+- A whole batch is lost or arrives twice, or the input is cut exactly between two batches. Nothing
+  counts batches.
+- A whole box, voyage or group is lost or arrives twice, and the counts still agree.
 - A value is changed to another that's valid. The input's own total weights aren't checked.

@@ -40,7 +40,7 @@ pub spec fn is_written_right(
     :total(source) => layout.groups.get(depth - 1) is some(group)
       and first_fit(group.totals, source) is some(total)
       and ends_group(layout, earlier, item.output, total, source)
-    :closer(source, _) => layout.groups.get(depth - 1) is some(group)
+    :closer(source) => layout.groups.get(depth - 1) is some(group)
       and ends_group(layout, earlier, item.output, group.closes, source)
   }
 }
@@ -83,13 +83,10 @@ pub spec fn is_allowed(layout: Layout, earlier: [Passage], passage: Passage) -> 
 
   [segment] = segments_of(passage) else return false
   segment.is_whole() and not opens_child(layout, depth, segment) and match passage {
-    :closer(_, _) => group.closes.fits(segment)
-      and openers_after(earlier).last() is some(opener)
-      and not references_differ(group, opener, segment)
-      and counts_what_arrived(group.closes, segment, earlier)
-    :total(_) => first_fit(group.totals, segment) is some(total)
+    :closer(_) => group.closes.fits(segment) and agrees_with_group(layout, earlier, passage)
+    :total(_) => fits_any(group.totals, segment)
       and not group.closes.fits(segment)
-      and counts_what_arrived(total, segment, earlier)
+      and agrees_with_group(layout, earlier, passage)
     :header(_) =>
       stage is :header and fits_any(group.header, segment) and not is_trailing(group, segment)
     :omitted_header(_) => stage is :header
@@ -106,6 +103,22 @@ pub spec fn may_follow(layout: Layout, earlier: [Passage], passages: [Passage]) 
   every at, passage in passages { is_allowed(layout, earlier + passages[..at], passage) }
 }
 
+// False of a trailer whose counts or reference aren't those of the innermost open group.
+pub spec fn agrees_with_group(layout: Layout, earlier: [Passage], passage: Passage) -> Bool {
+  opaque
+  innermost = layout.groups.get(depth_after(earlier) - 1)
+  match passage {
+    :total(trailer) => innermost is some(group)
+      and first_fit(group.totals, trailer) is some(total)
+      and counts_what_arrived(total, trailer, earlier)
+    :closer(trailer) => innermost is some(group)
+      and openers_after(earlier).last() is some(opener)
+      and not references_differ(group, opener, trailer)
+      and counts_what_arrived(group.closes, trailer, earlier)
+    else => true
+  }
+}
+
 // True if a group's first and last segments both give a reference, and not the same one.
 pub spec fn references_differ(group: Group, opener: Segment, closer: Segment) -> Bool {
   opaque
@@ -117,8 +130,7 @@ pub spec fn references_differ(group: Group, opener: Segment, closer: Segment) ->
 
 // True if every count of segments or children in a trailer is that of the innermost open group. A
 // trailer counts itself as a segment.
-pub spec fn counts_what_arrived(pattern: Pattern, trailer: Segment, earlier: [Passage]) -> Bool {
-  opaque
+spec fn counts_what_arrived(pattern: Pattern, trailer: Segment, earlier: [Passage]) -> Bool {
   depth = depth_after(earlier) - 1
   every part in pattern.parts {
     stated = trailer.value_at(part.position).parse_digits(10)
@@ -181,7 +193,7 @@ pub spec fn stage_after(passages: [Passage]) -> Stage {
   last = passages.last() else return :body
   match last {
     :opener(_) | :header(_) | :omitted_header(_) => :header
-    :container(_) | :closer(_, _) => :body
+    :container(_) | :closer(_) => :body
     :total(_) | :omitted_total(_) => :totals
   }
 }
@@ -191,7 +203,7 @@ pub spec fn depth_after(passages: [Passage]) -> Int {
   last = passages.last() else return 0
   depth_after(passages[..passages.size - 1]) + match last {
     :opener(_) => 1
-    :closer(_, _) => -1
+    :closer(_) => -1
     else => 0
   }
 }
@@ -202,7 +214,7 @@ pub spec fn openers_after(passages: [Passage]) -> [Segment] {
   openers = openers_after(passages[..passages.size - 1])
   match last {
     :opener(segment) => openers + [segment]
-    :closer(_, _) => openers[..max(openers.size - 1, 0)]
+    :closer(_) => openers[..max(openers.size - 1, 0)]
     else => openers
   }
 }
@@ -229,7 +241,7 @@ pub spec fn waiting_after(account: [Item]) -> [List<Segment>] {
     :container(_) => if last.shown.is_empty() { waiting } else { [] }
     :opener(segment) => waiting + [[segment]]
     :header(segment) => outer + [(waiting.last() else []) + [segment]]
-    :closer(_, _) => outer
+    :closer(_) => outer
     :omitted_header(_) | :total(_) | :omitted_total(_) => waiting
   }
 }
@@ -238,7 +250,7 @@ pub spec fn segments_of(passage: Passage) -> [Segment] {
   match passage {
     :container(segments) => segments
     :opener(segment) | :header(segment) | :omitted_header(segment) => [segment]
-    :total(segment) | :omitted_total(segment) | :closer(segment, _) => [segment]
+    :total(segment) | :omitted_total(segment) | :closer(segment) => [segment]
   }
 }
 

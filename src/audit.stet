@@ -1,86 +1,119 @@
-// Checks the input's trailers, before they're rewritten. A count that's too high, or another
-// group's reference, can be the only sign that another line's cargo has run into one of our boxes,
-// or into a header.
-import ./account { references_differ }
+// Checks the input's trailers, before they're rewritten. A wrong count, or another group's
+// reference, can be the only sign that another line's cargo has run into one of our boxes, or into
+// a header.
+import ./account { children_in, depth_after, openers_after, references_differ, segments_in }
 import ./damage { Damage }
-import ./layout { Group }
-import ./pattern { Name, Pattern }
+import ./layout { Group, Layout }
+import ./pattern { Name, Pattern, first_match }
+import ./reader { Passage }
 import ./segment { Segment }
 
-type OpenGroup { opener: Segment, containers_before: Int, children: Int = 0 }
+// What has arrived of a group.
+type OpenGroup { opener: Segment, segments: Int = 1, children: Int = 0, containers: Int = 0 }
 
 pub type Audit {
   groups: List<OpenGroup> = [],  // From the outermost.
-  containers: Int = 0,
 }
 
-pub spec fn Audit.openers(self) -> [Segment] { @groups.map(group => group.opener) }
+// True if it has the groups that are open after these passages, and has counted what's in them.
+pub spec fn Audit.is_of(self, passages: [Passage]) -> Bool {
+  opaque
+  @groups.map(group => group.opener) == openers_after(passages)
+    and @groups.size == depth_after(passages)
+    and every depth, group in @groups {
+      group.segments == segments_in(passages, depth)
+        and group.children == children_in(passages, depth)
+    }
+}
 
 pub fn Audit.new() -> Audit {
-  claim result.openers().is_empty()
+  claim result.is_of([]) and result.depth() == 0
 
   Audit {}
 }
 
 // How many groups are open.
-pub fn Audit.depth(self) -> Int {
-  claim result == @openers().size
+pub fn Audit.depth(self) -> Int { @groups.size }
 
-  @groups.size
+// Counts the passage that follows `earlier`, and refuses a trailer that isn't its group's.
+pub fn Audit.add(edit self, layout: Layout, passage: Passage, earlier: ProofOnly<List<Passage>>) {
+  proved require @is_of(earlier)
+  claim if succeeds { account.agrees_with_group(layout, earlier, passage) }
+  claim if succeeds {
+    @is_of(earlier + [passage]) and @depth() == depth_after(earlier + [passage])
+  }
+
+  @count(passage)
+  match passage {
+    :opener(opener) => @groups.push(OpenGroup { opener })
+    :total(trailer) => {
+      group = @groups.last() else panic("a trailer comes inside a group")
+      total = first_match(layout.groups[@depth() - 1].totals, trailer)
+        else panic("the reader found this total")
+      group.check_for_loss(total, trailer)
+      group.check_counts(total, trailer)
+    }
+    :closer(trailer) => {
+      group = @groups.pop() else panic("a trailer comes inside a group")
+      rules = layout.groups[@depth()]
+      group.check_for_loss(rules.closes, trailer)
+      group.check_reference(rules, trailer)
+      group.check_counts(rules.closes, trailer)  // This says the least about the cause.
+    }
+    :container(_) | :header(_) | :omitted_header(_) | :omitted_total(_) => {}
+  }
 }
 
-pub fn Audit.open_group(edit self, opener: Segment) {
-  claim @openers() == (old self).openers() + [opener]
+fn Audit.count(edit self, passage: Passage) {
+  for edit group in @groups {
+    if passage is :container(segments) {
+      group.segments += segments.size
+      group.containers += 1
+    } else {
+      group.segments += 1
+    }
+  }
 
-  @count_child()
-  @groups.push(OpenGroup { opener, containers_before: @containers })
+  if passage is :opener(_) | :container(_) and not @groups.is_empty() {
+    @groups[@groups.size - 1].children += 1
+  }
 }
 
-pub fn Audit.open_container(edit self) {
-  claim @openers() == (old self).openers()
-
-  @count_child()
-  @containers += 1
+// Refuses a trailer that counts more than arrived. That's all that's asked of a count of
+// containers, since a sender may not count a cell with no equipment.
+fn OpenGroup.check_for_loss(self, pattern: Pattern, trailer: Segment) {
+  if counts_more(pattern, trailer, :segments, @segments)
+      or counts_more(pattern, trailer, :containers, @containers)
+      or counts_more(pattern, trailer, :children, @children) {
+    fail Damage { place: trailer.place, reason: :lost }
+  }
 }
 
-fn Audit.count_child(edit self) {
-  if not @groups.is_empty() { @groups[@groups.size - 1].children += 1 }
+fn counts_more(pattern: Pattern, trailer: Segment, name: Name, arrived: Int) -> Bool {
+  pattern.has_name(name)
+    and pattern.raw_value(name, trailer).parse_size_clamped() is some(count)
+    and count > arrived
 }
 
-// Closes the innermost open group, and refuses a closer that has another group's reference.
-pub fn Audit.close_group(edit self, rules: Group, closer: Segment) {
-  spec before = (old self).openers()
-  claim before.last() is some(opener) and fails == references_differ(rules, opener, closer)
-  claim @openers() == before[..max(before.size - 1, 0)]
+// Refuses a closer that has another group's reference.
+fn OpenGroup.check_reference(self, rules: Group, closer: Segment) {
+  claim fails == references_differ(rules, @opener, closer)
 
-  group = @groups.pop() else panic("a trailer comes inside a group")
   pair = rules.reference else return
-  opened = pair.opens.value(:reference, group.opener)
+  opened = pair.opens.value(:reference, @opener)
   closed = pair.closes.value(:reference, closer)
   if opened != closed and not opened.is_empty() and not closed.is_empty() {
     fail Damage { place: closer.place, reason: :spliced(rules.name) }
   }
 }
 
-// Refuses a trailer of the innermost open group if it counts more than has arrived. Otherwise,
-// returns false if it has a segment count, and that's wrong.
-pub fn Audit.check(self, pattern: Pattern, trailer: Segment) -> Bool {
-  group = @groups.last() else panic("a trailer comes inside a group")
-  segments = trailer.place.segment - group.opener.place.segment + 1
-  if counts_more(pattern, trailer, :segments, segments)
-      or counts_more(pattern, trailer, :containers, @containers - group.containers_before)
-      or counts_more(pattern, trailer, :children, group.children) {
-    fail Damage { place: trailer.place, reason: :lost }
-  }
+// Refuses a trailer unless each of its counts of segments and children is exactly what arrived.
+fn OpenGroup.check_counts(self, pattern: Pattern, trailer: Segment) {
+  is_right = pattern.parts.all(part => match part.value {
+    :named(:segments) => trailer.raw_value(part.position).parse_digits(10) == @segments
+    :named(:children) => trailer.raw_value(part.position).parse_digits(10) == @children
+    else => true
+  })
 
-  not pattern.has_name(:segments) or stated(pattern, trailer, :segments) == segments
-}
-
-fn counts_more(pattern: Pattern, trailer: Segment, name: Name, arrived: Int) -> Bool {
-  stated(pattern, trailer, name) is some(count) and count > arrived
-}
-
-fn stated(pattern: Pattern, trailer: Segment, name: Name) -> Size? {
-  if not pattern.has_name(name) { return none }
-  pattern.raw_value(name, trailer).parse_size_clamped()
+  if not is_right { fail Damage { place: trailer.place, reason: :miscounted } }
 }

@@ -83,7 +83,7 @@ pub fn Builder.add(edit self, take passage: Passage) -> Warning? {
         else panic("the reader found this total")
       @writer.add_total(rules, total, segment)
     }
-    :closer(segment, _) =>
+    :closer(segment) =>
       @writer.close_group(rules, @layout.groups[@writer.depth() - 1].closes, segment)
   }
 

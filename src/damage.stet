@@ -8,6 +8,7 @@ pub type Reason =
   | line_break
   | cut_short
   | lost
+  | miscounted
   | bad_weight
   | unknown_unit
   | no_escape(address: Text)
@@ -23,6 +24,7 @@ pub fn Reason.message(self) -> Text {
     :line_break => "there's a line break inside the segment"
     :cut_short => "the input ends inside the segment"
     :lost => "the trailer counts more than arrived, so some of the input may be lost"
+    :miscounted => "the trailer's count isn't what arrived, so the input may be damaged"
     :bad_weight => "the weight is too large, or isn't a plain number of at most 6 decimal places"
     :unknown_unit => "the weight's unit isn't one of the layout's units"
     :no_escape(address) => "the address {address} needs an escape, and the input has none here"

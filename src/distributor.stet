@@ -7,7 +7,7 @@ import ./reader { Passage, Reader }
 import ./report { Report }
 import ./roster { Line, Roster }
 import ./segment { Segment }
-import ./warning { Warning, miscount }
+import ./warning { Warning }
 import ./written { Entry }
 
 // One line's file.
@@ -133,7 +133,7 @@ spec fn Distributor.passages(self) -> [Passage] {
   if @deliveries.first() is some(first) { first.builder.passages() } else { [] }
 }
 
-fn Distributor.advance(edit self, passages: [Passage], warn: fn(Warning)) {
+fn Distributor.advance(edit self, passages: [Passage], _warn: fn(Warning)) {
   proved require @has_shared(@passages()) and may_follow(@reader.layout, @passages(), passages)
   claim if succeeds { @has_shared((old self).passages() + passages) }
   claim identical(@reader, old @reader) and @has_rules_of(old self)
@@ -141,7 +141,6 @@ fn Distributor.advance(edit self, passages: [Passage], warn: fn(Warning)) {
   for at, passage in passages {
     invariant @has_shared((old self).passages() + passages[..at]) and @has_rules_of(old self)
 
-    if miscount(passage) is some(warning) { warn(warning) }
     @add(passage)
   }
 }

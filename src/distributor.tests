@@ -4,10 +4,9 @@ import ./segment { Place }
 
 const lines = `[{"name": "msk", "codes": ["MSK"]}, {"name": "cma", "codes": ["CMA"]}]`
 
-test "a count draws one warning, and nobody's boxes draw none" {
+test "nobody's boxes draw no warnings" {
   boxes = "LOC+147+1'LOC+147+2'NAD+CA+MSK'NAD+CA+CMA'"
-  expect distributed("UNB'UNH'{boxes}UNT+5'UNZ+1'", lines).warnings
-    == [Warning { place: Place { segment: 7 }, concern: :miscounted }]
+  expect distributed("UNB'UNH'{boxes}UNT+6'UNZ+1'", lines).warnings.is_empty()
 }
 
 test "an address that can't be escaped is refused only where it's written" {

@@ -4,7 +4,7 @@ import ./builder { Builder }
 import ./container { LineCode }
 import ./layout { Layout }
 import ./reader { Passage, Reader, is_one_step }
-import ./warning { Warning, miscount }
+import ./warning { Warning }
 import ./written { Entry }
 
 pub type Filter {
@@ -97,7 +97,6 @@ fn Filter.advance(edit self, take passages: List<Passage>, warn: fn(Warning)) ->
     invariant (at == (old passages).size and @builder.writer.depth() == 0)
       or closed_part(@builder.account) == closed_part(old @builder.account)
 
-    if miscount(passage) is some(warning) { warn(warning) }
     if @builder.add(passage) is some(warning) { warn(warning) }
   }
 

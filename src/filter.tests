@@ -7,7 +7,7 @@ const theirs = "LOC+147+2'FTX+AAA+++GOLD'MEA+WT++KGM:700'EQD+CN+CMAU1+45G1'NAD+C
 const their_slot = "LOC+147+2'EQD+CN++45G1'"
 const unstowed = "LOC+147'FTX+AAA+++GOLD'MEA+WT++KGM:700'NAD+CA+CMA'"
 
-fn batch(voyage: Str) -> Text { "UNB+A'UNH+7'{voyage}UNT+0+7'UNZ+0+B'" }
+fn batch(voyage: Str) -> Text { "UNB+A'UNH+7'{voyage}UNT+{voyage.count("'") + 2}+7'UNZ+1+B'" }
 fn output(input: Str) -> Text { filtered(input).output }
 
 test "boxes are kept, reduced or dropped, and the trailers follow" {
@@ -98,17 +98,35 @@ test "an advice holds for its own batch only" {
 test "a box that has run into ours takes ours with it, and the operator is told" {
   result = filtered(batch("{ours}FTX+AAA+++GOLD'EQD+CN+CMAU1+45G1'"))
   expect result.output == "UNB+A'UNH+7'LOC+147+1'EQD+CN++22G1'EQD+CN++45G1'UNT+5+7'UNZ+1+B'"
-  expect result.warnings == [
-    Warning { place: Place { segment: 3 }, concern: :unclear_owner(:several_boxes) },
-    Warning { place: Place { segment: 10 }, concern: :miscounted },
-  ]
+  expect result.warnings
+    == [Warning { place: Place { segment: 3 }, concern: :unclear_owner(:several_boxes) }]
 }
 
-test "a segment count that's too low or unreadable is repaired, and the operator is told" {
-  count = each("7", "007", "6", "", "X")
-  result = filtered("UNA:+.? 'UNB+A'UNH+7'{ours}UNT+{count}+7'UNZ+1+B'")
-  expect result.output.contains("UNT+7+7'")
-  expect result.warnings.size == if count.ends_with("7") { 0 } else { 1 }
+test "a count that's too low, empty or unreadable is refused, whoever's the boxes are" {
+  rules = baplie([(`{containers}`, `{children}`)])
+  input = "UNB+A'UNH+7'LOC+147'NAD+CA+{each("MSK", "CMA")}'CNT+16:1'UNT+5+7'UNZ+1+B'"
+  (tag, count, segment) = each(("CNT+16:", 1, 5), ("UNT+", 5, 6), ("UNZ+", 1, 7))
+  for wrong in ["{count - 1}", "", "X", " {count}", "{count}.0", "-{count}", "?{count}"] {
+    expect filtered(input.replace("{tag}{count}", "{tag}{wrong}"), rules) fails Damage {
+      place: Place { segment, line: 1 },
+      reason: :miscounted,
+    }
+  }
+
+  expect filtered(input.replace(tag, tag + "0".repeat(30)), rules) == filtered(input, rules)
+}
+
+test "a count that a trailer gives twice has to be right both times" {
+  rules = baplie([(`UNZ+{children}+*`, `UNZ+{children}:{children}+*+{segments}:{segments}`)])
+  start = "UNB+A'UNH+7'{ours}UNT+7+7'UNZ"
+  expect filtered("{start}+1:1+B+9:9'", rules).output == "{start}+1:1+B+9:9'"
+  wrong = each("+1:0+B+9:9'", "+1:2+B+9:9'", "+1:1+B+9'", "+1:1+B+9:10'")
+  expect filtered(start + wrong, rules) fails Damage { reason: :miscounted, .. }
+}
+
+test "a count of containers that's too low or unreadable is replaced" {
+  result = filtered(batch("{ours}CNT+16:{each("0", "", "X")}'"))
+  expect result.output == batch("{ours}CNT+16:1'") and result.warnings.is_empty()
 }
 
 test "a trailer that counts more than arrived is refused" {
@@ -261,6 +279,6 @@ test "a layout can have its own tags and delimiters, and totals at any depth" {
     }
     """)
   call = "CALL\nBOX|MSK|1.25\nNOTE|A\\|B\\\nC\n"
-  expect filtered("FILE\n{call}BOX|CMA|9\nEND\n{call}END\nEOF\n", rules).output
+  expect filtered("FILE\n{call}BOX|CMA|9\nEND\n{call}END\nEOF|11\n", rules).output
     == "FILE\n{call}END|1.25\n{call}END|1.25\nEOF|10|2|2.5\n"
 }

@@ -543,13 +543,13 @@ test "if any line's share is refused, there's no report and no folder" with scen
   })
 }
 
-test "a count's warning is given once" with scenarios {
+test "a wrong count leaves no report and no folder" with scenarios {
   with_roster(baplie, () => {
-    expect run_command(for_roster, input: ship.replace("UNT+28", "UNT+27")) == CommandResult {
-      stdout: ship_report,
-      stderr: "carrier-share: segment 29 (line 29): "
-        + "the trailer's segment count is wrong, so the input may be damaged\n",
-    }
+    expect run_command(for_roster, input: ship.replace("UNT+28", "UNT+27")) == refusal(
+      1,
+      "segment 29 (line 29): the trailer's count isn't what arrived, so the input may be damaged",
+    )
+    expect run_command(for_roster, input: ship).exit_code == 0
   })
 }
 

@@ -56,21 +56,25 @@ table Plan        | slots: Slots | has_groups: Bool {
   load_list       | :no_slots    | true
 }
 
-fn Plan.layout(self) -> Layout {
+fn Plan.layout(self, changes: [(Str, Str)] = []) -> Layout {
   slot = `{ "position": "LOC+147+{position}", "keeps": ["LOC+147+*::*", "EQD+CN++*"] }`
   weighed = (`"EQD+CN++*"`, `"EQD+CN++*", "MEA+WT++*:*"`)
   batch_end = `"UNZ++{reference}" }`
-  group = `}, { "name": "group", "opens": "UNG", `
+  grouped = batch_end
+    + `}, { "name": "group", "opens": "UNG", `
     + `"reference": { "opens": "UNG+++++{reference}", "closes": "UNE++{reference}" }, `
     + `"closes": "UNE+{children}+*+{segments}:{containers}:{weight}:{unit}"`
   match self {
-    :stowage => baplie()
-    :only_own_boxes => baplie([(slot, "null")])
-    :weighed_slots => baplie([weighed])
-    :grouped_stowage => baplie([weighed, (batch_end, batch_end + group)])
-    :load_list => coprar()
+    :stowage => baplie(changes)
+    :only_own_boxes => baplie([(slot, "null")] + changes)
+    :weighed_slots => baplie([weighed] + changes)
+    :grouped_stowage => baplie([weighed, (batch_end, grouped)] + changes)
+    :load_list => coprar(changes)
   }
 }
+
+// The layout for a sender that counts no segments or children.
+fn Plan.uncounted_layout(self) -> Layout { @layout([(`{segments}`, "*"), (`{children}`, "*")]) }
 
 // A segment's elements, each a list of components, with nothing escaped.
 type Row = List<List<Text>>
@@ -518,7 +522,7 @@ fn lose_each_uncounted_segment(take batch: Batch, plan: Plan) {
     for edit crate in voyage.crates { crate.labels = max(crate.labels, 1) }
   }
 
-  rules = plan.layout()
+  rules = plan.uncounted_layout()
   rows = without_counts(batch.rows(plan))
   for lost in 0..rows.size {
     // Without that segment, a box that named two owners, or was a bundle, is plainly ours.
@@ -568,7 +572,7 @@ test "two boxes that run together are shown only if nothing tells them from one 
   rows.remove(opener)
   rules = plan.layout()
   expect filtered(batch.print(rows), rules) fails Damage { reason: :lost, .. }
-  expect filtered(batch.print(without_counts(rows)), rules).output.contains("FTX")
+  expect filtered(batch.print(without_counts(rows)), plan.uncounted_layout()).output.contains("FTX")
     == looks_ours(first.owners + second.owners, first.labels + second.labels)
 }
 
@@ -661,7 +665,7 @@ fn open_after(rows: [Row]) -> List<Text> {
 // Loses each run of segments that begins at `from` and ends in another group, with no counts to
 // show it. There's no advice, since losing one would show it too.
 fn splice_each_run(first: Batch, second: Batch, plan: Plan, from: Int) {
-  rules = plan.layout()
+  rules = plan.uncounted_layout()
   plain = Batch { ..first, has_advice: false }
   rows = with_own_references(without_counts(first.rows(plan) + second.rows(plan)))
   _ = filtered(plain.print(rows), rules)

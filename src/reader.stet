@@ -1,7 +1,7 @@
 // Follows the input through the layout's groups, and cuts it into passages. Nothing here depends on
 // whose share is wanted.
 import ./account {
-  Stage, depth_after, ends_in_container, input_of, may_follow, openers_after, stage_after, text_of,
+  Stage, depth_after, ends_in_container, input_of, may_follow, stage_after, text_of,
 }
 import ./audit { Audit }
 import ./damage { Damage }
@@ -18,7 +18,7 @@ pub type Passage =
   | omitted_header(Segment)
   | total(Segment)
   | omitted_total(Segment)
-  | closer(Segment, is_miscounted: Bool)
+  | closer(Segment)
 
 // What a segment is for, given where it comes.
 type Step =
@@ -27,9 +27,9 @@ type Step =
   | add_to_container
   | add_to_header
   | omit_from_header
-  | add_total(read Pattern)
+  | add_total
   | omit_from_totals
-  | close_group(read Pattern)
+  | close_group
 
 pub type Reader {
   pub readonly layout: read Layout,
@@ -43,7 +43,7 @@ pub type Reader {
 
 // True between calls. A refusal can leave this false.
 pub spec fn Reader.is_ready(self) -> Bool {
-  @audit.openers() == openers_after(@passages)
+  @audit.is_of(@passages)
     and @depth() == depth_after(@passages)
     and @depth() <= @layout.groups.size
     and (@depth() > 0 or @stage is :body)
@@ -158,48 +158,39 @@ fn Reader.accept(edit self, take segment: Segment) -> List<Passage> {
   claim if succeeds { not (result.is_empty() and @container.is_empty()) }
 
   step = step_for(@layout, @depth(), @stage, not @container.is_empty(), segment)
-  is_counted_right = @check_trailers(step, segment)
   var passages = List<Passage>()
   if step is not :add_to_container and not @container.is_empty() {
-    passages.push(:container(replace(edit @container, [])))
+    @pass(:container(replace(edit @container, [])), edit passages)
   }
 
   @last_place = segment.place
   @stage = match step {
     :open_group | :add_to_header | :omit_from_header => :header
-    :open_container | :add_to_container | :close_group(_) => :body
-    :add_total(_) | :omit_from_totals => :totals
+    :open_container | :add_to_container | :close_group => :body
+    :add_total | :omit_from_totals => :totals
   }
 
   match step {
-    :open_group => passages.push(:opener(segment))
+    :open_group => @pass(:opener(segment), edit passages)
     :open_container | :add_to_container => @container.push(segment)
-    :add_to_header => passages.push(:header(segment))
-    :omit_from_header => passages.push(:omitted_header(segment))
-    :add_total(_) => passages.push(:total(segment))
-    :omit_from_totals => passages.push(:omitted_total(segment))
-    :close_group(_) => {
-      passages.push(:closer(segment, is_miscounted: not is_counted_right))
-      if @depth() == 0 { @splitter.expect_batch(@layout.delimiters) }
-    }
+    :add_to_header => @pass(:header(segment), edit passages)
+    :omit_from_header => @pass(:omitted_header(segment), edit passages)
+    :add_total => @pass(:total(segment), edit passages)
+    :omit_from_totals => @pass(:omitted_total(segment), edit passages)
+    :close_group => @pass(:closer(segment), edit passages)
   }
 
-  @passages = proof_only(@passages + passages)
+  if @depth() == 0 { @splitter.expect_batch(@layout.delimiters) }
   passages
 }
 
-// Refuses a trailer that shows a loss. Returns false for any other whose segment count is wrong.
-fn Reader.check_trailers(edit self, step: Step, segment: Segment) -> Bool {
-  is_right =
-    step is not (:add_total(pattern) | :close_group(pattern)) or @audit.check(pattern, segment)
-  match step {
-    :open_group => @audit.open_group(segment)
-    :open_container => @audit.open_container()
-    :close_group(_) => @audit.close_group(@layout.groups[@depth() - 1], segment)
-    else => {}
-  }
+// Adds a passage to those that will be returned, unless the audit refuses it.
+fn Reader.pass(edit self, take passage: Passage, edit passages: List<Passage>) {
+  proved require @audit.is_of(@passages)
 
-  is_right
+  @audit.add(@layout, passage, @passages)
+  @passages = proof_only(@passages + [passage])
+  passages.push(passage)
 }
 
 // Segments that shape a group are tried first, so `holds` can list LOC though LOC+147 opens the
@@ -224,8 +215,8 @@ fn step_for(
     return if child is none { :open_container } else { :open_group }
   }
 
-  if group.closes.matches(segment) { return :close_group(group.closes) }
-  if first_match(group.totals, segment) is some(total) { return :add_total(total) }
+  if group.closes.matches(segment) { return :close_group }
+  if is_listed(group.totals, segment) { return :add_total }
   if in_container and is_listed(layout.container.holds, segment) { return :add_to_container }
   if stage is :header and is_listed(group.header, segment) { return :add_to_header }
   if stage is :header and is_listed(group.omit_from_header, segment) { return :omit_from_header }

@@ -10,7 +10,7 @@ spec fn explains(layout: Layout, codes: [LineCode], passage: Passage, written: S
     :total(source) => any group in layout.groups {
       any total in group.totals { total.is_rewrite(written, source) }
     }
-    :closer(source, _) => any group in layout.groups { group.closes.is_rewrite(written, source) }
+    :closer(source) => any group in layout.groups { group.closes.is_rewrite(written, source) }
   }
 }
 
@@ -109,7 +109,7 @@ pub proof fn no_group_is_spliced(layout: Layout, codes: [LineCode], account: [It
   require depth_after(passages_of(account)) == depth_after(passages_of(account[..start]))
 
   claim account[start].passage is :opener(opener)
-    and account[account.size - 1].passage is :closer(closer, _)
+    and account[account.size - 1].passage is :closer(closer)
     and layout.groups.get(depth_after(passages_of(account))) is some(group)
     and not references_differ(group, opener, closer)
 
