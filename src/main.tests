@@ -207,6 +207,36 @@ test "a voyage that arrives twice is refused" with scenarios {
   with_tool(() => expect_miscount(coprar, with_repeat(load_list, 11, 21), "segment 33 (line 33)"))
 }
 
+const after_owner = "the layout doesn't allow the segment after its box's owner"
+
+test "a remark after the last box is refused" with scenarios {
+  with_tool(() => {
+    input = load_list.replace("CNT+16:2'\nUNT+11", "FTX+AAI+++CALL LIM PHARMA'\nCNT+16:2'\nUNT+12")
+    expect run_with(coprar, input) == refusal(1, "segment 20 (line 20): {after_owner}")
+  })
+}
+
+test "cargo that comes just ahead of its own box is refused" with scenarios {
+  with_tool(() => {
+    (opener, cargo) = ("LOC+147+0140284::5'\n", "FTX+AAA+++VACCINES'\n")
+    expect run_with(baplie, stowage.replace(opener + cargo, cargo + opener))
+      == refusal(1, "segment 12 (line 13): {after_owner}")
+  })
+}
+
+test "dangerous goods, a bundle, an uncounted cell and leading zeros all pass" with scenarios {
+  with_tool(() => {
+    start = "{unb}UNH+V1'LOC+147+0100282::5'MEA+VGM++KGM:18250'EQD+CN+MSKU1234565+22G1'NAD+CA+MSK'"
+      + "DGS+IMD+3+1263'FTX+AAD+++PAINT'LOC+147+0140284::5'"
+    bundle = "EQD+CN+CMAU4444442+42P1'NAD+CA+CMA'EQD+CN+CMAU5555553+42P1'NAD+CA+CMA'"
+    cell = "LOC+147+0140286::5'"
+    input = "{start}{bundle}{cell}CNT+16:2'CNT+7:18250:KGM'UNT+0016+V1'UNZ+01+B1'"
+    share = "{start}EQD+CN++42P1'EQD+CN++42P1'{cell}CNT+16:3'CNT+7:18250:KGM'UNT+14+V1'UNZ+1+B1'"
+    result = run_with(baplie, input)
+    expect result.exit_code == 0 and result.stdout == share
+  })
+}
+
 test "input with no batch exits with 1, and leaves the last share alone" with scenarios {
   with_tool(() => {
     refused = refusal(1, "segment 1 (line 1): the input has no batch")
