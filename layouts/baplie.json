@@ -24,6 +24,7 @@
     "once": ["EQD"],
     "labels": ["LOC+147+{label}", "EQD+CN+{label}"],
     "owner": ["NAD+CA+{line}"],
+    "after_owner": ["NAD", "EQD", "EQA", "DGS", "FTX+AAC", "FTX+AAD"],
     "weight": ["MEA+VGM++{unit}:{weight}", "MEA+WT++{unit}:{weight}"],
     "units": { "KGM": 1, "TNE": 1000, "LBR": 0.45359237 },
     "slot": { "position": "LOC+147+{position}", "keeps": ["LOC+147+*::*", "EQD+CN++*"] }

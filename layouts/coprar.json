@@ -30,6 +30,7 @@
     "holds": ["RFF", "EQN", "TMD", "DTM", "LOC", "MEA", "DIM", "TMP", "RNG", "SEL", "FTX", "DGS", "EQA", "TDT", "NAD"],
     "once": ["LOC+11", "LOC+147"],
     "labels": ["LOC+147+{label}", "EQD+CN+{label}"],
-    "owner": ["NAD+CF+{line}"]
+    "owner": ["NAD+CF+{line}"],
+    "after_owner": ["NAD"]
   }
 }

@@ -158,14 +158,23 @@ pub spec fn children_in(passages: [Passage], depth: Int) -> Int {
   children_in(earlier, depth) + if is_child { 1 } else { 0 }
 }
 
-// True of an opening segment, and then only segments that a container may hold.
+// True of an opening segment, and then only segments that a container may hold where they are.
 pub spec fn is_one_box(layout: Layout, segments: [Segment]) -> Bool {
   group = layout.groups.last() else return false
-  not segments.is_empty() and every at, segment in segments {
+  not segments.is_empty() and is_in_order(layout, segments) and every at, segment in segments {
     segment.is_whole()
       and layout.container.opens.fits(segment) == (at == 0)
       and (at == 0
         or (fits_any(layout.container.holds, segment) and not is_trailing(group, segment)))
+  }
+}
+
+// True if all that follows a segment that names an owner is allowed there.
+pub spec fn is_in_order(layout: Layout, segments: [Segment]) -> Bool {
+  allowed = layout.container.after_owner else return true
+  every later, segment in segments {
+    fits_any(allowed, segment)
+      or every at in 0..later { not container.names_an_owner(layout.container, segments[at]) }
   }
 }
 

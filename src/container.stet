@@ -24,7 +24,7 @@ pub spec fn is_clearly_ours(
     and (every once in rules.once { segments.count(segment => once.fits(segment)) <= 1 })
 }
 
-spec fn names_an_owner(rules: layout.Container, segment: Segment) -> Bool {
+pub spec fn names_an_owner(rules: layout.Container, segment: Segment) -> Bool {
   any owner in rules.owner { owner.fits(segment) }
 }
 

@@ -90,6 +90,7 @@ pub data Container {
   holds: List<Selector>,
   once: List<Selector> = [],
   owner: Owners,
+  after_owner: List<Selector>? = none,
   weight: List<Weight> = [],
   units: Map<Text, Factor> = Map(),
   slot: Slot? = none,
