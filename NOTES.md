@@ -22,6 +22,7 @@ None.
 14. Input that's all in kilograms and tonnes gives the same shares whether or not the layout lists
     pounds.
 15. Nothing of a batch is written unless all its counts of segments and children are what arrived.
+16. No box is written that has, after its owner, a segment that the layout doesn't allow there.
 
 ## Other rules
 - A slot counts as surviving, so a line gets a voyage on which it has no boxes, with every box as a
@@ -49,6 +50,8 @@ None.
   `header` matches it too.
 - A segment that matches both what's kept (`header`, `holds`) and what's omitted is kept. So a layout
   is refused if that would be true of all that an omitted entry matches.
+- `after_owner` applies after an empty owner too, and to a second owner. A segment that it doesn't
+  allow is refused even if `omit_from_totals` matches it as well as `holds`. A null is like no field.
 - White space after a terminator is kept with its segment. An unescaped line break inside a segment
   is refused, so a file that's wrapped at a fixed width has to be unwrapped first.
 - Delimiters have to be distinct ASCII characters, and can't be letters, digits, spaces or line

@@ -122,6 +122,7 @@ something that the layout allows at that point, or the input is refused.
 | `opens`, `holds` | Its first segment, and those that may follow. |
 | `once` | Optional: segments that a box has at most once. A repeat means that two boxes have run together. |
 | `owner` | Segments that name its owner, at `{line}`. |
+| `after_owner` | Optional: once a box has had a segment that matches `owner`, each later one has to match one of these as well as `holds`, or the input is refused, whoever's box it is. An empty list allows none. **Without it, any order is allowed,** so a remark after the last box goes to that box's line. |
 | `labels` | Optional: patterns such as `EQD+CN+{label}`, each with `{label}` once and no other name. Each makes a field of the report, from the box's first segment that matches, or else an empty one. |
 | `weight` | Optional: segments that give its `{weight}`, and perhaps a `{unit}`. Only the first of these patterns that a box uses is counted. |
 | `units` | Each unit's size in the totals' unit: a number above 0 that has no exponent and needs at most 8 decimal places. If a trailer has `{unit}`, exactly one has size 1 (or 1.0), and its name is letters and digits. |
@@ -135,6 +136,7 @@ the rules, and `Filter.feed` and `Filter.finish` claim them.
 - No group of the input closes with a reference other than the one that it opened with, if the layout
   says where they are and neither is empty.
 - Every count of segments or children in the input's trailers is exactly what arrived in its group.
+- No box has a segment after its owner that `after_owner` doesn't allow.
 - A box is the line's exactly when it names an owner, names none but the line's codes, and repeats no
   `once` segment. Then it's written whole, byte for byte and in its order, under its headers.
 - Any other box is written as its slot if the layout has one and the box has a position, and
@@ -205,7 +207,7 @@ Another line's cargo can run into one of our boxes, or into a header:
 - If a terminator is lost within a line, two segments read as one.
 - If a box's opening segment is lost, or changed to one that a box may hold, it reads as part of the
   box before it. That's seen at once only if the two name different owners, or between them repeat a
-  `once` segment.
+  `once` segment, or `after_owner` doesn't allow what follows.
 
 A trailer's count or reference then shows the loss, and the input is refused before any of that batch
 is written. **The cargo is still given away, with exit code 0,** in these cases:
@@ -214,8 +216,11 @@ is written. **The cargo is still given away, with exit code 0,** in these cases:
 - A loss runs from one voyage or batch into a later one, whose counts happen to be what arrived, and
   no reference shows it: the two are the same, as when a sender numbers every batch and voyage 1, or
   one is empty, or the layout has none.
-- A change leaves a valid message, as when one of a box's two owners becomes a consignee, or a segment
-  moves into another box.
+- A change leaves a valid message, as when one of a box's two owners becomes a consignee.
+- A segment is in the wrong box, at a point where the layout allows it. That's anywhere ahead of the
+  owner, or after it for what `after_owner` lists. So with the supplied layouts, a customer's NAD that
+  comes just ahead of its own box, or after the last one, goes to the line of the box before it. In
+  BAPLIE, so do dangerous goods and their descriptions.
 
 Other damage gives nothing away, but can leave a share short or wrong, also with exit code 0:
 - A whole batch is lost or arrives twice, or the input is cut exactly between two batches. Nothing

@@ -9,6 +9,7 @@ pub type Reason =
   | cut_short
   | lost
   | miscounted
+  | after_owner
   | bad_weight
   | unknown_unit
   | no_escape(address: Text)
@@ -25,6 +26,7 @@ pub fn Reason.message(self) -> Text {
     :cut_short => "the input ends inside the segment"
     :lost => "the trailer counts more than arrived, so some of the input may be lost"
     :miscounted => "the trailer's count isn't what arrived, so the input may be damaged"
+    :after_owner => "the layout doesn't allow the segment after its box's owner"
     :bad_weight => "the weight is too large, or isn't a plain number of at most 6 decimal places"
     :unknown_unit => "the weight's unit isn't one of the layout's units"
     :no_escape(address) => "the address {address} needs an escape, and the input has none here"

@@ -1,5 +1,5 @@
 import ./damage { Damage }
-import ./helpers { baplie, coprar, filtered }
+import ./helpers { baplie, coprar, filtered, in_any_order }
 import ./segment { Place }
 
 const ours = "LOC+147+1'FTX+AAA+++TEA'MEA+WT++KGM:10'EQD+CN+MSKU1+22G1'NAD+CA+MSK'"
@@ -21,7 +21,7 @@ test "a message that's all ours and adds up comes out byte for byte" {
 }
 
 test "bytes that aren't UTF-8 come out as they came" {
-  input = concat(["UNA:+.?", [128], "'UNB+A'UNH+7'{ours}FTX+AAA+++CAF", [201], "'UNT+8+7'UNZ+1+B'"])
+  input = concat(["UNA:+.?", [128], "'UNB+A'UNH+7'{ours}FTX+AAD+++CAF", [201], "'UNT+8+7'UNZ+1+B'"])
   expect filtered(input).bytes == input
 }
 
@@ -96,7 +96,7 @@ test "an advice holds for its own batch only" {
 }
 
 test "a box that has run into ours takes ours with it, and the operator is told" {
-  result = filtered(batch("{ours}FTX+AAA+++GOLD'EQD+CN+CMAU1+45G1'"))
+  result = filtered(batch("{ours}FTX+AAA+++GOLD'EQD+CN+CMAU1+45G1'"), in_any_order(baplie()))
   expect result.output == "UNB+A'UNH+7'LOC+147+1'EQD+CN++22G1'EQD+CN++45G1'UNT+5+7'UNZ+1+B'"
   expect result.warnings
     == [Warning { place: Place { segment: 3 }, concern: :unclear_owner(:several_boxes) }]
@@ -163,7 +163,10 @@ test "damage that only a count shows is refused" {
     "LOC+147+1'NAD+CA+MSK'FTX+AAA+++GOLD'EQD+CN+CMAU1'UNT+7+7'",  // Our box has no EQD.
     "BGM++PLANFTX+AAI+++GOLD'{ours}UNT+9+7'",                     // A terminator is lost.
   )
-  expect output("UNB+A'UNH+7'{voyage}UNZ+1+B'") fails Damage { reason: :lost, .. }
+  expect filtered("UNB+A'UNH+7'{voyage}UNZ+1+B'", in_any_order(baplie())) fails Damage {
+    reason: :lost,
+    ..,
+  }
 }
 
 // All that's left of the second voyage is the end of another line's box, and the trailers.
@@ -224,6 +227,38 @@ test "a segment with no place is refused" {
   expect output(batch(ours) + "UNH+8'") fails Damage {
     place: Place { segment: 10, line: 1 },
     reason: :outside("batch"),
+  }
+}
+
+test "a segment after a box's owner is refused unless it's allowed there, whoever's the box is" {
+  box = "LOC+147{each("", "+1")}'NAD+CA{each("+MSK", "+CMA", "")}'DGS'FTX+AAD'NAD+CZ'"
+  _ = output(batch(box + ours))
+  expect output(batch(box + each("FTX+AAA'", "MEA'", "LOC+11'") + ours)) fails Damage {
+    place: Place { segment: 8, line: 1 },
+    reason: :after_owner,
+  }
+}
+
+const after_owner = `"after_owner": ["NAD", "EQD", "EQA", "DGS", "FTX+AAC", "FTX+AAD"],`
+
+test "an empty after_owner allows nothing, and a layout with none allows any order" {
+  nothing = baplie([(after_owner, `"after_owner": [],`)])
+  input = batch(ours + each("NAD+CA+MSK'", "FTX+AAA'"))
+  expect filtered(input, nothing) fails Damage { reason: :after_owner, .. }
+  expect filtered(batch(ours + ours), nothing).output == batch(ours + ours)
+  expect filtered(input, baplie([(after_owner, "")])).output == input
+}
+
+test "a box holds no more after its owner than before" {
+  rules = baplie([(after_owner, `"after_owner": ["XYZ"],`)])
+  expect filtered(batch("{ours}XYZ'"), rules) fails Damage { reason: :misplaced("voyage"), .. }
+}
+
+test "any of the owner patterns counts, even in a box's first segment" {
+  rules = baplie([(`"NAD+CA+{line}"`, `"NAD+CA+{line}", "LOC+147++{line}"`)])
+  expect filtered(batch(ours), rules) fails Damage {
+    place: Place { segment: 4, line: 1 },
+    reason: :after_owner,
   }
 }
 

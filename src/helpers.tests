@@ -43,6 +43,10 @@ fn changed_layout(json: Str, changes: [(Str, Str)]) -> Layout {
   layout.parse(text)
 }
 
+pub fn in_any_order(rules: Layout) -> Layout {
+  Layout { ..rules, container: layout.Container { ..rules.container, after_owner: none } }
+}
+
 // `output` is `bytes` as text, which loses whatever isn't UTF-8.
 pub data Filtered { bytes: List<u8>, output: Text, warnings: List<Warning> }
 

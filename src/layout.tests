@@ -36,6 +36,7 @@ test "a pattern has only the names that make sense where it is" {
   expect complaint(`"BGM"`, `"B G"`)
     == `"groups[1].header[0]": must be a pattern, such as NAD+CA+{line}`
   expect complaint(`"BGM"`, `"BGM+*"`).ends_with("can have only codes")
+  expect complaint("FTX+AAC", each("FTX+*", `FTX+{line}`)).ends_with("can have only codes")
   expect complaint(`{containers}`, each("*", `{segments}`)).contains(`must have {children}`)
   expect complaint(`UNZ+{children}`, `UNZ+{line}`).contains("can have no names but")
   expect complaint(`{line}`, each("*", `{line}:{line}`)).contains(`must have {line}`)

@@ -325,7 +325,7 @@ test "a size of 0 exits with 2, even if no weight is in that unit" with scenario
   with_tool(() => {
     expect run_with(baplie.replace("1000", "0.0"), stowage) == refusal(
       2,
-      `the layout is invalid: "container.units.*, line 28": `
+      `the layout is invalid: "container.units.*, line 29": `
         + "must be a number above 0, with no exponent and at most 8 decimal places",
     )
   })

@@ -3,7 +3,7 @@
 import random
 import ./container { LineCode }
 import ./damage { Damage }
-import ./helpers { baplie, coprar, distributed, filtered }
+import ./helpers { baplie, coprar, distributed, filtered, in_any_order }
 import ./layout { Layout }
 
 table Mark    | text: Str {
@@ -73,8 +73,13 @@ fn Plan.layout(self, changes: [(Str, Str)] = []) -> Layout {
   }
 }
 
-// The layout for a sender that counts no segments or children.
-fn Plan.uncounted_layout(self) -> Layout { @layout([(`{segments}`, "*"), (`{children}`, "*")]) }
+// Damage is tried on this, since after_owner would refuse most of it ahead of the other checks.
+fn Plan.unordered_layout(self) -> Layout { in_any_order(@layout()) }
+
+// The same, for a sender that counts no segments or children.
+fn Plan.uncounted_layout(self) -> Layout {
+  in_any_order(@layout([(`{segments}`, "*"), (`{children}`, "*")]))
+}
 
 // A segment's elements, each a list of components, with nothing escaped.
 type Row = List<List<Text>>
@@ -509,7 +514,7 @@ fn without_counts(rows: [Row]) -> List<Row> {
 }
 
 fn lose_each_segment(batch: Batch, plan: Plan) {
-  rules = plan.layout()
+  rules = plan.unordered_layout()
   rows = batch.rows(plan)
   for lost in 0..rows.size {
     expect filtered(batch.print(rows[..lost] + rows[lost + 1..]), rules) fails Damage { .. }
@@ -570,15 +575,20 @@ test "two boxes that run together are shown only if nothing tells them from one 
   opener = rows.find_last_where(elements => kind_of(elements) == plan.opener())
     else panic("the batch has boxes")
   rows.remove(opener)
-  rules = plan.layout()
+  rules = plan.unordered_layout()
   expect filtered(batch.print(rows), rules) fails Damage { reason: :lost, .. }
   expect filtered(batch.print(without_counts(rows)), plan.uncounted_layout()).output.contains("FTX")
     == looks_ours(first.owners + second.owners, first.labels + second.labels)
+
+  // The second box's cargo can't follow an owner.
+  if not first.owners.is_empty() {
+    expect filtered(batch.print(rows), plan.layout()) fails Damage { reason: :after_owner, .. }
+  }
 }
 
 // Loses each run of segments that begins at `from`, but not the whole batch, which leaves no trace.
 fn lose_each_run(batch: Batch, plan: Plan, from: Int) {
-  rules = plan.layout()
+  rules = plan.unordered_layout()
   rows = batch.rows(plan)
   start = from % rows.size
   for end in start + 1..=rows.size {
@@ -602,7 +612,7 @@ test "and so it is across voyages and groups, whether or not they have totals" {
 // Repeats each run of segments that begins at `from`, but not the whole batch, which is valid
 // twice.
 fn repeat_each_run(batch: Batch, plan: Plan, from: Int) {
-  rules = plan.layout()
+  rules = plan.unordered_layout()
   rows = batch.rows(plan)
   start = from % rows.size
   for end in start + 1..=rows.size {
@@ -624,7 +634,7 @@ test "and so it is for every run of two small voyages" {
 }
 
 test "a stray copy of a segment is refused wherever it lands" (batch: Batch, plan: Plan, from: u8) {
-  rules = plan.layout()
+  rules = plan.unordered_layout()
   rows = batch.rows(plan)
   stray = rows[Int(from) % rows.size]
   for at in 0..=rows.size {
@@ -716,7 +726,11 @@ test "a changed byte is refused, or gives away nothing" (batch: Batch, at: u16, 
     var input = batch.print(rows).into_bytes()
     changed = Int(at) % input.size
     input[changed] = byte
-    expect_no_harm(input, plan.layout(), batch.can_mislead(plan, batch.kinds(rows)[changed]))
+    expect_no_harm(
+      input,
+      plan.unordered_layout(),
+      batch.can_mislead(plan, batch.kinds(rows)[changed]),
+    )
   }
 }
 
@@ -725,7 +739,7 @@ test "a changed byte is refused, or gives away nothing" (batch: Batch, at: u16, 
 test "and so is each byte of two boxes, if it's changed to a delimiter or a code" {
   plan = each(Plan.stowage, Plan.load_list)
   batch = batch_of([plain_crate([:msk], each(0, 1)), each_crate()])
-  rules = plan.layout()
+  rules = plan.unordered_layout()
   rows = batch.rows(plan)
   for changed, kind in batch.kinds(rows) {
     var input = batch.print(rows).into_bytes()

@@ -4,6 +4,7 @@ import ./account {
   Stage, depth_after, ends_in_container, input_of, may_follow, stage_after, text_of,
 }
 import ./audit { Audit }
+import ./container { names_an_owner }
 import ./damage { Damage }
 import ./layout { Group, Layout }
 import ./pattern { Pattern, first_match }
@@ -38,6 +39,7 @@ pub type Reader {
   audit: Audit,
   last_place: Place = Place {},
   container: List<Segment> = [],  // This is empty unless a container is open.
+  is_after_owner: Bool = false,  // Of the open container. It's kept only if the layout needs it.
   pub readonly passages: ProofOnly<List<Passage>> = proof_only([]),  // All that it has returned.
 }
 
@@ -57,6 +59,9 @@ spec fn Reader.is_in_step(self) -> Bool {
 
   @stage is :body
     and account.is_one_box(@layout, @container)
+    and (@layout.container.after_owner is none
+      or @is_after_owner
+        == any segment in @container { names_an_owner(@layout.container, segment) })
     and depth_after(@passages) == @layout.groups.size
     and stage_after(@passages) is not :totals
 }
@@ -172,7 +177,10 @@ fn Reader.accept(edit self, take segment: Segment) -> List<Passage> {
 
   match step {
     :open_group => @pass(:opener(segment), edit passages)
-    :open_container | :add_to_container => @container.push(segment)
+    :open_container | :add_to_container => {
+      @check_order(segment)
+      @container.push(segment)
+    }
     :add_to_header => @pass(:header(segment), edit passages)
     :omit_from_header => @pass(:omitted_header(segment), edit passages)
     :add_total => @pass(:total(segment), edit passages)
@@ -182,6 +190,18 @@ fn Reader.accept(edit self, take segment: Segment) -> List<Passage> {
 
   if @depth() == 0 { @splitter.expect_batch(@layout.delimiters) }
   passages
+}
+
+// Refuses a container's next segment if it follows an owner, and the layout doesn't allow that. It
+// may be the next box's cargo, or a remark about the whole voyage.
+fn Reader.check_order(edit self, segment: Segment) {
+  rules = @layout.container
+  allowed = rules.after_owner else return
+  if @container.is_empty() or not @is_after_owner {
+    @is_after_owner = is_listed(rules.owner, segment)
+  } else if not is_listed(allowed, segment) {
+    fail Damage { place: segment.place, reason: :after_owner }
+  }
 }
 
 // Adds a passage to those that will be returned, unless the audit refuses it.
