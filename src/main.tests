@@ -480,6 +480,27 @@ test "a box in pounds counts in its own line's total, and changes no other file"
   })
 }
 
+test "a box that names two lines in one element is nobody's" with scenarios {
+  with_roster(baplie, () => {
+    write_file("roster.json", three_lines.replace("MSK+SIN", "MSK*SIN"))
+    start = "UNA:+.?*'{unb}UNH+V1'"
+      + "LOC+147+0100282::5'FTX+AAA+++5* TEA'EQD+CN+MSKU1234565+22G1'NAD+CA+MSK:172:20*MAEU:172:20'"
+    input = start
+      + "LOC+147+0140284::5'FTX+AAA+++VACCINES'EQD+CN+CMAU7654327+45R1'NAD+CA+MSK:172:20*CMA:172:20'"
+      + "LOC+147+0180186::5'EQD+CN+TGHU1111119+42G1'NAD+CA+MSK?*CMA:172:20'UNT+13+V1'UNZ+1+B1'"
+    expect run_command(for_roster, input: input) == CommandResult {
+      stdout: "maersk\t1\ncma-cgm\t0\none\t0\n(nobody)\t2\n"
+        + "7\tmixed-owners\t0140284\tCMAU7654327\tMSK\tCMA\n"
+        + "11\tunknown-line\t0180186\tTGHU1111119\tMSK*CMA\n",
+    }
+
+    expect_maersk_file(
+      start.replace("LINES", "MSK?*SIN")
+        + "LOC+147+0140284::5'EQD+CN++45R1'LOC+147+0180186::5'EQD+CN++42G1'UNT+10+V1'UNZ+1+B1'"
+    )
+  })
+}
+
 const load_lists = """
   UNB+UNOA:2'
   UNG+COPRAR+SGSIN+LINES+270107:0900+G1'
