@@ -1,6 +1,6 @@
 // Puts a line's address in the headers of its share.
 import ./damage { Damage }
-import ./escape { unescaped }
+import ./escape { marks_in, unescaped }
 import ./layout { Layout }
 import ./segment { Delimiters, Segment }
 import ./written { Entry }
@@ -12,7 +12,12 @@ pub spec fn is_addressed(sent: Segment, entry: Entry, rules: Layout, address: St
   recipient = rules.groups.get(depth)?.recipient else return sent == entry.segment
   recipient.part_named(:recipient) is some(part)
     and sent.says(part.position, text.bytes)
+    and is_one_repetition(sent.value_at(part.position), sent.delimiters)
     and sent.differs_only_at(part.position, entry.segment)
+}
+
+spec fn is_one_repetition(value: [u8], delimiters: Delimiters) -> Bool {
+  delimiters.repetition is not some(mark) or marks_in(value, mark, delimiters.release) == 0
 }
 
 // Returns a written segment as it's sent to a line. Since this comes after the writer, an address

@@ -25,13 +25,16 @@ pub spec fn is_clearly_ours(
 }
 
 pub spec fn names_an_owner(rules: layout.Container, segment: Segment) -> Bool {
-  any owner in rules.owner { owner.fits(segment) }
+  any owner in rules.owner { owner.fits_repeated(:line, segment) }
 }
 
 spec fn names_only_us(rules: layout.Container, codes: [LineCode], segment: Segment) -> Bool {
   every owner in rules.owner {
-    if owner.fits(segment) {
-      any code in codes { owner.finds(:line, segment, code.bytes) }
+    if owner.fits_repeated(:line, segment) {
+      owner.part_named(:line) is some(line)
+        and every index in 0..segment.repetitions_in(line.position.element) {
+          any code in codes { segment.repeated_at(line.position, index) == code.bytes }
+        }
     }
   }
 }

@@ -38,3 +38,23 @@ test "a value is shown without its escapes, and with ? for each byte that isn't 
   expect row_of("LOC+147+{value}'NAD+CA+{value}'")
     == "1\tunknown-line\tA+ ~???????\t\tA+ ~???????\n"
 }
+
+table Owner | text: Str {
+  msk       | "MSK"
+  qualified | "MSK:172:20"
+  cma       | "C?MA:172"
+  escaped   | "MSK?*CMA"
+  question  | "MSK??"
+  blank     | ":172"
+  empty     | ""
+}
+
+test "owners in one element count as they would in a segment each" (
+  first: Owner,
+  more: List<Owner>,
+) {
+  owners = ([first] + more).map(owner => owner.text)
+  box = "UNA:+.?*'LOC+147+1*2'NAD+CA+"
+  expect report_of(["{box}{owners.join("*")}+A*B'"])
+    == report_of(["{box}{owners.join("'NAD+CA+")}'"])
+}

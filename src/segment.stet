@@ -1,18 +1,24 @@
 // One delimited segment, such as NAD+CA+MSK:172:20', kept exactly as it arrived.
 import ./escape { escapes_next, marks_in, piece_is_whole, piece_of, pieces_join, unescaped }
 
-// The defaults are EDIFACT's. `release` is the escape character.
+// The defaults are EDIFACT's. `release` is the escape character. Only an advice sets `repetition`,
+// and it's ordinary text except where an element is read by its repetitions.
 pub data Delimiters {
   component: u8 = ':',
   element: u8 = '+',
   decimal: u8 = '.',
   release: u8? = '?',
+  repetition: u8? = none,
   terminator: u8 = '\'',
 }
 
 // True if the byte separates, escapes or ends values.
 pub spec fn Delimiters.has(self, byte: u8) -> Bool {
-  byte == @component or byte == @element or byte == @terminator or @release == byte
+  byte == @component
+    or byte == @element
+    or byte == @terminator
+    or @release == byte
+    or @repetition == byte
 }
 
 pub spec fn Delimiters.are_distinct(self) -> Bool {
@@ -111,6 +117,31 @@ pub spec fn value_in(body: [u8], delimiters: Delimiters, position: Position) -> 
 
 pub spec fn Segment.value_at(self, position: Position) -> [u8] {
   value_in(@body, @delimiters, position)
+}
+
+// How many repetitions an element has. Even an empty one has one.
+pub spec fn Segment.repetitions_in(self, element: Size) -> Int {
+  mark = @delimiters.repetition else return 1
+  release = @delimiters.release
+  marks_in(piece_of(@body, @delimiters.element, release, element), mark, release) + 1
+}
+
+// The value at a position in one repetition of its element, without its escapes.
+pub spec fn Segment.repeated_at(self, position: Position, index: Int) -> [u8] {
+  release = @delimiters.release
+  element = piece_of(@body, @delimiters.element, release, position.element)
+  repetition = if @delimiters.repetition is some(mark) {
+    piece_of(element, mark, release, index)
+  } else {
+    element
+  }
+
+  unescaped(piece_of(repetition, @delimiters.component, release, position.component), release)
+}
+
+// True if the value at a position stands for exactly `text` in any repetition of its element.
+pub spec fn Segment.ever_says(self, position: Position, text: [u8]) -> Bool {
+  any index in 0..@repetitions_in(position.element) { @repeated_at(position, index) == text }
 }
 
 pub proof fn value_is_one_value(segment: Segment, position: Position) {
