@@ -23,6 +23,7 @@ None.
     pounds.
 15. Nothing of a batch is written unless all its counts of segments and children are what arrived.
 16. No box is written that has, after its owner, a segment that the layout doesn't allow there.
+17. A box that names another line, even in a repetition, is never mine.
 
 ## Other rules
 - A slot counts as surviving, so a line gets a voyage on which it has no boxes, with every box as a
@@ -72,3 +73,6 @@ None.
   leads nowhere. If every share is empty, the folder is made, and is empty.
 - If the report can't be printed, the run exits with 2, and the complete folder stays.
 - A segment that matches several `owner` patterns names an owner for each, in the layout's order.
+  Each pattern's repetitions come together.
+- If an `owner` pattern has a code in the same element as `{line}`, as `NAD+CA+{line}:172` does, the
+  code may be in any repetition. Every repetition then names an owner, whether or not it has the code.

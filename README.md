@@ -26,6 +26,11 @@ In the first example, MSK's box of tea comes through whole, and CMA's reefer cha
 A box is the line's only if it names an owner, every owner that it names is exactly one of the
 `--line` codes, and it repeats none of the layout's `once` segments.
 
+A UNA advice's fifth character, unless it's a space, is its batch's repetition separator. Each
+repetition of the owner's element names an owner, even an empty one, so after `UNA:+.?*'` a box with
+`NAD+CA+MSK:172:20*CMA:172:20` is neither line's. An address escapes the separator like any
+delimiter. Everywhere else it's ordinary text.
+
 It exits with 0 if the share is complete, even if it's empty, with 1 if the input is damaged or has
 no batch, and with 2 for a wrong option, layout or file. Nothing of a refused batch is printed, but
 earlier batches may have been, so **only the exit code says that a printed share is complete.** After
@@ -138,7 +143,8 @@ the rules, and `Filter.feed` and `Filter.finish` claim them.
 - Every count of segments or children in the input's trailers is exactly what arrived in its group.
 - No box has a segment after its owner that `after_owner` doesn't allow.
 - A box is the line's exactly when it names an owner, names none but the line's codes, and repeats no
-  `once` segment. Then it's written whole, byte for byte and in its order, under its headers.
+  `once` segment. Each repetition of an owner counts. The box is then written whole, byte for byte and
+  in its order, under its headers.
 - Any other box is written as its slot if the layout has one and the box has a position, and
   otherwise not at all. A slot has only the layout's codes and the values marked `*`.
 - Nothing else is written but the header segments that the layout keeps, and trailers. A group's
@@ -162,8 +168,9 @@ Proved of a run with a roster, by the claims in src/distributor.stet, src/roster
 src/main.stet:
 - A roster that's accepted gives no code to two lines, so no box goes whole to two lines.
 - Each line's share follows the rules above for its codes, apart from the address.
-- A header that has a `recipient` gets the line's address there, and keeps every other value. The
-  address changes no other segment, and a line with no address keeps the input's.
+- A header that has a `recipient` gets the line's address there, as one value that no delimiter cuts,
+  and keeps every other value. The address changes no other segment, and a line with no address keeps
+  the input's.
 - Each line's count is of the boxes that are written whole for it. Every other box is listed as
   nobody's, once and in order, by its first segment's number.
 - The folder is saved only if nothing was refused and every group was closed, and only by the

@@ -43,13 +43,16 @@ fn escaped(text: [u8], delimiters: Delimiters) -> List<u8>? {
   claim (result is none)
     == (delimiters.release is none and any byte in text { delimiters.has(byte) })
   claim if result is some(value) {
-    delimiters.is_one_value(value) and unescaped(value, delimiters.release) == text
+    delimiters.is_one_value(value)
+      and is_one_repetition(value, delimiters)
+      and unescaped(value, delimiters.release) == text
   }
 
   var value = List<u8>()
   for byte in text {
     if [delimiters.component, delimiters.element, delimiters.terminator].has(byte)
-        or delimiters.release == byte {
+        or delimiters.release == byte
+        or delimiters.repetition == byte {
       value.push(try delimiters.release)
     }
 

@@ -31,6 +31,11 @@ test "it's refused if it needs an escape, and the batch has none" {
   expect sent("UNA:+.  'UNB+?+?+?'", "A? .") == "UNA:+.  'UNB+?+?+A? .'"
 }
 
+test "a repetition separator is escaped like any delimiter" {
+  expect sent("UNA:+.?^'UNB+A^B++C^D'", "A*^") == "UNA:+.?^'UNB+A^B++A*?^'"
+  expect sent("UNA:+. *'UNB'", "A*") fails Damage { reason: :no_escape("A*"), .. }
+}
+
 test "only a group that has a recipient gets the address" {
   header = helpers.segment("UNB+A+B+C'")
   role = each(Role.plain, Role.opens_group(1), Role.opens_container(2, :exact(0)))

@@ -30,27 +30,31 @@ pub spec fn names_an_owner(rules: layout.Container, segment: Segment) -> Bool {
 
 spec fn names_only_us(rules: layout.Container, codes: [LineCode], segment: Segment) -> Bool {
   every owner in rules.owner {
-    if owner.fits_repeated(:line, segment) {
-      owner.part_named(:line) is some(line)
-        and every index in 0..segment.repetitions_in(line.position.element) {
-          any code in codes { segment.repeated_at(line.position, index) == code.bytes }
-        }
-    }
+    if owner.fits_repeated(:line, segment) { finds_only_us(owner, codes, segment) }
   }
+}
+
+spec fn finds_only_us(owner: layout.Owner, codes: [LineCode], segment: Segment) -> Bool {
+  line = owner.part_named(:line) else return false
+  every index in 0..segment.repetitions_in(line.position.element) {
+    is_our_code(codes, segment.repeated_at(line.position, index))
+  }
+}
+
+spec fn is_our_code(codes: [LineCode], owner: [u8]) -> Bool {
+  any code in codes { code.bytes == owner }
 }
 
 // A later segment can contradict an earlier one, so this needs all of a container's segments.
 pub fn ownership(rules: layout.Container, codes: [LineCode], segments: [Segment]) -> Ownership {
   claim (result is :ours) == is_clearly_ours(rules, codes, segments)
 
-  if not any_owner(rules, segments, (owner, segment) => names_one_of(owner, codes, segment)) {
-    is_named = any_owner(rules, segments, (owner, segment) => owner.has_value(:line, segment))
-    return if is_named { :theirs } else { :unclear(:no_owner) }
+  owners = owners_of(rules, segments)
+  if not owners.any(owner => is_one_of(codes, owner)) {
+    return if owners.all(owner => owner.is_empty()) { :unclear(:no_owner) } else { :theirs }
   }
 
-  if any_owner(rules, segments, (owner, segment) => not names_one_of(owner, codes, segment)) {
-    return :unclear(:mixed_owners)
-  }
+  if not owners.all(owner => is_one_of(codes, owner)) { return :unclear(:mixed_owners) }
 
   // If a container's opening segment is lost, its cargo runs on from the container before it.
   if rules.once.any(once => segments.count(segment => once.matches(segment)) > 1) {
@@ -60,20 +64,27 @@ pub fn ownership(rules: layout.Container, codes: [LineCode], segments: [Segment]
   :ours
 }
 
-// True if any of the segments that state an owner passes the test.
-fn any_owner(
-  rules: layout.Container,
-  segments: [Segment],
-  passes: fn(layout.Owner, Segment) -> Bool,
-) -> Bool {
-  segments.any(
-    segment => rules.owner.any(owner => owner.matches(segment) and passes(owner, segment))
-  )
+// Returns each owner that the segments name, in order and without its escapes.
+pub fn owners_of(rules: layout.Container, segments: [Segment]) -> List<List<u8>> {
+  claim result.is_empty() == not any segment in segments { names_an_owner(rules, segment) }
+  claim every codes: List<LineCode> {
+    (every owner in result { is_our_code(codes, owner) })
+      == every segment in segments { names_only_us(rules, codes, segment) }
+  }
+
+  var owners = List<List<u8>>()
+  for segment in segments {
+    for owner in rules.owner {
+      if owner.matches_repeated(:line, segment) {
+        owners.append(segment.repeated_values(owner.position_of(:line)))
+      }
+    }
+  }
+
+  owners
 }
 
-fn names_one_of(owner: layout.Owner, codes: [LineCode], segment: Segment) -> Bool {
-  codes.any(code => owner.value_is(:line, segment, code))
-}
+fn is_one_of(codes: [LineCode], owner: [u8]) -> Bool { codes.any(code => code.bytes == owner) }
 
 spec fn is_reduction(written: Segment, slot: layout.Slot, segments: [Segment]) -> Bool {
   any source in segments {

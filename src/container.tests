@@ -32,6 +32,23 @@ test "ownership is unclear without an owner, with two, or with two boxes run tog
     == :unclear(:several_boxes)
 }
 
+test "each repetition names an owner, even if it's empty" {
+  box = "UNA:+.?*'LOC+147+1'NAD+CA+"
+  expect owner_of("{box}MSK:172*MAEU+CMA*CMA'") == :ours
+  expect owner_of("{box}{each("MSK:172*CMA", "CMA*MSK", "MSK*", "*MSK", "MSK:??*CMA")}'")
+    == :unclear(:mixed_owners)
+  expect owner_of("{box}*'") == :unclear(:no_owner)
+  expect owner_of("{box}MSK?*MSK'") == :theirs
+}
+
+test "a repetition can't hide an owner from a pattern that has a code in the same element" {
+  rules = baplie([(`{line}`, `{line}:172`)]).container
+  box = "UNA:+.?*'LOC+147+1'NAD+CA+MSK:172"
+  second = each("MSK:172*CMA:172", "MSK:172*CMA", "CMA*MSK:172", "MSK*MSK:9*CMA:172")
+  expect ownership(rules, ["MSK"], split("{box}'NAD+CA+{second}'")) == :unclear(:mixed_owners)
+  expect ownership(rules, ["MSK"], split("{box}*MSK:172'NAD+CA+CMA:9*CMA:9'")) == :ours
+}
+
 test "our box is kept as it came" {
   box = "LOC+147+1::5'\nFTX+AAA+++O?'NEIL ?+ SONS?: 5??'\nNAD+CA+MSK+++'\n"
   expect shared(box) == box

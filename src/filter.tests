@@ -21,7 +21,7 @@ test "a message that's all ours and adds up comes out byte for byte" {
 }
 
 test "bytes that aren't UTF-8 come out as they came" {
-  input = concat(["UNA:+.?", [128], "'UNB+A'UNH+7'{ours}FTX+AAD+++CAF", [201], "'UNT+8+7'UNZ+1+B'"])
+  input = concat(["UNB+A'UNH+7'{ours}FTX+AAD+++CAF", [201], "'UNT+8+7'UNZ+1+B'"])
   expect filtered(input).bytes == input
 }
 
@@ -93,6 +93,13 @@ test "an advice holds for its own batch only" {
   advised = "UNA>|,! ~UNB|A~UNH|7~LOC|147|1~MEA|WT||KGM>1,5~NAD|CA|MSK~CNT|7>1,5~UNT|6|7~UNZ|1|B~"
   plain = "UNB+A'UNH+7'{ours}UNT+7+7'UNZ+1+B'"
   expect output(advised + plain + advised) == advised + plain + advised
+}
+
+test "a repetition separator is ordinary text outside an owner, and outside its batch" {
+  advice = "UNA:+.?*'"
+  plain = batch("LOC+147+1'NAD+CA+MSK:172*CMA'")
+  expect output(advice + batch("LOC+147+1*2'EQD+CN+A+B*C?*'NAD+CA+MSK:172*CMA'") + plain)
+    == advice + batch("LOC+147+1*2'EQD+CN++B*C?*'") + plain
 }
 
 test "a box that has run into ours takes ours with it, and the operator is told" {

@@ -175,6 +175,18 @@ pub fn Pattern.matches(self, segment: Segment) -> Bool {
   @parts.all(part => part.value is not :code(code) or segment.value_is(part.position, code))
 }
 
+pub fn Pattern.matches_repeated(self, name: Name, segment: Segment) -> Bool {
+  claim result == @fits_repeated(name, segment)
+
+  element = @position_of(name).element
+  @parts.all(part => {
+    part.value is not :code(code)
+      or segment.value_is(part.position, code)
+      or (part.position.element == element
+        and segment.repeated_values(part.position).any(value => value == code.bytes))
+  })
+}
+
 // True if this matches every segment that `other` does.
 pub fn Pattern.covers(self, other: Pattern) -> Bool {
   @parts.all(part => part.value is not :code(_) or other.parts.has(part))

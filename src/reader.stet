@@ -198,7 +198,7 @@ fn Reader.check_order(edit self, segment: Segment) {
   rules = @layout.container
   allowed = rules.after_owner else return
   if @container.is_empty() or not @is_after_owner {
-    @is_after_owner = is_listed(rules.owner, segment)
+    @is_after_owner = rules.owner.any(owner => owner.matches_repeated(:line, segment))
   } else if not is_listed(allowed, segment) {
     fail Damage { place: segment.place, reason: :after_owner }
   }

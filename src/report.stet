@@ -1,5 +1,5 @@
 // Tells the terminal's operator how many boxes each line got, and which reached nobody.
-import ./container { is_clearly_ours }
+import ./container { is_clearly_ours, owners_of }
 import ./layout
 import ./reader { Passage }
 import ./roster { Line, Reason, Roster, is_printable }
@@ -77,12 +77,7 @@ fn details_of(rules: layout.Container, segments: [Segment]) -> Text {
     details.add(field(if labeled is some(segment) { label.value(:label, segment) } else { [] }))
   }
 
-  for segment in segments {
-    for owner in rules.owner {
-      if owner.matches(segment) { details.add(field(owner.value(:line, segment))) }
-    }
-  }
-
+  for owner in owners_of(rules, segments) { details.add(field(owner)) }
   details
 }
 

@@ -61,6 +61,7 @@ pub fn Delimiters.are_usable(self) -> Bool {
 
   var marks: List<u8> = [@component, @element, @decimal, @terminator]
   if @release is some(release) { marks.push(release) }
+  if @repetition is some(repetition) { marks.push(repetition) }
 
   @decimal is '.' | ','
     and Set.of(marks).size == marks.size
@@ -174,12 +175,30 @@ pub fn Segment.raw_value(self, position: Position) -> [u8] {
 pub fn Segment.value(self, position: Position) -> List<u8> {
   claim result == unescaped(@value_at(position), @delimiters.release)
 
-  raw = @raw_value(position)
+  without_escapes(@raw_value(position), @delimiters.release)
+}
+
+// Returns the value at a position in each repetition of its element, with its escapes removed.
+pub fn Segment.repeated_values(self, position: Position) -> List<List<u8>> {
+  claim result.size == @repetitions_in(position.element)
+  claim every index, value in result { value == @repeated_at(position, index) }
+
+  mark = @delimiters.repetition else return [@value(position)]
+  release = @delimiters.release
+  element = piece(@body, @delimiters.element, release, position.element)
+  pieces(element, mark, release).map(repetition => {
+    without_escapes(piece(repetition, @delimiters.component, release, position.component), release)
+  })
+}
+
+fn without_escapes(raw: [u8], release: u8?) -> List<u8> {
+  claim result == unescaped(raw, release)
+
   var value = List<u8>(), is_escaped = false
   for at, byte in raw {
-    invariant is_escaped == escapes_next(raw[..at], @delimiters.release)
+    invariant is_escaped == escapes_next(raw[..at], release)
 
-    is_escaped = not is_escaped and @delimiters.release == byte
+    is_escaped = not is_escaped and release == byte
     if not is_escaped { value.push(byte) }
   }
 
@@ -260,6 +279,36 @@ fn piece(bytes: [u8], separator: u8, release: u8?, index: Size) -> [u8] {
   }
 
   if passed == index { bytes[start..] } else { bytes[..0] }
+}
+
+// Returns all of those pieces, in one pass.
+fn pieces(bytes: [u8], separator: u8, release: u8?) -> List<[u8]> {
+  claim result.size == marks_in(bytes, separator, release) + 1
+  claim every index, found in result { found == piece_of(bytes, separator, release, index) }
+
+  var passed = List<[u8]>(), start = 0, is_escaped = false
+  for at, byte in bytes {
+    invariant is_escaped == escapes_next(bytes[..at], release)
+    invariant passed.size == marks_in(bytes[..at], separator, release)
+    invariant every index, found in passed {
+      found == piece_of(bytes[..at], separator, release, index)
+    }
+
+    invariant 0 <= start <= at
+      and piece_of(bytes[..at], separator, release, passed.size) == bytes[start..at]
+
+    if is_escaped {
+      is_escaped = false
+    } else if release == byte {
+      is_escaped = true
+    } else if byte == separator {
+      passed.push(bytes[start..at])
+      start = at + 1
+    }
+  }
+
+  passed.push(bytes[start..])
+  passed
 }
 
 // Replaces one of those pieces, and adds separators if there are too few to reach it.

@@ -137,12 +137,23 @@ fn Splitter.move_body_to_lead(edit self) {
   @state = :before
 }
 
-// A space in place of the release character means that there's none.
 fn advised_delimiters(advice: [u8]) -> Delimiters? {
-  [_, _, _, component, element, decimal, escape, _, terminator] = advice else return none
-  release: u8? = if escape == ' ' { none } else { escape }
-  delimiters = Delimiters { component, element, decimal, release, terminator }
+  [_, _, _, component, element, decimal, release, repetition, terminator] = advice else return none
+  delimiters = Delimiters {
+    component,
+    element,
+    decimal,
+    release: unless_space(release),
+    repetition: unless_space(repetition),
+    terminator,
+  }
+
   if delimiters.are_usable() { delimiters } else { none }
+}
+
+// A space in an advice means that there's no such delimiter.
+fn unless_space(mark: u8) -> u8? {
+  if mark == ' ' { none } else { mark }
 }
 
 // Returns the last segment, or none if the input had only white space.

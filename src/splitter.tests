@@ -24,6 +24,13 @@ test "an advice that would make the data ambiguous is refused" {
   expect split(advice + "A'") fails Damage { reason: :bad_advice, .. }
 }
 
+test "a repetition separator has to meet the rules for delimiters" {
+  expect split("UNA:+.?*'A*B'")[0].delimiters == Delimiters { repetition: '*' }
+  for mark in ":+.?'Az7\r\né".bytes {
+    expect split(concat(["UNA:+.?", [mark], "'A'"])) fails Damage { reason: :bad_advice, .. }
+  }
+}
+
 test "a line break can be the terminator" {
   expect bodies("A+1\n\nB+'\n", Delimiters { terminator: '\n' }) == ["A+1", "B+'"]
 }
