@@ -331,6 +331,17 @@ test "a size of 0 exits with 2, even if no weight is in that unit" with scenario
   })
 }
 
+test "a weight pattern that names pounds by a code exits with 2" with scenarios {
+  with_tool(() => {
+    rules = baplie.replace(`VGM++{unit}`, "VGM++KGM").replace(`WT++{unit}`, "VGM++LBR")
+    box = "LOC+147+0100282::5'MEA+VGM++LBR:44000'EQD+CN+MSKU1234565+22G1'NAD+CA+MSK'"
+    expect run_with(rules, "{unb}UNH+V1'{box}CNT+7:19958:KGM'UNT+7+V1'UNZ+1+B1'") == refusal(
+      2,
+      `the layout is invalid: "container": has a weight with no {unit} that names a unit whose size isn't 1`,
+    )
+  })
+}
+
 test "a wrong command line, layout or file exits with 2" with scenarios {
   with_tool(() => {
     for arguments in [
