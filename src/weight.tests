@@ -21,6 +21,20 @@ test "units are converted, and one that the layout doesn't have is refused" {
   expect weighed("MEA+WT++:5'", [(`WT++{unit}`, "WT++")]) == "5"
 }
 
+test "wherever a pattern names its unit by a code, it weighs truly or the layout is refused" {
+  unit = each("KGM", "TNE", "LBR")
+  form =
+    each("MEA+WT++U:#", "MEA+WT++#:U", "MEA+U+#", "MEA:U+#", "MEA+KGM+#++:U").replace("U", unit)
+  replaced = each(`MEA+WT++{unit}:{weight}`, `MEA+VGM++{unit}:{weight}`)
+  (pattern, box) = (form.replace("#", `{weight}`), form.replace("#", "5") + "'")
+  found = weighed(box, [(replaced, pattern)]) catch layout.Invalid { .. } {
+    expect unit != "KGM"
+    return
+  }
+
+  expect found == weighed("MEA+WT++{unit}:5'")
+}
+
 // What `amount` weighs in a unit of this size.
 fn converted(amount: Str, size: Str) -> Text { weighed("MEA+WT++TNE:{amount}'", [("1000", size)]) }
 
