@@ -129,7 +129,7 @@ something that the layout allows at that point, or the input is refused.
 | `owner` | Segments that name its owner, at `{line}`. |
 | `after_owner` | Optional: once a box has had a segment that matches `owner`, each later one has to match one of these as well as `holds`, or the input is refused, whoever's box it is. An empty list allows none. **Without it, any order is allowed,** so a remark after the last box goes to that box's line. |
 | `labels` | Optional: patterns such as `EQD+CN+{label}`, each with `{label}` once and no other name. Each makes a field of the report, from the box's first segment that matches, or else an empty one. |
-| `weight` | Optional: segments that give its `{weight}`, and perhaps a `{unit}`. Only the first of these patterns that a box uses is counted. |
+| `weight` | Optional: segments that give its `{weight}`, and perhaps a `{unit}`. Only the first of these patterns that a box uses is counted. One with no `{unit}` isn't converted, so no code after its tag may name a listed unit whose size isn't 1. |
 | `units` | Each unit's size in the totals' unit: a number above 0 that has no exponent and needs at most 8 decimal places. If a trailer has `{unit}`, exactly one has size 1 (or 1.0), and its name is letters and digits. |
 | `slot` | Optional: another line's box that has a `position` is rewritten by the patterns in `keeps`, the first of which is for its opening segment. Other such boxes are dropped. |
 
@@ -154,7 +154,7 @@ the rules, and `Filter.feed` and `Filter.finish` claim them.
   read. A box's weights are its segments that match the first `weight` pattern that it uses, so a box
   that uses none adds nothing.
 - Each weight is multiplied by its unit's size, and neither is rounded. **If its pattern has no
-  `{unit}`, it isn't converted,** even if the pattern names a unit, as `MEA+VGM++LBR:{weight}` does.
+  `{unit}`, it isn't converted,** even if a code in it names a unit that the layout doesn't list.
 - A number that can be read as a weight in one of the layout's units can be read in any smaller one.
   So whatever can be read in kilograms can be read in pounds.
 - Where a trailer's pattern has `{unit}`, it names a unit of size 1 if the input had a value there,
@@ -190,8 +190,8 @@ Checked at run time: that a layout's fields and patterns make sense where they a
 Only tested, by examples, by a model on generated messages in five layouts, and on damaged input:
 - that valid input is accepted, even with an unreadable weight that no written total includes
 - the wording of refusals and warnings, and the segment that each points to
-- reading a layout's JSON and its patterns, and refusing one that would keep what it says to omit, or
-  put an address in a reference's place
+- reading a layout's JSON and its patterns, and refusing one that would keep what it says to omit,
+  put an address in a reference's place, or leave a listed unit unconverted
 - what may come ahead of a batch, which delimiters a UNA advice sets, and for how long
 - refusing a trailer that counts more containers than arrived
 - refusing a stray segment, or any run of segments that's lost or repeated, within a batch whose

@@ -3,7 +3,7 @@
 import json { Json }
 import ./factor { Factor }
 import ./pattern { Name, Pattern }
-import ./segment { Delimiters, is_alphanumeric }
+import ./segment { Delimiters, Position, is_alphanumeric }
 
 // A pattern that picks out whole segments. A * would suggest that it trims them, so it has none.
 pub type Selector = Pattern
@@ -97,7 +97,19 @@ pub data Container {
   labels: List<Label> = [],
 }
   where slot is not some(rule) or begins_with(rule.keeps, opens),
-    "has a slot whose first entry in keeps doesn't have the same codes as opens"
+    "has a slot whose first entry in keeps doesn't have the same codes as opens",
+    not weight.any(way => hides_a_unit(way, units)),
+    `has a weight with no {unit} that names a unit whose size isn't 1`
+
+// Only {unit} converts a weight, so one whose unit is a code would be totaled as it's written.
+fn hides_a_unit(way: Weight, units: Map<Text, Factor>) -> Bool {
+  not way.has_name(:unit) and way.parts.any(part => {
+    part.position != Position {}
+      and part.value is :code(code)
+      and units.get(code) is some(size)
+      and not size.is_one()
+  })
+}
 
 fn begins_with(keeps: [Reduction], opens: Pattern) -> Bool {
   keeps.first() is some(first) and first.has_codes_of(opens)

@@ -145,6 +145,11 @@ test "a trailer's unit needs exactly one unit of size 1, named by letters and di
   }
 }
 
+test "a weight's code is no fault if it's the tag or isn't listed, or the unit is read" {
+  way = each(`LBR+{weight}`, `MEA+STN+{weight}`, `MEA+lbr+{weight}`, `MEA+LBR+{unit}:{weight}`)
+  expect complaint(`MEA+WT++{unit}:{weight}`, way) == "none"
+}
+
 test "a size is any number above 0 that has no exponent and needs at most 8 places" {
   size =
     each("0.00000001", "0.4535923700", "1000.0", "9223372036854775807.99999999", "9".repeat(60))
