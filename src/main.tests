@@ -605,6 +605,25 @@ test "if any line's share is refused, there's no report and no folder" with scen
   })
 }
 
+test "a total weight that's far off draws one warning, with a roster too" with scenarios {
+  with_roster(baplie, () => {
+    box = "LOC+147+0100282::5'MEA+AAE+VGM+KGM:19958'EQD+CN+MSKU1234565+22G1'NAD+CA+MSK'"
+    input = "{unb}UNH+V1'{box}CNT+7:19958:KGM'UNT+7+V1'UNZ+1+B1'"
+    stderr = "carrier-share: segment 7 (line 1): "
+      + "the trailer's total weight is more than 1% off what its boxes weigh\n"
+    expect run_with(baplie, input)
+      == CommandResult { stdout: input.replace("7:19958", "7:0"), stderr }
+    expect run_command(for_roster, input: input)
+      == CommandResult { stdout: "maersk\t1\ncma-cgm\t0\none\t0\n(nobody)\t0\n", stderr }
+
+    twice = input.replace("AAE+VGM+", "VGM++LBR:44000'MEA+VGM++").replace("UNT+7", "UNT+8")
+    expect run_with(baplie, twice) == CommandResult {
+      stdout: twice.replace("7:19958", "7:39916.06428"),
+      stderr: stderr.replace("segment 7", "segment 8"),
+    }
+  })
+}
+
 test "a wrong count leaves no report and no folder" with scenarios {
   with_roster(baplie, () => {
     expect run_command(for_roster, input: ship.replace("UNT+28", "UNT+27")) == refusal(
