@@ -5,6 +5,7 @@ import ./container { LineCode }
 import ./damage { Damage }
 import ./helpers { baplie, coprar, distributed, filtered, in_any_order }
 import ./layout { Layout }
+import ./warning { Warning }
 
 table Mark    | text: Str {
   letter      | "A"
@@ -38,8 +39,16 @@ type Labels = Int where 0 <= it <= 2
 data Crate { owners: Owners, is_stowed: Bool, labels: Labels, weighings: Weighings, words: Marks }
 type Crates = List<Crate> where it.size <= 5
 
-// `unit` is the one that its total weight names, if any.
-data Voyage { crates: Crates, has_totals: Bool, starts_group: Bool, unit: Unit? = :kilogram }
+// `unit` is the one that its total weight names, if any, and `error` is how many thousandths its
+// sender has that off by.
+data Voyage {
+  crates: Crates,
+  has_totals: Bool,
+  starts_group: Bool,
+  unit: Unit? = :kilogram,
+  error: i8 = 0,
+}
+
 type Voyages = List<Voyage> where it.size <= 3
 data Batch { voyages: Voyages, has_advice: Bool, has_line_breaks: Bool }
 type Batches = List<Batch> where it.size <= 3
@@ -200,28 +209,49 @@ fn Crate.share(self, plan: Plan) -> Part {
   Part { rows, boxes: 1, micrograms: total_of(shown) }
 }
 
-// Only the input has a total in another unit than kilograms, and its sender cuts that to a tenth.
+// Only the input has a total in another unit than kilograms.
 fn weight_total(micrograms: Int, unit: Unit?) -> Row {
   named = unit else return row("CNT/7,{kilograms(micrograms)}")
   if named is :kilogram { return row("CNT/7,{kilograms(micrograms)},KGM") }
   row("CNT/7,{decimal(micrograms / named.micrograms)},{named.code}")
 }
 
-fn Voyage.around(self, plan: Plan, body: Part, unit: Unit?) -> Part {
+fn Voyage.micrograms(self) -> Int { @crates.sum(crate => total_of(crate.weighings)) }
+
+// What the input's total comes to. Unless it's in kilograms, its sender cuts it to a tenth.
+fn Voyage.stated_micrograms(self) -> Int {
+  stated = @micrograms() + @micrograms() / 1000 * Int(@error)
+  if @unit is some(unit) and unit is not :kilogram {
+    stated - stated % unit.micrograms
+  } else {
+    stated
+  }
+}
+
+// A total in kilograms can't be read if it has more than 6 places.
+fn Voyage.is_far_off(self) -> Bool {
+  stated = @stated_micrograms()
+  is_readable = (@unit else Unit.kilogram) is not :kilogram or stated % 1000 == 0
+  is_readable and (stated - @micrograms()).abs() * 100 > stated
+}
+
+fn Voyage.around(self, plan: Plan, body: Part, total: Row) -> Part {
   var rows: List<Row> = [row("UNH", "V'+|"), row("BGM//PLAN")] + body.rows
   if @has_totals { rows.push(row("CNT/16,{body.boxes}")) }
-  if @has_totals and plan is not :load_list { rows.push(weight_total(body.micrograms, unit)) }
+  if @has_totals and plan is not :load_list { rows.push(total) }
   Part { ..body, rows: rows + [row("UNT/{rows.size + 1}", "V'+|")] }
 }
 
 fn Voyage.whole(self, plan: Plan) -> Part {
   remark = Part { rows: [row("FTX/AAI///SECRET")] }
-  @around(plan, joined([remark] + @crates.map(crate => crate.whole(plan))), @unit)
+  total = weight_total(@stated_micrograms(), @unit)
+  @around(plan, joined([remark] + @crates.map(crate => crate.whole(plan))), total)
 }
 
 fn Voyage.share(self, plan: Plan) -> Part {
   body = joined(@crates.map(crate => crate.share(plan)))
-  if body.boxes == 0 { Part {} } else { @around(plan, body, @unit.map(_ => Unit.kilogram)) }
+  total = weight_total(body.micrograms, @unit.map(_ => Unit.kilogram))
+  if body.boxes == 0 { Part {} } else { @around(plan, body, total) }
 }
 
 fn group_around(plan: Plan, voyages: [Part]) -> Part {
@@ -269,6 +299,21 @@ fn expect_own_share(share: [u8], rules: Layout) {
   if not share.is_empty() { expect filtered(share, rules).bytes == share }
 }
 
+// The numbers of the segments whose total weight should draw a warning.
+fn far_off_totals(batches: [Batch], plan: Plan) -> List<Int> {
+  voyages = batches.flat_map(batch => batch.voyages).filter(voyage => voyage.has_totals)
+  var found = List<Int>(), passed = 0
+  for at, elements in batches.flat_map(batch => batch.rows(plan)) {
+    if elements.size < 2 or kind_of(elements) != "CNT/7" { continue }
+    if voyages[passed].is_far_off() { found.push(at + 1) }
+    passed += 1
+  }
+
+  found
+}
+
+fn numbers_of(warnings: [Warning]) -> List<Int> { warnings.map(warning => warning.place.segment) }
+
 fn compare_with_model(batches: [Batch], chunk_size: Int) {
   for plan in Plan.all {
     rules = plan.layout()
@@ -281,7 +326,8 @@ fn compare_with_model(batches: [Batch], chunk_size: Int) {
     result = filtered(input, rules, chunk_size)
     expect result.output == batches.map(batch => batch.share(plan)).join("")
     expect not result.output.contains("SECRET")
-    expect result.warnings.all(warning => warning.concern is :unclear_owner(_))
+    expect numbers_of(result.warnings.filter(warning => warning.concern is not :unclear_owner(_)))
+      == far_off_totals(batches, plan)
     expect_own_share(result.bytes, rules)
   }
 }
@@ -301,6 +347,7 @@ fn busy_batch(edit rng: random.Rng) -> Batch {
       has_totals: rng.below(4) > 0,
       starts_group: rng.below(2) == 0,
       unit: Unit.all.get(rng.below(Unit.all.size + 1)),
+      error: i8(rng.below(31) - 15),
     })
   }
 
@@ -404,7 +451,8 @@ fn compare_with_roster(batches: [Batch], plan: Plan, chunk_size: Int) {
   input = batches.map(batch => batch.print(batch.rows(plan))).join("")
   result = distributed(input, roster_json(lines), rules, chunk_size)
   expect result.files == lines.map(codes => filtered(input, rules, codes: codes).bytes)
-  expect result.report == report_of(batches, plan, lines) and result.warnings.is_empty()
+  expect result.report == report_of(batches, plan, lines)
+  expect numbers_of(result.warnings) == far_off_totals(batches, plan)
 
   // Only a whole box has its cargo, so the files and the report have each box once between them.
   whole = result.files.sum(file => cargoes_in(file.utf8_lossy()))
@@ -481,7 +529,14 @@ fn spoil_weight(batch: Batch, other: Batch, plan: Plan, flaw: Flaw) {
   for at in changed { shown[at][3] = spoiled }
   result = filtered(batch.print(rows), plan.layout())
   expect result.output == batch.print_share(shown)
+
+  // If the weight counts, its voyage's total isn't compared. That's the segment before the UNT.
+  counts = batch.voyages.sum(voyage => voyage.micrograms())
+    != other.voyages.sum(voyage => voyage.micrograms())
+  to_end =
+    rows[weight..].find_where(elements => elements[0][0] == "UNT") else panic("the voyage ends")
   expect result.warnings == filtered(batch.print(batch.rows(plan)), plan.layout()).warnings
+    .filter(warning => not (counts and warning.place.segment == weight + to_end))
 }
 
 test "a weight that can't be read is refused exactly if a written total includes it" (
