@@ -64,7 +64,7 @@ None.
   is behind a pipe.
 - A run that's killed or interrupted can leave a hidden temporary file beside `--out`, or a hidden
   folder beside `--into`. The next run that saves that folder removes it.
-- The input's own total weights are replaced without a check.
+- A trailer that gives its total weight twice draws one warning if either is far off.
 - A roster is refused for an empty name, an unknown field or a null `address`. A line may repeat one
   of its own codes. A space counts as printable.
 - An address goes in every group that has a `recipient`. One that can't be escaped refuses the input

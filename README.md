@@ -36,8 +36,9 @@ no batch, and with 2 for a wrong option, layout or file. Nothing of a refused ba
 earlier batches may have been, so **only the exit code says that a printed share is complete.** After
 a failure, a file named by `--out` is left as it was.
 
-Standard error has a warning for each box that names no owner, and for each that names the line but
-isn't clearly its own. Those are for the terminal's operator, and never quote the input.
+Standard error has a warning for each box that names no owner, for each that names the line but isn't
+clearly its own, and for each total weight that's far off. Those are for the terminal's operator, and
+never quote the input.
 
 The input's trailers are checked, even in a group that has nothing of the line's:
 - A `{segments}` or `{children}` count is damage unless it's exactly what arrived, so it can't be
@@ -46,6 +47,10 @@ The input's trailers are checked, even in a group that has nothing of the line's
   cell with no equipment.
 - A reference is damage if it isn't its header's. They're compared exactly, with escapes removed,
   unless one is empty.
+- A total weight draws one warning, with a roster too, if what all the boxes under it weigh differs
+  from it by more than 1% of that total. It's read as a weight is, in its `{unit}`, or in the unit of
+  size 1 if that's missing or empty. Nothing is compared if it or any of those weights can't be read,
+  as when the total has more than 6 decimal places.
 
 ## Sharing a ship among all its lines
     tmp/carrier-share --layout layouts/baplie.json --roster examples/roster.json --into tmp/shares examples/stowage.edi
@@ -196,6 +201,7 @@ Only tested, by examples, by a model on generated messages in five layouts, and 
 - refusing a trailer that counts more containers than arrived
 - refusing a stray segment, or any run of segments that's lost or repeated, within a batch whose
   counts were right
+- which total weights draw a warning
 - that a loss from one group into another is refused, if their references differ
 - that a total has no needless zeros, and a rewritten segment no needless separators
 - that the command gives the filter the right layout, codes and input, writes what it returns, sets
@@ -233,4 +239,5 @@ Other damage gives nothing away, but can leave a share short or wrong, also with
 - A whole batch is lost or arrives twice, or the input is cut exactly between two batches. Nothing
   counts batches.
 - A whole box, voyage or group is lost or arrives twice, and the counts still agree.
-- A value is changed to another that's valid. The input's own total weights aren't checked.
+- A value is changed to another that's valid. A weight draws a warning only if that puts a total
+  off by more than 1%.

@@ -6,6 +6,7 @@ import ./layout { Layout }
 import ./reader { Passage, Reader }
 import ./report { Report }
 import ./roster { Line, Roster }
+import ./scales { Scales }
 import ./segment { Segment }
 import ./warning { Warning }
 import ./written { Entry }
@@ -61,6 +62,7 @@ fn Delivery.add(edit self, passage: Passage) {
 // What it holds mustn't be given out until `finish` has succeeded.
 pub type Distributor {
   reader: Reader,
+  scales: Scales,
   pub readonly deliveries: List<Delivery>,  // In the roster's order.
   pub readonly report: Report,
 }
@@ -101,7 +103,7 @@ pub fn Distributor.new(layout: Layout, roster: Roster) -> Distributor {
     deliveries.push(Delivery { line, builder: Builder(layout, line.codes) })
   }
 
-  Distributor { reader: Reader(layout), deliveries, report: Report(roster) }
+  Distributor { reader: Reader(layout), scales: Scales(), deliveries, report: Report(roster) }
 }
 
 // Reads the next piece of input, which may end anywhere.
@@ -133,7 +135,7 @@ spec fn Distributor.passages(self) -> [Passage] {
   if @deliveries.first() is some(first) { first.builder.passages() } else { [] }
 }
 
-fn Distributor.advance(edit self, passages: [Passage], _warn: fn(Warning)) {
+fn Distributor.advance(edit self, passages: [Passage], warn: fn(Warning)) {
   proved require @has_shared(@passages()) and may_follow(@reader.layout, @passages(), passages)
   claim if succeeds { @has_shared((old self).passages() + passages) }
   claim identical(@reader, old @reader) and @has_rules_of(old self)
@@ -141,6 +143,7 @@ fn Distributor.advance(edit self, passages: [Passage], _warn: fn(Warning)) {
   for at, passage in passages {
     invariant @has_shared((old self).passages() + passages[..at]) and @has_rules_of(old self)
 
+    if @scales.add(@reader.layout, passage) is some(warning) { warn(warning) }
     @add(passage)
   }
 }

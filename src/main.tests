@@ -304,8 +304,8 @@ test "pounds count in a slot and at any depth, with the batch's decimal mark" wi
     start =
       "UNA:+,? '{unb}UNH+V1'{our_box("LBR:10000'MEA+WT++KGM:2200,5")}LOC+147+2'MEA+VGM++LBR:30000'"
     second = "UNH+V2'{our_box("LBR:100")}"
-    input = "{start}EQD+CN+CMAU2+22G1'NAD+CA+CMA'CNT+7:0:KGM'UNT+12+V1'"
-      + "{second}CNT+7:100:LBR'UNT+7+V2'CNT+99:0:KGM'UNZ+2+B1'"
+    input = "{start}EQD+CN+CMAU2+22G1'NAD+CA+CMA'CNT+7:20344:KGM'UNT+12+V1'"
+      + "{second}CNT+7:100:LBR'UNT+7+V2'CNT+99:20390:KGM'UNZ+2+B1'"
     share = "{start}EQD+CN++22G1'CNT+7:20344,1948:KGM'UNT+11+V1'"
       + "{second}CNT+7:45,359237:KGM'UNT+7+V2'CNT+99:20389,554037:KGM'UNZ+2+B1'"
     expect run_with(rules, input) == CommandResult { stdout: share }
@@ -481,7 +481,7 @@ test "a ship is shared among a roster's lines, and nobody's boxes are listed" wi
 
 test "a box in pounds counts in its own line's total, and changes no other file" with scenarios {
   with_roster(baplie, () => {
-    input = ship.replace("KGM:18250", "LBR:44000")
+    input = ship.replace("KGM:18250", "LBR:44000").replace("39650", "41358")
     expect run_command(for_roster, input: input) == CommandResult { stdout: ship_report }
     expect_maersk_file(
       maersk_file.replace("KGM:18250", "LBR:44000").replace("CNT+7:18250", "CNT+7:19958.06428")

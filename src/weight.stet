@@ -4,6 +4,7 @@ import ./damage { Damage }
 import ./factor { Factor }
 import ./layout
 import ./number { is_number, worth_of }
+import ./pattern { Pattern }
 import ./segment { Segment }
 
 const weight_places = 6
@@ -117,11 +118,32 @@ fn of_segment(way: layout.Weight, units: Map<Text, Factor>, segment: Segment) ->
   amount = parse(way.raw_value(:weight, segment), segment.delimiters.decimal) else fail unreadable
   if not way.has_name(:unit) { return i128(amount) * factor.scale }
 
+  size = unit_size(way, units, segment)
+    else fail Damage { place: segment.place, reason: :unknown_unit }
+  size.times(amount) else fail unreadable
+}
+
+fn unit_size(pattern: Pattern, units: Map<Text, Factor>, segment: Segment) -> read Factor? {
   for unit, size in units {
-    if way.value_is(:unit, segment, unit) { return size.times(amount) else fail unreadable }
+    if pattern.value_is(:unit, segment, unit) { return size }
   }
 
-  fail Damage { place: segment.place, reason: :unknown_unit }
+  none
+}
+
+// Returns each of a trailer's total weights that can be read. Unlike a box, it may leave its unit
+// empty.
+pub fn of_trailer(pattern: Pattern, units: Map<Text, Factor>, trailer: Segment) -> List<Ticks> {
+  has_unit = pattern.has_name(:unit) and pattern.has_value(:unit, trailer)
+  pattern.parts.filter_map(part => {
+    if part.value != :named(:weight) { return none }
+    amount = try parse(trailer.raw_value(part.position), trailer.delimiters.decimal)
+    if has_unit {
+      (try unit_size(pattern, units, trailer)).times(amount)
+    } else {
+      i128(amount) * factor.scale
+    }
+  })
 }
 
 // A number that can be read in one unit can be read in any smaller one, as in pounds for kilograms.

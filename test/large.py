@@ -32,10 +32,10 @@ def batch(segments, voyages):
     return "".join(f"{s}'\n" for s in ["UNB+B", *segments * voyages, f"UNZ+{voyages}+B"]).encode()
 
 
-def share(messages, line="MSK"):
+def share(messages, line="MSK", warnings=""):
     command = [os.environ["PROGRAM"], "--layout", LAYOUT, "--line", line]
     done = subprocess.run(command, input=messages, capture_output=True, check=True)
-    assert done.stderr == b"", done.stderr
+    assert done.stderr == warnings.encode(), done.stderr
     return done.stdout
 
 
@@ -80,7 +80,10 @@ heaviest = [
 decimal.getcontext().prec = 50
 kilograms = decimal.Decimal("9223372036854.775807") * decimal.Decimal("0.45359237") * BOXES
 messages = batch(voyage(heaviest, BOXES, 0), 1)
-assert share(messages) == batch(voyage(heaviest, BOXES, kilograms.normalize()), 1)
+place = f"segment {len(heaviest) + 4} (line {len(heaviest) + 4})"
+far_off = "the trailer's total weight is more than 1% off what its boxes weigh"
+totaled = share(messages, warnings=f"carrier-share: {place}: {far_off}\n")
+assert totaled == batch(voyage(heaviest, BOXES, kilograms.normalize()), 1)
 
 # Neither a long segment nor a long container may take quadratic time.
 huge = box(0, "MSK") + ["FTX+AAA+++" + "?+" * 5_000_000] + ["NAD+CA+MSK"] * 100_000
