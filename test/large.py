@@ -85,6 +85,11 @@ far_off = "the trailer's total weight is more than 1% off what its boxes weigh"
 totaled = share(messages, warnings=f"carrier-share: {place}: {far_off}\n")
 assert totaled == batch(voyage(heaviest, BOXES, kilograms.normalize()), 1)
 
+# An owner's repetitions may not take quadratic time.
+repeated = box(0, "MSK") + ["NAD+CA+MSK" + "*MSK:172" * 1_000_000]
+messages = b"UNA:+.?*'" + batch(voyage(repeated, 1, 2000), 1)
+assert share(messages) == messages
+
 # Neither a long segment nor a long container may take quadratic time.
 huge = box(0, "MSK") + ["FTX+AAA+++" + "?+" * 5_000_000] + ["NAD+CA+MSK"] * 100_000
 messages = batch(voyage(huge, 1, 2000), 1)
