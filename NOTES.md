@@ -43,8 +43,8 @@ None.
 - A total is never rounded, so one that includes pounds can have up to 14 decimal places.
 - A unit's size may have zeros past its 8th place, and has no upper limit. It's always written with a
   point, whatever the layout's decimal mark is.
-- A `weight` pattern that names a unit of another size by a code is refused even if no trailer has a
-  total weight.
+- A `weight` pattern that names a unit of another size by a code is refused whatever the input is,
+  and even if no trailer has a total weight.
 - A weight that can't be read refuses the input only if a total that's written, at any depth, would
   include it. The refusal points to the first such weight in that total. Otherwise its box goes out
   as usual, with no warning.

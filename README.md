@@ -241,3 +241,23 @@ Other damage gives nothing away, but can leave a share short or wrong, also with
 - A whole box, voyage or group is lost or arrives twice, and the counts still agree.
 - A value is changed to another that's valid. A weight draws a warning only if that puts a total
   off by more than 1%.
+
+## Limits
+Each of these exits with 0, and draws no warning unless it says so.
+- `cat plan | carrier-share … --out plan` **replaces the plan with one line's share,** since the
+  command can't tell which file is behind a pipe.
+- A `--line` code that matches no box, such as `msk` or `MSK,MAEU`, gives a share that's empty or has
+  only slots. That still replaces `--out`.
+- A slot's values aren't checked. With one `+` too many, `EQD+CN++CMAU7654327+45R1` shows another
+  line's box number in place of its size.
+- Each header segment is kept or omitted by itself. So a date that follows an omitted port is kept,
+  and then follows the port before it.
+- In the COPRAR layout, a box whose onward leg has a second `LOC+11` repeats a `once` segment, and is
+  left off its line's load list. Only the operator is told.
+- A box that states its weight twice by the same pattern, even in two units, weighs their sum. One
+  whose weight matches no pattern weighs nothing. Either draws a warning only if that puts one of the
+  input's totals off by more than 1%.
+- A reference is one component, so `UNH+V1:A` may close with `UNT+23+V1:B`. Even if it closes with
+  `V1:A`, the supplied layouts write just `V1` there.
+- A batch's share isn't printed until the next batch begins or the input ends, so it waits on a pipe
+  that stays open.

@@ -1,4 +1,5 @@
 # Reviews
+The bug below is fixed, and the owner has settled all 15 questions. README.md says what holds today.
 
 ## 2027-01-07, again, at 175335b
 No new bug was found. Each case uses `--line MSK`, with the layout for its example: `$f` is
