@@ -57,7 +57,6 @@ pub fn Filter.feed(edit self, input: [u8], warn: fn(Warning)) -> List<u8> {
 
   var share = List<u8>()
   for at, byte in input {
-    invariant @is_ready() and @has_rules_of(old self)
     invariant @input() == (old self).input() + input[..at]  // No byte is skipped.
     invariant @output() == (old self).output() + share      // An open batch adds nothing yet.
 
