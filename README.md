@@ -226,9 +226,9 @@ A trailer's count or reference then shows the loss, and the input is refused bef
 is written. **The cargo is still given away, with exit code 0,** in these cases:
 - Segments are lost, repeated or added, and the counts still agree: the layout has none, or they were
   made after the damage, or as many segments were added as lost.
-- A loss runs from one voyage or batch into a later one, whose counts happen to be what arrived, and
-  no reference shows it: the two are the same, as when a sender numbers every batch and voyage 1, or
-  one is empty, or the layout has none.
+- A loss or a repeat joins the start of one voyage or batch to the end of another, the counts happen
+  to be what arrived, and no reference shows it: the two are the same, as when a sender numbers every
+  batch and voyage 1, or one is empty, or the layout has none.
 - A change leaves a valid message, as when one of a box's two owners becomes a consignee.
 - A segment is in the wrong box, at a point where the layout allows it. That's anywhere ahead of the
   owner, or after it for what `after_owner` lists. So with the supplied layouts, a customer's NAD that
@@ -248,6 +248,8 @@ Each of these exits with 0, and draws no warning unless it says so.
   command can't tell which file is behind a pipe.
 - A `--line` code that matches no box, such as `msk` or `MSK,MAEU`, gives a share that's empty or has
   only slots. That still replaces `--out`.
+- Only an advice sets a repetition separator. Without one, `NAD+CA+MSK:172:20*CMA:172:20` names just
+  MSK.
 - A slot's values aren't checked. With one `+` too many, `EQD+CN++CMAU7654327+45R1` shows another
   line's box number in place of its size.
 - Each header segment is kept or omitted by itself. So a date that follows an omitted port is kept,
