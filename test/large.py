@@ -91,7 +91,7 @@ messages = b"UNA:+.?*'" + batch(voyage(repeated, 1, 2000), 1)
 assert share(messages) == messages
 
 # Neither a long segment nor a long container may take quadratic time.
-huge = box(0, "MSK") + ["FTX+AAA+++" + "?+" * 5_000_000] + ["NAD+CA+MSK"] * 100_000
+huge = box(0, "MSK") + ["FTX+AAD+++" + "?+" * 5_000_000] + ["NAD+CA+MSK"] * 100_000
 messages = batch(voyage(huge, 1, 2000), 1)
 assert share(messages) == messages
 
