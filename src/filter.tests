@@ -131,6 +131,12 @@ test "a count that a trailer gives twice has to be right both times" {
   expect filtered(start + wrong, rules) fails Damage { reason: :miscounted, .. }
 }
 
+test "only the first of a count's two places can show a loss" {
+  rules = baplie([(`{containers}`, `{containers}:{containers}`)])
+  expect filtered(batch("{ours}CNT+16:2:1'"), rules) fails Damage { reason: :lost, .. }
+  expect filtered(batch("{ours}CNT+16:1:2'"), rules).output == batch("{ours}CNT+16:1:1'")
+}
+
 test "a count of containers that's too low or unreadable is replaced" {
   result = filtered(batch("{ours}CNT+16:{each("0", "", "X")}'"))
   expect result.output == batch("{ours}CNT+16:1'") and result.warnings.is_empty()

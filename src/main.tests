@@ -682,3 +682,102 @@ test "of two runs into one folder, only one saves it" with scenarios {
     scenarios.check_concurrent("{for_roster} in", for_roster, second_input: ship)
   })
 }
+
+const tea_box = "LOC+147+0100282::5'MEA+VGM++KGM:18250'EQD+CN+MSKU1234565+22G1'NAD+CA+MSK'"
+
+test "a count that's too high is named before a wrong reference, and a low one after"
+    with scenarios {
+  with_tool(() => {
+    start = "{unb}UNH+V2'{tea_box}"
+    expect run_with(baplie, "{start}UNT+7+V3'UNZ+1+B1'") == refusal(
+      1,
+      "segment 7 (line 1): the trailer counts more than arrived, so some of the input may be lost",
+    )
+    expect run_with(baplie, "{start}UNT+5+V3'UNZ+1+B1'") == refusal(
+      1,
+      "segment 7 (line 1): the trailer's reference isn't the voyage's, so some of the input may be lost",
+    )
+  })
+}
+
+test "each total is checked and rewritten by its own pattern" with scenarios {
+  with_tool(() => {
+    rules = baplie.replace(`UNZ+{children}+*`, `UNZ+{children}+*+{weight}:{unit}`)
+    start = "{unb}UNH+V1'{tea_box}LOC+147+0140284::5'"
+    input = "{start}FTX+AAA+++VACCINES'MEA+VGM++KGM:21400'EQD+CN+CMAU7654327+45R1'NAD+CA+CMA'"
+      + "CNT+7:39.65:TNE'CNT+8:2'CNT+16:2'UNT+14+V1'UNZ+1+B1+41:TNE'"
+    expect run_with(rules, input) == CommandResult {
+      stdout: "{start}EQD+CN++45R1'CNT+7:18250:KGM'CNT+16:2'UNT+10+V1'UNZ+1+B1+18250:KGM'",
+      stderr: "carrier-share: segment 16 (line 1): "
+        + "the trailer's total weight is more than 1% off what its boxes weigh\n",
+    }
+  })
+}
+
+test "after_owner starts over with each box, and applies after an empty owner" with scenarios {
+  with_tool(() => {
+    second = "LOC+147+0140284::5'FTX+AAA+++VACCINES'NAD+CA'MEA+VGM++KGM:21400'"
+    expect run_with(baplie, "{unb}UNH+V1'{tea_box}{second}UNT+10+V1'UNZ+1+B1'")
+      == refusal(1, "segment 10 (line 1): {after_owner}")
+  })
+}
+
+test "an owner pattern's code may be in any repetition, but has to be in one" with scenarios {
+  with_roster(baplie.replace(`{line}`, `{line}:172`), () => {
+    write_file(
+      "roster.json",
+      `[{"name": "maersk", "codes": ["MSK", "MAEU"]}, {"name": "cma-cgm", "codes": ["CMA"]}]`,
+    )
+    input = "UNA:+.?*'{unb}UNH+V1'LOC+147+1'NAD+CA+MSK:172*MAEU:172'LOC+147+2'NAD+CA+CMA*MSK:172'"
+      + "LOC+147+3'NAD+CA+MSK:160*CMA:160'LOC+147+4'EQD+CN+A'EQD+CN+B'NAD+CA+CMA:172*CMA:172'"
+      + "UNT+12+V1'UNZ+1+B1'"
+    expect run_command(for_roster, input: input) == CommandResult {
+      stdout: "maersk\t1\ncma-cgm\t0\n(nobody)\t3\n"
+        + "5\tmixed-owners\t2\t\tCMA\tMSK\n7\tno-owner\t3\t\n9\trepeats\t4\tA\tCMA\tCMA\n",
+    }
+
+    expect names_in("out") == ["cma-cgm.edi", "maersk.edi"]
+    (name, codes) = each(("maersk", "--line MSK --line MAEU"), ("cma-cgm", "--line CMA"))
+    expect read_file("out/{name}.edi")
+      == run_command("--layout layout.json {codes}", input: input).stdout
+  })
+}
+
+test "an address with a repetition separator is refused if there's no escape" with scenarios {
+  with_roster(baplie, () => {
+    write_file("roster.json", `[{"name": "maersk", "codes": ["MSK"], "address": "MSK*SIN"}]`)
+    input = "UNA:+. *'{unb}UNH+V1'{tea_box}UNT+6+V1'UNZ+1+B1'"
+    expect run_command(for_roster, input: input) == refusal(
+      1,
+      "segment 1 (line 1): the address MSK*SIN needs an escape, and the input has none here",
+    )
+    expect names_in("out").is_empty() and run_command(for_roster, input: ship).exit_code == 0
+  })
+}
+
+test "escapes, line endings and a byte order mark survive in slots and trailers" with scenarios {
+  with_tool(() => {
+    start =
+      "\u{FEFF}{unb}\r\nUNH+V?+1'\r\nLOC+147+1'\r\nEQD+CN+MSKU1+22G1'\r\nNAD+CA+M?SK:172*CMA'\r\n"
+    theirs = "LOC+147+2?:A??::5:X'\r\nEQD+CN+CMAU?+2+45?'R1+++5'\r\nNAD+CA+CMA'\r\n"
+    slot = "LOC+147+2?:A??::5'\r\nEQD+CN++45?'R1'\r\n"
+    expect run_with(baplie, "{start}{theirs}UNT+8+V?+1'\r\nUNZ+1+B1'\r\n")
+      == CommandResult { stdout: "{start}{slot}UNT+7+V?+1'\r\nUNZ+1+B1'\r\n" }
+  })
+}
+
+test "a box's warning comes before its total's, and both before a refused weight" with scenarios {
+  with_tool(() => {
+    rules = baplie.replace(`"EQD+CN++*"`, `"EQD+CN++*", "MEA+WT++*:*"`)
+    box = "LOC+147+1'MEA+WT++STN:1'MEA+VGM++KGM:907'"
+    lines = [
+      "segment 3 (line 1): the box is treated as another line's, since it names no owner",
+      "segment 6 (line 1): the trailer's total weight is more than 1% off what its boxes weigh",
+      "segment 4 (line 1): the weight's unit isn't one of the layout's units",
+    ]
+    expect run_with(rules, "{unb}UNH+V1'{box}CNT+7:1:KGM'UNT+6+V1'UNZ+1+B1'") == CommandResult {
+      exit_code: 1,
+      stderr: lines.map(line => "carrier-share: {line}\n").join(""),
+    }
+  })
+}
