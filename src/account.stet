@@ -3,8 +3,8 @@
 import ./container { LineCode, is_share }
 import ./escape { unescaped }
 import ./layout { Group, Layout }
+import ./passage { Passage, Trailer }
 import ./pattern { Pattern, first_fit }
-import ./reader { Passage }
 import ./segment { Segment, bytes_of }
 import ./written { Entry, is_container, is_trailer }
 
@@ -37,27 +37,17 @@ pub spec fn is_written_right(
     :container(segments) => is_share(layout.container, codes, segments, item.shown)
       and is_container(item.output, waiting_after(earlier), depth, layout.container, item.shown)
     :opener(_) | :header(_) | :omitted_header(_) | :omitted_total(_) => item.output.is_empty()
-    :total(source) => layout.groups.get(depth - 1) is some(group)
-      and first_fit(group.totals, source) is some(total)
-      and ends_group(layout, earlier, item.output, total, source)
-    :closer(source) => layout.groups.get(depth - 1) is some(group)
-      and ends_group(layout, earlier, item.output, group.closes, source)
+    :total(trailer) | :closer(trailer) => ends_group(layout, earlier, item.output, trailer)
   }
 }
 
-spec fn ends_group(
-  layout: Layout,
-  earlier: [Item],
-  output: [Entry],
-  pattern: Pattern,
-  source: Segment,
-) -> Bool {
+spec fn ends_group(layout: Layout, earlier: [Item], output: [Entry], trailer: Trailer) -> Bool {
   if not waiting_after(earlier).is_empty() { return output.is_empty() }
   is_trailer(
     output,
     layout.container,
-    pattern,
-    source,
+    trailer.pattern,
+    trailer.segment,
     output_of(earlier),
     depth_after(passages_of(earlier)) - 1,
   )
@@ -83,8 +73,11 @@ pub spec fn is_allowed(layout: Layout, earlier: [Passage], passage: Passage) -> 
 
   [segment] = segments_of(passage) else return false
   segment.is_whole() and not opens_child(layout, depth, segment) and match passage {
-    :closer(_) => group.closes.fits(segment) and agrees_with_group(layout, earlier, passage)
-    :total(_) => fits_any(group.totals, segment)
+    :closer(trailer) => group.closes.fits(segment)
+      and trailer.pattern == group.closes
+      and agrees_with_group(layout, earlier, passage)
+    :total(trailer) => first_fit(group.totals, segment) is some(total)
+      and trailer.pattern == total
       and not group.closes.fits(segment)
       and agrees_with_group(layout, earlier, passage)
     :header(_) =>
@@ -106,15 +99,12 @@ pub spec fn may_follow(layout: Layout, earlier: [Passage], passages: [Passage]) 
 // False of a trailer whose counts or reference aren't those of the innermost open group.
 pub spec fn agrees_with_group(layout: Layout, earlier: [Passage], passage: Passage) -> Bool {
   opaque
-  innermost = layout.groups.get(depth_after(earlier) - 1)
   match passage {
-    :total(trailer) => innermost is some(group)
-      and first_fit(group.totals, trailer) is some(total)
-      and counts_what_arrived(total, trailer, earlier)
-    :closer(trailer) => innermost is some(group)
+    :total(trailer) => counts_what_arrived(trailer, earlier)
+    :closer(trailer) => layout.groups.get(depth_after(earlier) - 1) is some(group)
       and openers_after(earlier).last() is some(opener)
-      and not references_differ(group, opener, trailer)
-      and counts_what_arrived(group.closes, trailer, earlier)
+      and not references_differ(group, opener, trailer.segment)
+      and counts_what_arrived(trailer, earlier)
     else => true
   }
 }
@@ -130,10 +120,10 @@ pub spec fn references_differ(group: Group, opener: Segment, closer: Segment) ->
 
 // True if every count of segments or children in a trailer is that of the innermost open group. A
 // trailer counts itself as a segment.
-spec fn counts_what_arrived(pattern: Pattern, trailer: Segment, earlier: [Passage]) -> Bool {
+spec fn counts_what_arrived(trailer: Trailer, earlier: [Passage]) -> Bool {
   depth = depth_after(earlier) - 1
-  every part in pattern.parts {
-    stated = trailer.value_at(part.position).parse_digits(10)
+  every part in trailer.pattern.parts {
+    stated = trailer.segment.value_at(part.position).parse_digits(10)
     match part.value {
       :named(:segments) => stated is some(count) and count == segments_in(earlier, depth) + 1
       :named(:children) => stated is some(count) and count == children_in(earlier, depth)
@@ -259,7 +249,8 @@ pub spec fn segments_of(passage: Passage) -> [Segment] {
   match passage {
     :container(segments) => segments
     :opener(segment) | :header(segment) | :omitted_header(segment) => [segment]
-    :total(segment) | :omitted_total(segment) | :closer(segment) => [segment]
+    :omitted_total(segment) => [segment]
+    :total(trailer) | :closer(trailer) => [trailer.segment]
   }
 }
 

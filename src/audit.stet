@@ -4,8 +4,8 @@
 import ./account { children_in, depth_after, openers_after, references_differ, segments_in }
 import ./damage { Damage }
 import ./layout { Group, Layout }
-import ./pattern { Name, Pattern, first_match }
-import ./reader { Passage }
+import ./passage { Passage }
+import ./pattern { Name, Pattern }
 import ./segment { Segment }
 
 // What has arrived of a group.
@@ -48,17 +48,14 @@ pub fn Audit.add(edit self, layout: Layout, passage: Passage, earlier: ProofOnly
     :opener(opener) => @groups.push(OpenGroup { opener })
     :total(trailer) => {
       group = @groups.last() else panic("a trailer comes inside a group")
-      total = first_match(layout.groups[@depth() - 1].totals, trailer)
-        else panic("the reader found this total")
-      group.check_for_loss(total, trailer)
-      group.check_counts(total, trailer)
+      group.check_for_loss(trailer.pattern, trailer.segment)
+      group.check_counts(trailer.pattern, trailer.segment)
     }
     :closer(trailer) => {
       group = @groups.pop() else panic("a trailer comes inside a group")
-      rules = layout.groups[@depth()]
-      group.check_for_loss(rules.closes, trailer)
-      group.check_reference(rules, trailer)
-      group.check_counts(rules.closes, trailer)  // This says the least about the cause.
+      group.check_for_loss(trailer.pattern, trailer.segment)
+      group.check_reference(layout.groups[@depth()], trailer.segment)
+      group.check_counts(trailer.pattern, trailer.segment)  // This says the least about the cause.
     }
     :container(_) | :header(_) | :omitted_header(_) | :omitted_total(_) => {}
   }

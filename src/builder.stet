@@ -4,8 +4,7 @@ import ./account {
 }
 import ./container { LineCode }
 import ./layout { Layout }
-import ./pattern { first_match }
-import ./reader { Passage }
+import ./passage { Passage }
 import ./segment { Segment }
 import ./warning { Warning }
 import ./writer { Writer }
@@ -78,13 +77,8 @@ pub fn Builder.add(edit self, take passage: Passage) -> Warning? {
     :opener(segment) => @writer.open_group(segment)
     :header(segment) => @writer.add_to_header(segment)
     :omitted_header(_) | :omitted_total(_) => {}
-    :total(segment) => {
-      total = first_match(@layout.groups[@writer.depth() - 1].totals, segment)
-        else panic("the reader found this total")
-      @writer.add_total(rules, total, segment)
-    }
-    :closer(segment) =>
-      @writer.close_group(rules, @layout.groups[@writer.depth() - 1].closes, segment)
+    :total(trailer) => @writer.add_total(rules, trailer.pattern, trailer.segment)
+    :closer(trailer) => @writer.close_group(rules, trailer.pattern, trailer.segment)
   }
 
   spec item = Item { passage: old passage, shown, output: @writer.added_since(old @writer) }

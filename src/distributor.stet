@@ -3,7 +3,8 @@ import ./account { is_allowed, may_follow, output_of, text_of }
 import ./address { addressed, is_addressed }
 import ./builder { Builder }
 import ./layout { Layout }
-import ./reader { Passage, Reader }
+import ./passage { Passage }
+import ./reader { Reader }
 import ./report { Report }
 import ./roster { Line, Roster }
 import ./scales { Scales }
@@ -38,12 +39,12 @@ spec fn Delivery.has_sent(self, entries: [Entry]) -> Bool {
   }
 }
 
-fn Delivery.add(edit self, passage: Passage) {
+fn Delivery.add(edit self, take passage: Passage) {
   spec layout = old @builder.layout
   proved require @is_share_of(@builder.layout, @line, @builder.passages())
   proved require is_allowed(@builder.layout, @builder.passages(), passage)
   claim if succeeds {
-    @is_share_of(layout, old @line, (old @builder).passages() + [passage])
+    @is_share_of(layout, old @line, (old @builder).passages() + [old passage])
   }
 
   _ = @builder.add(passage)  // The report takes the place of warnings about boxes.
@@ -135,23 +136,23 @@ spec fn Distributor.passages(self) -> [Passage] {
   if @deliveries.first() is some(first) { first.builder.passages() } else { [] }
 }
 
-fn Distributor.advance(edit self, passages: [Passage], warn: fn(Warning)) {
+fn Distributor.advance(edit self, take passages: List<Passage>, warn: fn(Warning)) {
   proved require @has_shared(@passages()) and may_follow(@reader.layout, @passages(), passages)
-  claim if succeeds { @has_shared((old self).passages() + passages) }
+  claim if succeeds { @has_shared((old self).passages() + old passages) }
   claim identical(@reader, old @reader) and @has_rules_of(old self)
 
-  for at, passage in passages {
-    invariant @has_shared((old self).passages() + passages[..at]) and @has_rules_of(old self)
+  for at, passage in take passages {
+    invariant @has_shared((old self).passages() + (old passages)[..at]) and @has_rules_of(old self)
 
     if @scales.add(@reader.layout, passage) is some(warning) { warn(warning) }
     @add(passage)
   }
 }
 
-fn Distributor.add(edit self, passage: Passage) {
+fn Distributor.add(edit self, take passage: Passage) {
   spec earlier = (old self).passages()
   proved require @has_shared(@passages()) and is_allowed(@reader.layout, @passages(), passage)
-  claim if succeeds { @has_shared(earlier + [passage]) }
+  claim if succeeds { @has_shared(earlier + [old passage]) }
   claim identical(@reader, old @reader) and @has_rules_of(old self)
 
   @report.add(@reader.layout.container, passage)

@@ -3,7 +3,8 @@ import ./account { closed_part, may_follow, output_of, print_of }
 import ./builder { Builder }
 import ./container { LineCode }
 import ./layout { Layout }
-import ./reader { Passage, Reader, is_one_step }
+import ./passage { Passage }
+import ./reader { Reader, is_one_step }
 import ./scales { Scales }
 import ./warning { Warning }
 import ./written { Entry }

@@ -199,6 +199,7 @@ pub spec fn first_fit(patterns: [Pattern], segment: Segment) -> Pattern? {
 }
 
 pub fn first_match(patterns: [Pattern], segment: Segment) -> read Pattern? {
+  from patterns
   claim result == first_fit(patterns, segment)
 
   patterns.first_where(pattern => pattern.matches(segment))

@@ -7,30 +7,13 @@ import ./audit { Audit }
 import ./container { names_an_owner }
 import ./damage { Damage }
 import ./layout { Group, Layout }
+import ./passage { Passage, Trailer }
 import ./pattern { Pattern, first_match }
 import ./segment { Place, Segment, bytes_of }
 import ./splitter { Splitter }
 
-// A whole container, or else one segment of a group.
-pub type Passage =
-  | container(List<Segment>)
-  | opener(Segment)
-  | header(Segment)
-  | omitted_header(Segment)
-  | total(Segment)
-  | omitted_total(Segment)
-  | closer(Segment)
-
-// What a segment is for, given where it comes.
-type Step =
-  | open_group
-  | open_container
-  | add_to_container
-  | add_to_header
-  | omit_from_header
-  | add_total
-  | omit_from_totals
-  | close_group
+// What a segment is, given where it comes: part of a container, or else a passage by itself.
+type Step = open_container(Segment) | add_to_container(Segment) | pass(Passage)
 
 pub type Reader {
   pub readonly layout: read Layout,
@@ -162,30 +145,20 @@ fn Reader.accept(edit self, take segment: Segment) -> List<Passage> {
   claim if succeeds { @input() == (old self).input() + bytes_of(old segment) }
   claim if succeeds { not (result.is_empty() and @container.is_empty()) }
 
+  @last_place = segment.place
   step = step_for(@layout, @depth(), @stage, not @container.is_empty(), segment)
   var passages = List<Passage>()
-  if step is not :add_to_container and not @container.is_empty() {
+  if step is not :add_to_container(_) and not @container.is_empty() {
     @pass(:container(replace(edit @container, [])), edit passages)
   }
 
-  @last_place = segment.place
-  @stage = match step {
-    :open_group | :add_to_header | :omit_from_header => :header
-    :open_container | :add_to_container | :close_group => :body
-    :add_total | :omit_from_totals => :totals
-  }
-
-  match step {
-    :open_group => @pass(:opener(segment), edit passages)
-    :open_container | :add_to_container => {
-      @check_order(segment)
-      @container.push(segment)
+  match take step {
+    :open_container(held) | :add_to_container(held) => {
+      @stage = :body
+      @check_order(held)
+      @container.push(held)
     }
-    :add_to_header => @pass(:header(segment), edit passages)
-    :omit_from_header => @pass(:omitted_header(segment), edit passages)
-    :add_total => @pass(:total(segment), edit passages)
-    :omit_from_totals => @pass(:omitted_total(segment), edit passages)
-    :close_group => @pass(:closer(segment), edit passages)
+    :pass(passage) => @pass(passage, edit passages)
   }
 
   if @depth() == 0 { @splitter.expect_batch(@layout.delimiters) }
@@ -209,6 +182,12 @@ fn Reader.pass(edit self, take passage: Passage, edit passages: List<Passage>) {
   proved require @audit.is_of(@passages)
 
   @audit.add(@layout, passage, @passages)
+  @stage = match passage {
+    :opener(_) | :header(_) | :omitted_header(_) => :header
+    :container(_) | :closer(_) => :body
+    :total(_) | :omitted_total(_) => :totals
+  }
+
   @passages = proof_only(@passages + [passage])
   passages.push(passage)
 }
@@ -221,10 +200,10 @@ fn step_for(
   depth: Int,
   stage: Stage,
   in_container: Bool,
-  segment: Segment,
+  take segment: Segment,
 ) -> Step {
   if depth == 0 {
-    if layout.groups[0].opens.matches(segment) { return :open_group }
+    if layout.groups[0].opens.matches(segment) { return :pass(:opener(segment)) }
     fail Damage { place: segment.place, reason: :outside(layout.groups[0].name) }
   }
 
@@ -232,15 +211,27 @@ fn step_for(
   child = layout.groups.get(depth)
   if (child?.opens else layout.container.opens).matches(segment) {
     if stage is :totals { fail misplaced(group, segment) }  // The totals would be wrong.
-    return if child is none { :open_container } else { :open_group }
+    return if child is none { :open_container(segment) } else { :pass(:opener(segment)) }
   }
 
-  if group.closes.matches(segment) { return :close_group }
-  if is_listed(group.totals, segment) { return :add_total }
-  if in_container and is_listed(layout.container.holds, segment) { return :add_to_container }
-  if stage is :header and is_listed(group.header, segment) { return :add_to_header }
-  if stage is :header and is_listed(group.omit_from_header, segment) { return :omit_from_header }
-  if is_listed(group.omit_from_totals, segment) { return :omit_from_totals }
+  if group.closes.matches(segment) {
+    return :pass(:closer(Trailer { segment, pattern: group.closes }))
+  }
+
+  if first_match(group.totals, segment) is some(pattern) {
+    return :pass(:total(Trailer { segment, pattern }))
+  }
+
+  if in_container and is_listed(layout.container.holds, segment) {
+    return :add_to_container(segment)
+  }
+
+  if stage is :header {
+    if is_listed(group.header, segment) { return :pass(:header(segment)) }
+    if is_listed(group.omit_from_header, segment) { return :pass(:omitted_header(segment)) }
+  }
+
+  if is_listed(group.omit_from_totals, segment) { return :pass(:omitted_total(segment)) }
   fail misplaced(group, segment)
 }
 

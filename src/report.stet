@@ -1,7 +1,7 @@
 // Tells the terminal's operator how many boxes each line got, and which reached nobody.
 import ./container { is_clearly_ours, owners_of }
 import ./layout
-import ./reader { Passage }
+import ./passage { Passage }
 import ./roster { Line, Reason, Roster, is_printable }
 import ./segment { Segment }
 

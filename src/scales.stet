@@ -1,9 +1,7 @@
 // Compares the input's own total weights with what all of its boxes weigh. A difference can be the
 // only sign that the layout has missed a weight, or counted one twice.
 import ./layout { Layout }
-import ./pattern { Pattern, first_match }
-import ./reader { Passage }
-import ./segment { Segment }
+import ./passage { Passage, Trailer }
 import ./warning { Warning }
 import ./weight { Reading, Ticks }
 
@@ -21,15 +19,10 @@ pub fn Scales.add(edit self, rules: Layout, passage: Passage) -> Warning? {
       added = weight.of_container(rules.container, segments)
       for edit boxes in @groups { boxes.add(added) }
     }
-    :total(trailer) => {
-      depth = @groups.size - 1
-      total =
-        first_match(rules.groups[depth].totals, trailer) else panic("the reader found this total")
-      return compare(rules.container, total, trailer, @groups[depth])
-    }
+    :total(trailer) => return compare(rules.container, trailer, @groups[@groups.size - 1])
     :closer(trailer) => {
       boxes = @groups.pop() else panic("a trailer comes inside a group")
-      return compare(rules.container, rules.groups[@groups.size].closes, trailer, boxes)
+      return compare(rules.container, trailer, boxes)
     }
     :header(_) | :omitted_header(_) | :omitted_total(_) => {}
   }
@@ -37,16 +30,11 @@ pub fn Scales.add(edit self, rules: Layout, passage: Passage) -> Warning? {
   none
 }
 
-fn compare(
-  rules: layout.Container,
-  pattern: Pattern,
-  trailer: Segment,
-  boxes: Reading,
-) -> Warning? {
+fn compare(rules: layout.Container, trailer: Trailer, boxes: Reading) -> Warning? {
   :exact(weighed) = boxes else return none
-  totals = weight.of_trailer(pattern, rules.units, trailer)
+  totals = weight.of_trailer(trailer.pattern, rules.units, trailer.segment)
   if not totals.any(total => is_far_off(total, weighed)) { return none }
-  Warning { place: trailer.place, concern: :wrong_weight }
+  Warning { place: trailer.segment.place, concern: :wrong_weight }
 }
 
 fn is_far_off(total: Ticks, weighed: Ticks) -> Bool {

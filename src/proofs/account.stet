@@ -8,9 +8,11 @@ spec fn explains(layout: Layout, codes: [LineCode], passage: Passage, written: S
     :opener(segment) | :header(segment) => written == segment
     :omitted_header(_) | :omitted_total(_) => false
     :total(source) => any group in layout.groups {
-      any total in group.totals { total.is_rewrite(written, source) }
+      any total in group.totals { total.is_rewrite(written, source.segment) }
     }
-    :closer(source) => any group in layout.groups { group.closes.is_rewrite(written, source) }
+    :closer(source) => any group in layout.groups {
+      group.closes.is_rewrite(written, source.segment)
+    }
   }
 }
 
@@ -43,6 +45,7 @@ proof fn written_is_explained(
   item: Item,
   entry: Entry,
 ) {
+  require is_allowed(layout, passages_of(earlier), item.passage)
   require is_written_right(layout, codes, earlier, item), item.output.has(entry)
 
   claim explains(layout, codes, item.passage, entry.segment)
@@ -111,7 +114,7 @@ pub proof fn no_group_is_spliced(layout: Layout, codes: [LineCode], account: [It
   claim account[start].passage is :opener(opener)
     and account[account.size - 1].passage is :closer(closer)
     and layout.groups.get(depth_after(passages_of(account))) is some(group)
-    and not references_differ(group, opener, closer)
+    and not references_differ(group, opener, closer.segment)
 
   opener_is_kept(layout, codes, account[..account.size - 1], start)
 }
