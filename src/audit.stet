@@ -1,15 +1,24 @@
 // Checks the input's trailers, before they're rewritten. A wrong count, or another group's
 // reference, can be the only sign that another line's cargo has run into one of our boxes, or into
-// a header.
+// a header. A wrong total weight can be the only sign that the layout has missed a weight, or
+// counted one twice.
 import ./account { children_in, depth_after, openers_after, references_differ, segments_in }
 import ./damage { Damage }
 import ./layout { Group, Layout }
-import ./passage { Passage }
+import ./passage { Passage, Trailer }
 import ./pattern { Name, Pattern }
 import ./segment { Segment }
+import ./warning { Warning }
+import ./weight { Reading, Ticks }
 
 // What has arrived of a group.
-type OpenGroup { opener: Segment, segments: Int = 1, children: Int = 0, containers: Int = 0 }
+type OpenGroup {
+  opener: Segment,
+  segments: Int = 1,
+  children: Int = 0,
+  containers: Int = 0,
+  weight: Reading = :exact(0),
+}
 
 pub type Audit {
   groups: List<OpenGroup> = [],  // From the outermost.
@@ -35,40 +44,50 @@ pub fn Audit.new() -> Audit {
 // How many groups are open.
 pub fn Audit.depth(self) -> Int { @groups.size }
 
-// Counts the passage that follows `earlier`, and refuses a trailer that isn't its group's.
-pub fn Audit.add(edit self, layout: Layout, passage: Passage, earlier: ProofOnly<List<Passage>>) {
+// Counts the passage that follows `earlier`. A trailer is refused if it isn't its group's, and
+// gets a warning if its total weight is far off.
+pub fn Audit.add(
+  edit self,
+  layout: Layout,
+  edit passage: Passage,
+  earlier: ProofOnly<List<Passage>>,
+) {
   proved require @is_of(earlier)
   claim if succeeds { account.agrees_with_group(layout, earlier, passage) }
   claim if succeeds {
     @is_of(earlier + [passage]) and @depth() == depth_after(earlier + [passage])
   }
 
-  @count(passage)
-  match passage {
+  @count(layout, passage)
+  match edit passage {
     :opener(opener) => @groups.push(OpenGroup { opener })
     :total(trailer) => {
       group = @groups.last() else panic("a trailer comes inside a group")
       group.check_for_loss(trailer.pattern, trailer.segment)
       group.check_counts(trailer.pattern, trailer.segment)
+      trailer.warning = group.weight_warning(layout, trailer)
     }
     :closer(trailer) => {
       group = @groups.pop() else panic("a trailer comes inside a group")
       group.check_for_loss(trailer.pattern, trailer.segment)
       group.check_reference(layout.groups[@depth()], trailer.segment)
       group.check_counts(trailer.pattern, trailer.segment)  // This says the least about the cause.
+      trailer.warning = group.weight_warning(layout, trailer)
     }
     :container(_) | :header(_) | :omitted_header(_) | :omitted_total(_) => {}
   }
 }
 
-fn Audit.count(edit self, passage: Passage) {
-  for edit group in @groups {
-    if passage is :container(segments) {
+fn Audit.count(edit self, layout: Layout, passage: Passage) {
+  if passage is :container(segments) {
+    added = weight.of_container(layout.container, segments)
+    for edit group in @groups {
       group.segments += segments.size
       group.containers += 1
-    } else {
-      group.segments += 1
+      group.weight.add(added)
     }
+  } else {
+    for edit group in @groups { group.segments += 1 }
   }
 
   if passage is :opener(_) | :container(_) and not @groups.is_empty() {
@@ -113,4 +132,17 @@ fn OpenGroup.check_counts(self, pattern: Pattern, trailer: Segment) {
   })
 
   if not is_right { fail Damage { place: trailer.place, reason: :miscounted } }
+}
+
+fn OpenGroup.weight_warning(self, layout: Layout, trailer: Trailer) -> Warning? {
+  :exact(weighed) = @weight else return none
+  totals = weight.of_trailer(trailer.pattern, layout.container.units, trailer.segment)
+  if not totals.any(total => is_far_off(total, weighed)) { return none }
+  Warning { place: trailer.segment.place, concern: :wrong_weight }
+}
+
+fn is_far_off(total: Ticks, weighed: Ticks) -> Bool {
+  claim result == not (total * 99 <= weighed * 100 <= total * 101)
+
+  max(total - weighed, weighed - total) > total / 100
 }

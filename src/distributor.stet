@@ -7,7 +7,6 @@ import ./passage { Passage }
 import ./reader { Reader }
 import ./report { Report }
 import ./roster { Line, Roster }
-import ./scales { Scales }
 import ./segment { Segment }
 import ./warning { Warning }
 import ./written { Entry }
@@ -63,7 +62,6 @@ fn Delivery.add(edit self, take passage: Passage) {
 // What it holds mustn't be given out until `finish` has succeeded.
 pub type Distributor {
   reader: Reader,
-  scales: Scales,
   pub readonly deliveries: List<Delivery>,  // In the roster's order.
   pub readonly report: Report,
 }
@@ -104,7 +102,7 @@ pub fn Distributor.new(layout: Layout, roster: Roster) -> Distributor {
     deliveries.push(Delivery { line, builder: Builder(layout, line.codes) })
   }
 
-  Distributor { reader: Reader(layout), scales: Scales(), deliveries, report: Report(roster) }
+  Distributor { reader: Reader(layout), deliveries, report: Report(roster) }
 }
 
 // Reads the next piece of input, which may end anywhere.
@@ -144,7 +142,7 @@ fn Distributor.advance(edit self, take passages: List<Passage>, warn: fn(Warning
   for at, passage in take passages {
     invariant @has_shared((old self).passages() + (old passages)[..at]) and @has_rules_of(old self)
 
-    if @scales.add(@reader.layout, passage) is some(warning) { warn(warning) }
+    if passage.warning() is some(warning) { warn(warning) }
     @add(passage)
   }
 }

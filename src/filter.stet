@@ -5,13 +5,11 @@ import ./container { LineCode }
 import ./layout { Layout }
 import ./passage { Passage }
 import ./reader { Reader, is_one_step }
-import ./scales { Scales }
 import ./warning { Warning }
 import ./written { Entry }
 
 pub type Filter {
   reader: Reader,
-  scales: Scales,
   builder: Builder,
   withheld: List<u8> = [],  // The open batch's share so far.
 }
@@ -45,7 +43,7 @@ pub fn Filter.new(layout: Layout, codes: [LineCode]) -> Filter {
   claim result.is_ready() and result.input().is_empty() and result.output().is_empty()
   claim identical(result.builder.layout, layout) and result.builder.codes == codes
 
-  Filter { reader: Reader(layout), scales: Scales(), builder: Builder(layout, codes) }
+  Filter { reader: Reader(layout), builder: Builder(layout, codes) }
 }
 
 // Reads the next piece of input, which may end anywhere, and returns the share of each batch that
@@ -99,7 +97,7 @@ fn Filter.advance(edit self, take passages: List<Passage>, warn: fn(Warning)) ->
     invariant (at == (old passages).size and @builder.writer.depth() == 0)
       or closed_part(@builder.account) == closed_part(old @builder.account)
 
-    if @scales.add(@reader.layout, passage) is some(warning) { warn(warning) }
+    if passage.warning() is some(warning) { warn(warning) }
     if @builder.add(passage) is some(warning) { warn(warning) }
   }
 

@@ -181,7 +181,7 @@ fn Reader.check_order(edit self, segment: Segment) {
 fn Reader.pass(edit self, take passage: Passage, edit passages: List<Passage>) {
   proved require @audit.is_of(@passages)
 
-  @audit.add(@layout, passage, @passages)
+  @audit.add(@layout, edit passage, @passages)
   @stage = match passage {
     :opener(_) | :header(_) | :omitted_header(_) => :header
     :container(_) | :closer(_) => :body
