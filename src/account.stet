@@ -122,11 +122,15 @@ pub spec fn references_differ(group: Group, opener: Segment, closer: Segment) ->
 // trailer counts itself as a segment.
 spec fn counts_what_arrived(trailer: Trailer, earlier: [Passage]) -> Bool {
   depth = depth_after(earlier) - 1
+  gives_counts(trailer, segments_in(earlier, depth) + 1, children_in(earlier, depth))
+}
+
+pub spec fn gives_counts(trailer: Trailer, segments: Int, children: Int) -> Bool {
   every part in trailer.pattern.parts {
     stated = trailer.segment.value_at(part.position).parse_digits(10)
     match part.value {
-      :named(:segments) => stated is some(count) and count == segments_in(earlier, depth) + 1
-      :named(:children) => stated is some(count) and count == children_in(earlier, depth)
+      :named(:segments) => stated is some(count) and count == segments
+      :named(:children) => stated is some(count) and count == children
       else => true
     }
   }

@@ -3,20 +3,24 @@
 // a header. A wrong total weight can be the only sign that the layout has missed a weight, or
 // counted one twice.
 import ./account { children_in, depth_after, openers_after, references_differ, segments_in }
-import ./damage { Damage }
+import ./damage { Damage, Reason }
 import ./layout { Group, Layout }
 import ./passage { Passage, Trailer }
-import ./pattern { Name, Pattern }
+import ./pattern { Name }
 import ./segment { Segment }
 import ./warning { Warning }
 import ./weight { Reading, Ticks }
 
+// A trailer's count is clamped to the largest Size as it's read, and is then more than any of
+// these.
+type Count = Int where 0 <= it < Size.largest()
+
 // What has arrived of a group.
 type OpenGroup {
   opener: Segment,
-  segments: Int = 1,
-  children: Int = 0,
-  containers: Int = 0,
+  segments: Count = 1,
+  children: Count = 0,
+  containers: Count = 0,
   weight: Reading = :exact(0),
 }
 
@@ -61,18 +65,10 @@ pub fn Audit.add(
   @count(layout, passage)
   match edit passage {
     :opener(opener) => @groups.push(OpenGroup { opener })
-    :total(trailer) => {
-      group = @groups.last() else panic("a trailer comes inside a group")
-      group.check_for_loss(trailer.pattern, trailer.segment)
-      group.check_counts(trailer.pattern, trailer.segment)
-      trailer.warning = group.weight_warning(layout, trailer)
-    }
+    :total(trailer) => @check(layout, edit trailer, is_closer: false)
     :closer(trailer) => {
-      group = @groups.pop() else panic("a trailer comes inside a group")
-      group.check_for_loss(trailer.pattern, trailer.segment)
-      group.check_reference(layout.groups[@depth()], trailer.segment)
-      group.check_counts(trailer.pattern, trailer.segment)  // This says the least about the cause.
-      trailer.warning = group.weight_warning(layout, trailer)
+      @check(layout, edit trailer, is_closer: true)
+      _ = @groups.pop()
     }
     :container(_) | :header(_) | :omitted_header(_) | :omitted_total(_) => {}
   }
@@ -95,43 +91,64 @@ fn Audit.count(edit self, layout: Layout, passage: Passage) {
   }
 }
 
-// Refuses a trailer that counts more than arrived. That's all that's asked of a count of
-// containers, since a sender may not count a cell with no equipment.
-fn OpenGroup.check_for_loss(self, pattern: Pattern, trailer: Segment) {
-  if counts_more(pattern, trailer, :segments, @segments)
-      or counts_more(pattern, trailer, :containers, @containers)
-      or counts_more(pattern, trailer, :children, @children) {
-    fail Damage { place: trailer.place, reason: :lost }
+fn Audit.check(self, layout: Layout, edit trailer: Trailer, is_closer: Bool) {
+  group = @groups.last() else panic("a trailer comes inside a group")
+  rules = layout.groups[@depth() - 1]
+  is_spliced = is_closer and group.has_other_reference(rules, trailer.segment)
+  if refusal(group.compare_counts(trailer), is_spliced, rules) is some(reason) {
+    fail Damage { place: trailer.segment.place, reason }
+  }
+
+  trailer.warning = group.weight_warning(layout, trailer)
+}
+
+// How a trailer's counts compare with what arrived.
+type Counts = right | too_high | otherwise_wrong
+
+// A trailer with several faults is refused for the one that says the most about the cause.
+table refusal(counts: Counts, is_spliced: Bool, rules: Group) -> Reason? {
+  :too_high        | _     | _ => :lost
+  _                | true  | _ => :spliced(rules.name)
+  :otherwise_wrong | false | _ => :miscounted
+  :right           | false | _ => none
+}
+
+fn OpenGroup.compare_counts(self, trailer: Trailer) -> Counts {
+  claim if result is :right { account.gives_counts(trailer, @segments, @children) }
+
+  var counts = Counts.right
+  for part in trailer.pattern.parts {
+    :named(name) = part.value else continue
+    arrived = @count_of(name) else continue
+    stated = trailer.segment.raw_value(part.position).parse_size_clamped()
+
+    // If a trailer gives a count twice, only the first is taken as a sign of a loss.
+    is_first = part.position == trailer.pattern.position_of(name)
+    if is_first and stated is some(count) and count > arrived { return :too_high }
+
+    // A sender may not count a cell with no equipment, so a count of containers needn't be exact.
+    if stated != arrived and name is not :containers { counts = :otherwise_wrong }
+  }
+
+  counts
+}
+
+fn OpenGroup.count_of(self, name: Name) -> Count? {
+  match name {
+    :segments => @segments
+    :children => @children
+    :containers => @containers
+    else => none
   }
 }
 
-fn counts_more(pattern: Pattern, trailer: Segment, name: Name, arrived: Int) -> Bool {
-  pattern.has_name(name)
-    and pattern.raw_value(name, trailer).parse_size_clamped() is some(count)
-    and count > arrived
-}
+fn OpenGroup.has_other_reference(self, rules: Group, closer: Segment) -> Bool {
+  claim result == references_differ(rules, @opener, closer)
 
-// Refuses a closer that has another group's reference.
-fn OpenGroup.check_reference(self, rules: Group, closer: Segment) {
-  claim fails == references_differ(rules, @opener, closer)
-
-  pair = rules.reference else return
+  pair = rules.reference else return false
   opened = pair.opens.value(:reference, @opener)
   closed = pair.closes.value(:reference, closer)
-  if opened != closed and not opened.is_empty() and not closed.is_empty() {
-    fail Damage { place: closer.place, reason: :spliced(rules.name) }
-  }
-}
-
-// Refuses a trailer unless each of its counts of segments and children is exactly what arrived.
-fn OpenGroup.check_counts(self, pattern: Pattern, trailer: Segment) {
-  is_right = pattern.parts.all(part => match part.value {
-    :named(:segments) => trailer.raw_value(part.position).parse_digits(10) == @segments
-    :named(:children) => trailer.raw_value(part.position).parse_digits(10) == @children
-    else => true
-  })
-
-  if not is_right { fail Damage { place: trailer.place, reason: :miscounted } }
+  opened != closed and not opened.is_empty() and not closed.is_empty()
 }
 
 fn OpenGroup.weight_warning(self, layout: Layout, trailer: Trailer) -> Warning? {
