@@ -26,21 +26,24 @@ pub fn segment(text: Str) -> Segment {
 
 pub fn pattern(text: Str) -> Pattern { Pattern.parse(text) else panic("the pattern is valid") }
 
-const baplie_json: Str = embed "../layouts/baplie.json"
-const coprar_json: Str = embed "../layouts/coprar.json"
+const baplie_file: Str = embed "../layouts/baplie.json"
+const coprar_file: Str = embed "../layouts/coprar.json"
 
 // The supplied layouts, after each of the replacements.
-pub fn baplie(changes: [(Str, Str)] = []) -> Layout { changed_layout(baplie_json, changes) }
-pub fn coprar(changes: [(Str, Str)] = []) -> Layout { changed_layout(coprar_json, changes) }
+pub fn baplie_json(changes: [(Str, Str)] = []) -> Text { changed(baplie_file, changes) }
+pub fn coprar_json(changes: [(Str, Str)] = []) -> Text { changed(coprar_file, changes) }
+pub fn baplie(changes: [(Str, Str)] = []) -> Layout { layout.parse(baplie_json(changes)) }
+pub fn coprar(changes: [(Str, Str)] = []) -> Layout { layout.parse(coprar_json(changes)) }
 
-fn changed_layout(json: Str, changes: [(Str, Str)]) -> Layout {
-  var text: Text = json
+// Vary a layout by this, since a bare `replace` that misses would leave a test checking nothing.
+pub fn changed(original: Str, changes: [(Str, Str)]) -> Text {
+  var text: Text = original
   for (from, to) in changes {
-    if not text.contains(from) { panic("the layout has the text to replace") }
+    if not text.contains(from) { panic("the original has the text to replace") }
     text = text.replace(from, to)
   }
 
-  layout.parse(text)
+  text
 }
 
 pub fn in_any_order(rules: Layout) -> Layout {

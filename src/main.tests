@@ -1,8 +1,7 @@
 // These tests run the real main on a simulated machine.
 import server/scenarios { CommandResult, check_all_or_nothing, read_file, run_command, write_file }
+import ./helpers { baplie_json, changed, coprar_json }
 
-const baplie: Str = embed "../layouts/baplie.json"
-const coprar: Str = embed "../layouts/coprar.json"
 const stowage: Str = embed "../examples/stowage.edi"
 const load_list: Str = embed "../examples/load-list.edi"
 const for_msk = "--layout baplie.json --line MSK"
@@ -37,7 +36,7 @@ fn with_tool(scene: fn()) {
   scenarios.run(
     main,
     autostart: false,
-    files: [("baplie.json", baplie), ("in", stowage), ("old", "the last share")],
+    files: [("baplie.json", baplie_json()), ("in", stowage), ("old", "the last share")],
     scene,
   )
 }
@@ -82,8 +81,7 @@ test "cargo that has run into our box isn't printed, however late that shows" wi
   })
 }
 
-// A small layout, which the tests below vary.
-const small_layout = """
+const small_file = """
   \{
     "groups": [
       \{ "name": "batch", "opens": "UNB", "closes": "UNZ+\{children}+*" },
@@ -99,6 +97,9 @@ const small_layout = """
     }
   }
   """
+
+// A layout with no slots, references or after_owner, after each of the replacements.
+fn small_json(changes: [(Str, Str)] = []) -> Text { changed(small_file, changes) }
 
 const unb = "UNB+UNOA:2+SGSIN+LINES+270107:0900+B1'"
 const their_box = "LOC+147+2'MEA+WT++KGM:500'EQD+CN+CMAU2+22G1'NAD+CA+CMA'"
@@ -116,10 +117,11 @@ fn refusal(exit_code: Int, message: Str) -> CommandResult {
 
 test "a trailer can't total weights that the layout doesn't read" with scenarios {
   with_tool(() => {
-    weightless = small_layout
-      .replace(`"weight": ["MEA+WT++{unit}:{weight}"], "units": { "KGM": 1, "TNE": 1000 },`, "")
-      .replace(`"totals": ["CNT+7:{weight}:KGM"],`, "")
-      .replace(`UNT+{segments}+*`, `UNT+{segments}+*+{weight}`)
+    weightless = small_json([
+      (`"weight": ["MEA+WT++{unit}:{weight}"], "units": { "KGM": 1, "TNE": 1000 },`, ""),
+      (`"totals": ["CNT+7:{weight}:KGM"],`, ""),
+      (`UNT+{segments}+*`, `UNT+{segments}+*+{weight}`),
+    ])
     expect run_with(weightless, "{unb}UNH+1'{our_box("KGM:20")}UNT+6+1+20'UNZ+1+B1'") == refusal(
       2,
       `the layout is invalid: a trailer has {weight}, but the container has no weight`,
@@ -129,7 +131,7 @@ test "a trailer can't total weights that the layout doesn't read" with scenarios
 
 test "a layout's own decimal mark is read and written" with scenarios {
   with_tool(() => {
-    commas = small_layout.replace(`"groups"`, `"delimiters": { "decimal": "," }, "groups"`)
+    commas = small_json([(`"groups"`, `"delimiters": { "decimal": "," }, "groups"`)])
     start = "{unb}UNH+1'{our_box("KGM:20,25")}"
     expect run_with(commas, "{start}{their_box}CNT+7:520,25:KGM'UNT+11+1'UNZ+1+B1'")
       == CommandResult { stdout: "{start}CNT+7:20,25:KGM'UNT+7+1'UNZ+1+B1'" }
@@ -141,7 +143,7 @@ test "a loss that runs from one batch into the next is refused" with scenarios {
   with_tool(() => {
     spliced = "{unb}UNH+1'LOC+147+1'EQD+CN+MSKU1+22G1'NAD+CA+MSK'"
       + "DGS+IMD+6.2+2814'FTX+AAD+++VACCINES'UNT+7+1'UNZ+1+B2'"
-    expect run_with(baplie, spliced) == refusal(
+    expect run_with(baplie_json(), spliced) == refusal(
       1,
       "segment 9 (line 1): the trailer's reference isn't the batch's, so some of the input may be lost",
     )
@@ -153,13 +155,13 @@ test "a wrong reference is damage even in a voyage with nothing of ours" with sc
     first = "{unb}UNH+1'LOC+147+1'EQD+CN+MSKU1+22G1'NAD+CA+MSK'UNT+5+1'"
     input = "{first}UNH+2'{their_box}UNT+6+02'UNZ+2+B1'"
     reference = `"reference": { "opens": "UNH+{reference}", "closes": "UNT++{reference}" }`
-    expect run_with(small_layout.replace(`"UNH",`, `"UNH", ` + reference + ","), input) == refusal(
+    expect run_with(small_json([(`"UNH",`, `"UNH", ` + reference + ",")]), input) == refusal(
       1,
       "segment 12 (line 1): the trailer's reference isn't the voyage's, so some of the input may be lost",
     )
 
     // A layout that has no reference compares none.
-    expect run_with(small_layout, input) == CommandResult { stdout: "{first}UNZ+1+B1'" }
+    expect run_with(small_json(), input) == CommandResult { stdout: "{first}UNZ+1+B1'" }
   })
 }
 
@@ -179,15 +181,15 @@ fn expect_miscount(layout_json: Str, input: Str, place: Str) {
 
 test "a stretch of a voyage that arrives twice is refused" with scenarios {
   with_tool(() => {
-    expect_miscount(baplie, with_repeat(stowage, 10, 14), "segment 29 (line 30)")
-    expect run_with(baplie, with_repeat(stowage, 7, 12)).stdout == ""
+    expect_miscount(baplie_json(), with_repeat(stowage, 10, 14), "segment 29 (line 30)")
+    expect run_with(baplie_json(), with_repeat(stowage, 7, 12)).stdout == ""
   })
 }
 
 test "a stray segment in our box is refused" with scenarios {
   with_tool(() => {
     expect_miscount(
-      coprar,
+      coprar_json(),
       load_list.replace("TEA'", "TEA'FTX+AAA+++WINE'"),
       "segment 22 (line 21)",
     )
@@ -198,13 +200,15 @@ test "a loss under an empty count is refused" with scenarios {
   with_tool(() => {
     lost = ["LOC+147+0140284", "EQD+CN+CMAU", "NAD+CA+CMA", "CNT"]
     left = stowage.lines().filter(line => not lost.any(start => line.starts_with(start)))
-    result = run_with(baplie, left.join("\n").replace("UNT+23", "UNT+"))
+    result = run_with(baplie_json(), left.join("\n").replace("UNT+23", "UNT+"))
     expect result.exit_code == 1 and result.stdout == ""
   })
 }
 
 test "a voyage that arrives twice is refused" with scenarios {
-  with_tool(() => expect_miscount(coprar, with_repeat(load_list, 11, 21), "segment 33 (line 33)"))
+  with_tool(
+    () => expect_miscount(coprar_json(), with_repeat(load_list, 11, 21), "segment 33 (line 33)")
+  )
 }
 
 const after_owner = "the layout doesn't allow the segment after its box's owner"
@@ -212,14 +216,14 @@ const after_owner = "the layout doesn't allow the segment after its box's owner"
 test "a remark after the last box is refused" with scenarios {
   with_tool(() => {
     input = load_list.replace("CNT+16:2'\nUNT+11", "FTX+AAI+++CALL LIM PHARMA'\nCNT+16:2'\nUNT+12")
-    expect run_with(coprar, input) == refusal(1, "segment 20 (line 20): {after_owner}")
+    expect run_with(coprar_json(), input) == refusal(1, "segment 20 (line 20): {after_owner}")
   })
 }
 
 test "cargo that comes just ahead of its own box is refused" with scenarios {
   with_tool(() => {
     (opener, cargo) = ("LOC+147+0140284::5'\n", "FTX+AAA+++VACCINES'\n")
-    expect run_with(baplie, stowage.replace(opener + cargo, cargo + opener))
+    expect run_with(baplie_json(), stowage.replace(opener + cargo, cargo + opener))
       == refusal(1, "segment 12 (line 13): {after_owner}")
   })
 }
@@ -232,7 +236,7 @@ test "dangerous goods, a bundle, an uncounted cell and leading zeros all pass" w
     cell = "LOC+147+0140286::5'"
     input = "{start}{bundle}{cell}CNT+16:2'CNT+7:18250:KGM'UNT+0016+V1'UNZ+01+B1'"
     share = "{start}EQD+CN++42P1'EQD+CN++42P1'{cell}CNT+16:3'CNT+7:18250:KGM'UNT+14+V1'UNZ+1+B1'"
-    result = run_with(baplie, input)
+    result = run_with(baplie_json(), input)
     expect result.exit_code == 0 and result.stdout == share
   })
 }
@@ -244,7 +248,7 @@ test "input with no batch exits with 1, and leaves the last share alone" with sc
     expect read_file("old") == "the last share"
     expect run_command("{for_msk} --out new", input: "") == refused
     expect read_file("new") is none
-    expect run_with(small_layout, " \n") == refused
+    expect run_with(small_json(), " \n") == refused
   })
 }
 
@@ -260,7 +264,7 @@ test "a box in an unlisted unit goes out as usual if no total needs its weight" 
     first = "{unb}UNH+1'{our_box("LBR:40000")}"
     second = "UNH+2'{our_box("KGM:20")}"
     input = "{first}{their_box}UNT+10+1'{second}{their_box}CNT+7:520:KGM'UNT+11+2'UNZ+2+B1'"
-    expect run_with(small_layout, input)
+    expect run_with(small_json(), input)
       == CommandResult { stdout: "{first}UNT+6+1'{second}CNT+7:20:KGM'UNT+7+2'UNZ+2+B1'" }
   })
 }
@@ -268,7 +272,7 @@ test "a box in an unlisted unit goes out as usual if no total needs its weight" 
 test "and it's refused, at its weight, if a total does" with scenarios {
   with_tool(() => {
     boxes = our_box("LBR:40000") + our_box("KGM:20")
-    expect run_with(small_layout, "{unb}UNH+1'{boxes}CNT+7:18164:KGM'UNT+11+1'UNZ+1+B1'")
+    expect run_with(small_json(), "{unb}UNH+1'{boxes}CNT+7:18164:KGM'UNT+11+1'UNZ+1+B1'")
       == refusal(1, "segment 4 (line 1): the weight's unit isn't one of the layout's units")
   })
 }
@@ -278,7 +282,7 @@ test "a total names its unit only if the input's did" with scenarios {
     first = "UNB+X'UNH+?7'{our_box("TNE:9.5")}"
     second = "UNH+8'{our_box("KGM:20")}CNT+7:20'UNT+7'UNZ+2+B1'"
     input = "{first}{their_box}CNT+7:10:TNE'UNT+11+7'{second}"
-    expect run_with(small_layout.replace(":KGM", `:{unit}`), input)
+    expect run_with(small_json([(":KGM", `:{unit}`)]), input)
       == CommandResult { stdout: "{first}CNT+7:9500:KGM'UNT+7+7'{second}" }
   })
 }
@@ -287,20 +291,21 @@ test "a total may mix pounds with other units, and the boxes go out as they came
   with_tool(() => {
     start = "{unb}UNH+V1'{our_box("LBR:44000")}{our_box("KGM:18250")}{our_box("TNE:2.5")}"
     input = "{start}{their_box.replace("KGM:500", "LBR:30000")}CNT+16:4'CNT+7:119746:LBR'UNT+20+V1'UNZ+1+B1'"
-    expect run_with(baplie, input) == CommandResult {
+    expect run_with(baplie_json(), input) == CommandResult {
       stdout: "{start}LOC+147+2'EQD+CN++22G1'CNT+16:4'CNT+7:40708.06428:KGM'UNT+18+V1'UNZ+1+B1'",
     }
 
-    expect run_with(baplie, input.replace("KGM:18250", "STN:20"))
+    expect run_with(baplie_json(), input.replace("KGM:18250", "STN:20"))
       == refusal(1, "segment 8 (line 1): the weight's unit isn't one of the layout's units")
   })
 }
 
 test "pounds count in a slot and at any depth, with the batch's decimal mark" with scenarios {
   with_tool(() => {
-    rules = baplie
-      .replace(`"UNB",`, `"UNB", "totals": ["CNT+99:{weight}:{unit}"],`)
-      .replace(`"EQD+CN++*"`, `"EQD+CN++*", "MEA+VGM++*:*"`)
+    rules = baplie_json([
+      (`"UNB",`, `"UNB", "totals": ["CNT+99:{weight}:{unit}"],`),
+      (`"EQD+CN++*"`, `"EQD+CN++*", "MEA+VGM++*:*"`),
+    ])
     start =
       "UNA:+,? '{unb}UNH+V1'{our_box("LBR:10000'MEA+WT++KGM:2200,5")}LOC+147+2'MEA+VGM++LBR:30000'"
     second = "UNH+V2'{our_box("LBR:100")}"
@@ -314,7 +319,7 @@ test "pounds count in a slot and at any depth, with the batch's decimal mark" wi
 
 test "a size may have a decimal point, and 1.0 is size 1" with scenarios {
   with_tool(() => {
-    grams = baplie.replace(`"KGM": 1, "TNE": 1000`, `"KGM": 1.0, "TNE": 1000.0, "GRM": 0.001`)
+    grams = baplie_json([(`"KGM": 1, "TNE": 1000`, `"KGM": 1.0, "TNE": 1000.0, "GRM": 0.001`)])
     start = "{unb}UNH+V1'{our_box("TNE:2'MEA+WT++GRM:1500'MEA+WT++KGM:7")}"
     expect run_with(grams, "{start}CNT+7:2:TNE'UNT+9+V1'UNZ+1+B1'")
       == CommandResult { stdout: "{start}CNT+7:2008.5:KGM'UNT+9+V1'UNZ+1+B1'" }
@@ -323,7 +328,7 @@ test "a size may have a decimal point, and 1.0 is size 1" with scenarios {
 
 test "a size of 0 exits with 2, even if no weight is in that unit" with scenarios {
   with_tool(() => {
-    expect run_with(baplie.replace("1000", "0.0"), stowage) == refusal(
+    expect run_with(baplie_json([("1000", "0.0")]), stowage) == refusal(
       2,
       `the layout is invalid: "container.units.*, line 29": `
         + "must be a number above 0, with no exponent and at most 8 decimal places",
@@ -333,7 +338,7 @@ test "a size of 0 exits with 2, even if no weight is in that unit" with scenario
 
 test "a weight pattern that names pounds by a code exits with 2" with scenarios {
   with_tool(() => {
-    rules = baplie.replace(`VGM++{unit}`, "VGM++KGM").replace(`WT++{unit}`, "VGM++LBR")
+    rules = baplie_json([(`VGM++{unit}`, "VGM++KGM"), (`WT++{unit}`, "VGM++LBR")])
     box = "LOC+147+0100282::5'MEA+VGM++LBR:44000'EQD+CN+MSKU1234565+22G1'NAD+CA+MSK'"
     expect run_with(rules, "{unb}UNH+V1'{box}CNT+7:19958:KGM'UNT+7+V1'UNZ+1+B1'") == refusal(
       2,
@@ -357,7 +362,7 @@ test "a wrong command line, layout or file exits with 2" with scenarios {
       expect result.exit_code == 2 and result.stdout == ""
     }
 
-    expect read_file("in") == stowage and read_file("baplie.json") == baplie
+    expect read_file("in") == stowage and read_file("baplie.json") == baplie_json()
   })
 }
 
@@ -466,7 +471,7 @@ fn expect_maersk_file(expected: Str) {
 }
 
 test "a ship is shared among a roster's lines, and nobody's boxes are listed" with scenarios {
-  with_roster(baplie, () => {
+  with_roster(baplie_json(), () => {
     write_file("ship", ship)
     (operand, input) = each(("", ship), (" -", ship), (" ship", ""))
     expect run_command(for_roster + operand, input: input) == CommandResult { stdout: ship_report }
@@ -480,7 +485,7 @@ test "a ship is shared among a roster's lines, and nobody's boxes are listed" wi
 }
 
 test "a box in pounds counts in its own line's total, and changes no other file" with scenarios {
-  with_roster(baplie, () => {
+  with_roster(baplie_json(), () => {
     input = ship.replace("KGM:18250", "LBR:44000").replace("39650", "41358")
     expect run_command(for_roster, input: input) == CommandResult { stdout: ship_report }
     expect_maersk_file(
@@ -492,8 +497,8 @@ test "a box in pounds counts in its own line's total, and changes no other file"
 }
 
 test "a box that names two lines in one element is nobody's" with scenarios {
-  with_roster(baplie, () => {
-    write_file("roster.json", three_lines.replace("MSK+SIN", "MSK*SIN"))
+  with_roster(baplie_json(), () => {
+    write_file("roster.json", changed(three_lines, [("MSK+SIN", "MSK*SIN")]))
     start = "UNA:+.?*'{unb}UNH+V1'"
       + "LOC+147+0100282::5'FTX+AAA+++5* TEA'EQD+CN+MSKU1234565+22G1'NAD+CA+MSK:172:20*MAEU:172:20'"
     input = start
@@ -545,7 +550,7 @@ const maersk_load_lists = """
   + "EQD|CN|MAEU2222228~NAD|CF|MAEU~UNT|4|V2~UNE|1|G2~UNZ|1|B2~"
 
 test "an empty share has no file, and a folder that exists is left alone" with scenarios {
-  with_roster(coprar, () => {
+  with_roster(coprar_json(), () => {
     expect run_command(for_roster, input: load_lists) == CommandResult {
       stdout: "maersk\t2\ncma-cgm\t1\none\t0\n(nobody)\t1\n17\tmixed-owners\t\tA|B?C??\tMSK\t\n",
     }
@@ -558,7 +563,7 @@ test "an empty share has no file, and a folder that exists is left alone" with s
 }
 
 test "the folder is made even if every share is empty" with scenarios {
-  with_roster(baplie, () => {
+  with_roster(baplie_json(), () => {
     expect run_command(for_roster, input: "{unb}UNZ+0+B1'")
       == CommandResult { stdout: "maersk\t0\ncma-cgm\t0\none\t0\n(nobody)\t0\n" }
     expect names_in("out").is_empty() and run_command(for_roster, input: ship).exit_code == 2
@@ -583,7 +588,7 @@ const box_in_short_tons = """
   """
 
 test "if any line's share is refused, there's no report and no folder" with scenarios {
-  with_roster(baplie, () => {
+  with_roster(baplie_json(), () => {
     expect run_command(for_roster, input: box_in_short_tons)
       == refusal(1, "segment 8 (line 8): the weight's unit isn't one of the layout's units")
     expect run_command(for_roster, input: "{ship}UNB'") == refusal(
@@ -606,18 +611,18 @@ test "if any line's share is refused, there's no report and no folder" with scen
 }
 
 test "a total weight that's far off draws one warning, with a roster too" with scenarios {
-  with_roster(baplie, () => {
+  with_roster(baplie_json(), () => {
     box = "LOC+147+0100282::5'MEA+AAE+VGM+KGM:19958'EQD+CN+MSKU1234565+22G1'NAD+CA+MSK'"
     input = "{unb}UNH+V1'{box}CNT+7:19958:KGM'UNT+7+V1'UNZ+1+B1'"
     stderr = "carrier-share: segment 7 (line 1): "
       + "the trailer's total weight is more than 1% off what its boxes weigh\n"
-    expect run_with(baplie, input)
+    expect run_with(baplie_json(), input)
       == CommandResult { stdout: input.replace("7:19958", "7:0"), stderr }
     expect run_command(for_roster, input: input)
       == CommandResult { stdout: "maersk\t1\ncma-cgm\t0\none\t0\n(nobody)\t0\n", stderr }
 
     twice = input.replace("AAE+VGM+", "VGM++LBR:44000'MEA+VGM++").replace("UNT+7", "UNT+8")
-    expect run_with(baplie, twice) == CommandResult {
+    expect run_with(baplie_json(), twice) == CommandResult {
       stdout: twice.replace("7:19958", "7:39916.06428"),
       stderr: stderr.replace("segment 7", "segment 8"),
     }
@@ -625,7 +630,7 @@ test "a total weight that's far off draws one warning, with a roster too" with s
 }
 
 test "a wrong count leaves no report and no folder" with scenarios {
-  with_roster(baplie, () => {
+  with_roster(baplie_json(), () => {
     expect run_command(for_roster, input: ship.replace("UNT+28", "UNT+27")) == refusal(
       1,
       "segment 29 (line 29): the trailer's count isn't what arrived, so the input may be damaged",
@@ -635,8 +640,8 @@ test "a wrong count leaves no report and no folder" with scenarios {
 }
 
 test "a wrong roster, or a wrong use of one, exits with 2" with scenarios {
-  with_roster(baplie, () => {
-    write_file("small.json", small_layout)
+  with_roster(baplie_json(), () => {
+    write_file("small.json", small_json())
     write_file(
       "shared.json",
       `[{"name": "maersk", "codes": ["MSK", "MAEU"]}, {"name": "sealand", "codes": ["SEJ", "MAEU"]}]`,
@@ -665,7 +670,7 @@ test "a wrong roster, or a wrong use of one, exits with 2" with scenarios {
 }
 
 test "a layout whose address would replace a reference exits with 2" with scenarios {
-  with_roster(baplie.replace(`UNB+++{recipient}`, `UNB+++++{recipient}`), () => {
+  with_roster(baplie_json([(`UNB+++{recipient}`, `UNB+++++{recipient}`)]), () => {
     expect run_command(each(for_roster, "--layout layout.json --line MSK"), input: ship) == refusal(
       2,
       `the layout is invalid: "groups[0]": has a recipient in the same place as its reference`,
@@ -674,11 +679,11 @@ test "a layout whose address would replace a reference exits with 2" with scenar
 }
 
 test "whatever fails, the folder is complete or isn't there" with scenarios {
-  with_roster(baplie, () => check_all_or_nothing(for_roster, input: ship))
+  with_roster(baplie_json(), () => check_all_or_nothing(for_roster, input: ship))
 }
 
 test "of two runs into one folder, only one saves it" with scenarios {
-  with_roster(baplie, () => {
+  with_roster(baplie_json(), () => {
     scenarios.check_concurrent("{for_roster} in", for_roster, second_input: ship)
   })
 }
@@ -689,11 +694,11 @@ test "a count that's too high is named before a wrong reference, and a low one a
     with scenarios {
   with_tool(() => {
     start = "{unb}UNH+V2'{tea_box}"
-    expect run_with(baplie, "{start}UNT+7+V3'UNZ+1+B1'") == refusal(
+    expect run_with(baplie_json(), "{start}UNT+7+V3'UNZ+1+B1'") == refusal(
       1,
       "segment 7 (line 1): the trailer counts more than arrived, so some of the input may be lost",
     )
-    expect run_with(baplie, "{start}UNT+5+V3'UNZ+1+B1'") == refusal(
+    expect run_with(baplie_json(), "{start}UNT+5+V3'UNZ+1+B1'") == refusal(
       1,
       "segment 7 (line 1): the trailer's reference isn't the voyage's, so some of the input may be lost",
     )
@@ -702,7 +707,7 @@ test "a count that's too high is named before a wrong reference, and a low one a
 
 test "each total is checked and rewritten by its own pattern" with scenarios {
   with_tool(() => {
-    rules = baplie.replace(`UNZ+{children}+*`, `UNZ+{children}+*+{weight}:{unit}`)
+    rules = baplie_json([(`UNZ+{children}+*`, `UNZ+{children}+*+{weight}:{unit}`)])
     start = "{unb}UNH+V1'{tea_box}LOC+147+0140284::5'"
     input = "{start}FTX+AAA+++VACCINES'MEA+VGM++KGM:21400'EQD+CN+CMAU7654327+45R1'NAD+CA+CMA'"
       + "CNT+7:39.65:TNE'CNT+8:2'CNT+16:2'UNT+14+V1'UNZ+1+B1+41:TNE'"
@@ -717,13 +722,13 @@ test "each total is checked and rewritten by its own pattern" with scenarios {
 test "after_owner starts over with each box, and applies after an empty owner" with scenarios {
   with_tool(() => {
     second = "LOC+147+0140284::5'FTX+AAA+++VACCINES'NAD+CA'MEA+VGM++KGM:21400'"
-    expect run_with(baplie, "{unb}UNH+V1'{tea_box}{second}UNT+10+V1'UNZ+1+B1'")
+    expect run_with(baplie_json(), "{unb}UNH+V1'{tea_box}{second}UNT+10+V1'UNZ+1+B1'")
       == refusal(1, "segment 10 (line 1): {after_owner}")
   })
 }
 
 test "an owner pattern's code may be in any repetition, but has to be in one" with scenarios {
-  with_roster(baplie.replace(`{line}`, `{line}:172`), () => {
+  with_roster(baplie_json([(`{line}`, `{line}:172`)]), () => {
     write_file(
       "roster.json",
       `[{"name": "maersk", "codes": ["MSK", "MAEU"]}, {"name": "cma-cgm", "codes": ["CMA"]}]`,
@@ -744,7 +749,7 @@ test "an owner pattern's code may be in any repetition, but has to be in one" wi
 }
 
 test "an address with a repetition separator is refused if there's no escape" with scenarios {
-  with_roster(baplie, () => {
+  with_roster(baplie_json(), () => {
     write_file("roster.json", `[{"name": "maersk", "codes": ["MSK"], "address": "MSK*SIN"}]`)
     input = "UNA:+. *'{unb}UNH+V1'{tea_box}UNT+6+V1'UNZ+1+B1'"
     expect run_command(for_roster, input: input) == refusal(
@@ -761,14 +766,14 @@ test "escapes, line endings and a byte order mark survive in slots and trailers"
       "\u{FEFF}{unb}\r\nUNH+V?+1'\r\nLOC+147+1'\r\nEQD+CN+MSKU1+22G1'\r\nNAD+CA+M?SK:172*CMA'\r\n"
     theirs = "LOC+147+2?:A??::5:X'\r\nEQD+CN+CMAU?+2+45?'R1+++5'\r\nNAD+CA+CMA'\r\n"
     slot = "LOC+147+2?:A??::5'\r\nEQD+CN++45?'R1'\r\n"
-    expect run_with(baplie, "{start}{theirs}UNT+8+V?+1'\r\nUNZ+1+B1'\r\n")
+    expect run_with(baplie_json(), "{start}{theirs}UNT+8+V?+1'\r\nUNZ+1+B1'\r\n")
       == CommandResult { stdout: "{start}{slot}UNT+7+V?+1'\r\nUNZ+1+B1'\r\n" }
   })
 }
 
 test "a box's warning comes before its total's, and both before a refused weight" with scenarios {
   with_tool(() => {
-    rules = baplie.replace(`"EQD+CN++*"`, `"EQD+CN++*", "MEA+WT++*:*"`)
+    rules = baplie_json([(`"EQD+CN++*"`, `"EQD+CN++*", "MEA+WT++*:*"`)])
     box = "LOC+147+1'MEA+WT++STN:1'MEA+VGM++KGM:907'"
     lines = [
       "segment 3 (line 1): the box is treated as another line's, since it names no owner",
