@@ -1,5 +1,5 @@
 import ./damage { Damage }
-import ./helpers { baplie, coprar, distributed, filtered }
+import ./helpers { baplie, coprar, distributed, filtered, stowage }
 import ./segment { Place }
 
 const lines = `[{"name": "msk", "codes": ["MSK"]}, {"name": "cma", "codes": ["CMA"]}]`
@@ -21,8 +21,6 @@ test "an address that can't be escaped is refused only where it's written" {
     reason: :no_escape("C+A"),
   }
 }
-
-const stowage: Str = embed "../examples/stowage.edi"
 
 // The damage is a changed byte, and then perhaps a cut.
 test "damaged input is refused exactly if some line's share is" (at: u16, byte: u8, cut: u16?) {

@@ -1,5 +1,5 @@
 import ./damage { Damage }
-import ./helpers { baplie, coprar, filtered, in_any_order }
+import ./helpers { baplie, coprar, filtered, in_any_order, load_list }
 import ./segment { Place }
 
 const ours = "LOC+147+1'FTX+AAA+++TEA'MEA+WT++KGM:10'EQD+CN+MSKU1+22G1'NAD+CA+MSK'"
@@ -290,8 +290,6 @@ test "a batch's share is returned as soon as its last trailer is known to be who
   expect filter.feed(whole, _ => {}) == whole.bytes
   expect filter.finish(_ => {}) == whole.bytes
 }
-
-const load_list: Str = embed "../examples/load-list.edi"
 
 test "a layout can have more groups, and no slots" {
   expected = """

@@ -26,6 +26,9 @@ pub fn segment(text: Str) -> Segment {
 
 pub fn pattern(text: Str) -> Pattern { Pattern.parse(text) else panic("the pattern is valid") }
 
+pub const stowage: Str = embed "../examples/stowage.edi"
+pub const load_list: Str = embed "../examples/load-list.edi"
+
 const baplie_file: Str = embed "../layouts/baplie.json"
 const coprar_file: Str = embed "../layouts/coprar.json"
 
