@@ -25,7 +25,7 @@ test "an address is escaped as its batch's delimiters need" {
   expect sent("UNA>|,! ~UNB~", "A+:?',>|!~") == "UNA>|,! ~UNB|||A+:?',!>!|!!!~~"
 }
 
-test "it's refused if it needs an escape, and the batch has none" {
+test "an address is refused if it needs an escape, and the batch has none" {
   address = each("A+B", "A:B", "A'")
   expect sent("UNA:+.  'UNB'", address) fails Damage { reason: :no_escape("{address}"), .. }
   expect sent("UNA:+.  'UNB+?+?+?'", "A? .") == "UNA:+.  'UNB+?+?+A? .'"

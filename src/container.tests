@@ -54,13 +54,13 @@ test "our box is kept as it came" {
   expect shared(box) == box
 }
 
-test "any other box is reduced to its slot" {
+test "a box that isn't clearly ours is reduced to its slot" {
   owners = each("NAD+CA+CMA'", "", "NAD+CA+MSK'NAD+CA+CMA'")
   box = "LOC+147+1?:2::5:GOLD'FTX+AAA+++GOLD'EQD+CN+CMAU1+22G1+++5'NAD+CZ+ANN'{owners}"
   expect shared(box) == "LOC+147+1?:2::5'EQD+CN++22G1'"
 }
 
-test "it's dropped if it has no position, or if the layout has no slot" {
+test "another line's box is dropped if it has no position, or if the layout has no slot" {
   expect shared("LOC+147+::5'EQD+CN+CMAU1+22G1'NAD+CA+CMA'") == ""
   expect shared("LOC+147+1'NAD+CA+CMA'", [(slot_rule, "null")]) == ""
 }

@@ -98,7 +98,7 @@ test "a recipient can't be where its own header's reference is, in any group" {
   panic("the layout was accepted")
 }
 
-test "it can be beside that, or where only a trailer or another group has a reference" {
+test "a recipient can be beside its reference, or where only a trailer or another group has one" {
   place = each(`UNB+++++:{recipient}`, `UNB++{recipient}`, `UNB+{recipient}`)
   expect complaint(`UNB+++{recipient}`, place) == "none"
   expect complaint(`UNB+++++{reference}`, `UNB+++*++{reference}`) == "none"
@@ -156,7 +156,7 @@ test "a size is any number above 0 that has no exponent and needs at most 8 plac
   expect complaint("1000", size) == "none"
 }
 
-test "and anything else is refused" {
+test "a size is refused if it's 0 or less, has an exponent or a 9th place, or isn't a number" {
   for size in [
     "0", "0.0", "-0", "-1", "-0.5", "1e3", "1E0", "1.5e1", "0.000000001", "0.453592371",
   ] {

@@ -464,7 +464,7 @@ test "sharing among a roster agrees with the model" (batch: Batch, more: Batches
   compare_with_roster([batch] + more, plan, 7)
 }
 
-test "and so it does on busy voyages" (seed: u64, plan: Plan) {
+test "sharing among a roster agrees with the model on busy voyages" (seed: u64, plan: Plan) {
   var rng = random.new(seed)
   compare_with_roster([busy_batch(edit rng), busy_batch(edit rng)], plan, rng.below(100) + 1)
 }
@@ -559,7 +559,8 @@ test "a weight that can't be read is refused exactly if a written total includes
 // A row's tag and first code, such as LOC/147.
 fn kind_of(elements: Row) -> Text { "{elements[0][0]}/{elements[1][0]}" }
 
-// Sets the counts to 0, so that they can't show that something was lost.
+// Sets every count to 0, for a plan's uncounted layout. That reads only the count of containers,
+// where 0 can't show a loss. To any other layout, a count of 0 segments is damage.
 fn without_counts(rows: [Row]) -> List<Row> {
   rows.map(elements => match elements[0][0] {
     "UNT" | "UNE" | "UNZ" => [elements[0], ["0"], elements[2]]
@@ -599,13 +600,15 @@ test "losing any one segment is refused, or gives away nothing" (batch: Batch, p
   lose_each_uncounted_segment(batch, plan)
 }
 
-test "and so it is on busy voyages" {
+test "losing any one segment of busy voyages is refused, or gives away nothing" {
   var rng = random.new(each(0..20))
   batch = busy_batch(edit rng)
-  plan = each(Plan.stowage, Plan.load_list)
+  plan = each_supplied_plan()
   lose_each_segment(batch, plan)
   lose_each_uncounted_segment(batch, plan)
 }
+
+fn each_supplied_plan() -> Plan { each(Plan.stowage, Plan.load_list) }
 
 fn plain_crate(take owners: Owners, labels: Labels) -> Crate {
   Crate { owners, is_stowed: true, labels, weighings: [], words: [] }
@@ -623,7 +626,7 @@ fn batch_of(take crates: Crates) -> Batch {
 }
 
 test "two boxes that run together are shown only if nothing tells them from one of ours" {
-  plan = each(Plan.stowage, Plan.load_list)
+  plan = each_supplied_plan()
   (first, second) = (each_crate(), each_crate())
   batch = batch_of([first, second])
   var rows = batch.rows(plan)
@@ -641,51 +644,43 @@ test "two boxes that run together are shown only if nothing tells them from one 
   }
 }
 
-// Loses each run of segments that begins at `from`, but not the whole batch, which leaves no trace.
-fn lose_each_run(batch: Batch, plan: Plan, from: Int) {
+// A batch that has these boxes on each of two voyages, in one group or in two.
+fn each_pair_of_voyages(take crates: Crates, has_totals: Bool) -> Batch {
+  voyage = Voyage { crates, has_totals, starts_group: each(true, false) }
+  Batch { voyages: [voyage, voyage], has_advice: false, has_line_breaks: false }
+}
+
+type Mishap = lost | repeated
+
+// Damages each run of segments that begins at `from`, except the whole batch, since nothing shows
+// that one was lost or came twice.
+fn damage_each_run(batch: Batch, plan: Plan, from: Int, mishap: Mishap) {
   rules = plan.unordered_layout()
   rows = batch.rows(plan)
   start = from % rows.size
   for end in start + 1..=rows.size {
     if end - start == rows.size { continue }
-    expect filtered(batch.print(rows[..start] + rows[end..]), rules) fails Damage { .. }
+    damaged = match mishap {
+      :lost => rows[..start] + rows[end..]
+      :repeated => rows[..end] + rows[start..]
+    }
+
+    expect filtered(batch.print(damaged), rules) fails Damage { .. }
   }
 }
 
 test "losing any run of a batch's segments is refused" (batch: Batch, plan: Plan, from: u8) {
-  lose_each_run(batch, plan, from)
-}
-
-test "and so it is across voyages and groups, whether or not they have totals" {
-  crates = [plain_crate([:msk], 1), plain_crate([:cma], 1)]
-  voyage = Voyage { crates, has_totals: each(true, false), starts_group: each(true, false) }
-  batch = Batch { voyages: [voyage, voyage], has_advice: false, has_line_breaks: false }
-  plan = each(Plan.stowage, Plan.load_list)
-  for from in 0..batch.rows(plan).size { lose_each_run(batch, plan, from) }
-}
-
-// Repeats each run of segments that begins at `from`, but not the whole batch, which is valid
-// twice.
-fn repeat_each_run(batch: Batch, plan: Plan, from: Int) {
-  rules = plan.unordered_layout()
-  rows = batch.rows(plan)
-  start = from % rows.size
-  for end in start + 1..=rows.size {
-    if end - start == rows.size { continue }
-    expect filtered(batch.print(rows[..end] + rows[start..]), rules) fails Damage { .. }
-  }
+  damage_each_run(batch, plan, from, :lost)
 }
 
 test "repeating any run of a batch's segments is refused" (batch: Batch, plan: Plan, from: u8) {
-  repeat_each_run(batch, plan, from)
+  damage_each_run(batch, plan, from, :repeated)
 }
 
-test "and so it is for every run of two small voyages" {
-  crates = [plain_crate([:msk], 1), plain_crate([:cma], 1)]
-  voyage = Voyage { crates, has_totals: each(true, false), starts_group: each(true, false) }
-  batch = Batch { voyages: [voyage, voyage], has_advice: false, has_line_breaks: false }
-  plan = each(Plan.stowage, Plan.load_list)
-  for from in 0..batch.rows(plan).size { repeat_each_run(batch, plan, from) }
+test "losing or repeating any run of two small voyages is refused, with totals or without" {
+  batch = each_pair_of_voyages([plain_crate([:msk], 1), plain_crate([:cma], 1)], each(true, false))
+  (plan, mishap) = (each_supplied_plan(), each(Mishap.all))
+  for from in 0..batch.rows(plan).size { damage_each_run(batch, plan, from, mishap) }
 }
 
 test "a stray copy of a segment is refused wherever it lands" (batch: Batch, plan: Plan, from: u8) {
@@ -745,11 +740,10 @@ test "a loss from one group into another is refused" (a: Batch, b: Batch, plan: 
   splice_each_run(a, b, plan, from)
 }
 
-test "and so it is from every segment of two small batches" {
+test "a loss into another group is refused from every segment of two small batches" {
   crates = [plain_crate([each(Owner.msk, Owner.cma)], 1), plain_crate([:cma], 1)]
-  voyage = Voyage { crates, has_totals: false, starts_group: each(true, false) }
-  batch = Batch { voyages: [voyage, voyage], has_advice: false, has_line_breaks: false }
-  plan = each(Plan.stowage, Plan.load_list)
+  batch = each_pair_of_voyages(crates, has_totals: false)
+  plan = each_supplied_plan()
   for from in 0..batch.rows(plan).size { splice_each_run(batch, batch, plan, from) }
 }
 
@@ -791,8 +785,8 @@ test "a changed byte is refused, or gives away nothing" (batch: Batch, at: u16, 
 
 // Few generated changes land where they matter. A turns EQD into EQA, and 5 turns 147 into 145,
 // and a box may hold both of those.
-test "and so is each byte of two boxes, if it's changed to a delimiter or a code" {
-  plan = each(Plan.stowage, Plan.load_list)
+test "any byte of two boxes that's changed to a delimiter or a code is refused, or harmless" {
+  plan = each_supplied_plan()
   batch = batch_of([plain_crate([:msk], each(0, 1)), each_crate()])
   rules = plan.unordered_layout()
   rows = batch.rows(plan)

@@ -65,7 +65,7 @@ test "a box goes to the line that has all of its owners" {
   expect fate_of("LOC+147+1'EQD+CN+A'NAD+CA+C?MA'") == :line(1)
 }
 
-test "any other box is nobody's, for the first reason that's true" {
+test "a box that no line has alone is nobody's, for the first reason that's true" {
   (owners, reason) = each(
     ("", Reason.no_owner),
     ("NAD+CA'NAD+CA+:172'", Reason.no_owner),

@@ -86,7 +86,7 @@ test "a box in an unlisted unit goes out as usual if no total needs its weight" 
   })
 }
 
-test "and it's refused, at its weight, if a total does" with scenarios {
+test "a box in an unlisted unit is refused, at its weight, if a total needs that" with scenarios {
   with_tool(() => {
     boxes = our_box("LBR:40000") + our_box("KGM:20")
     expect run_with(small_json(), "{unb}UNH+1'{boxes}CNT+7:18164:KGM'UNT+11+1'UNZ+1+B1'")
