@@ -1,8 +1,9 @@
 // Puts a line's address in the headers of its share.
 import ./damage { Damage }
+import ./delimiters { Delimiters }
 import ./escape { marks_in, unescaped }
 import ./layout { Layout }
-import ./segment { Delimiters, Segment }
+import ./segment { Segment }
 import ./written { Entry }
 
 // True if `sent` is the entry's segment, with the address in it if it has a place for one.

@@ -1,6 +1,6 @@
 // The reasons for which input is refused. None of them holds anything from the input, so a message
 // can't give away a line's cargo.
-import ./segment { Place }
+import ./place { Place }
 
 // Each `group` is a name from the layout, and an `address` is from the roster.
 pub type Reason =

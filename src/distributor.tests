@@ -1,6 +1,6 @@
 import ./damage { Damage }
 import ./helpers { baplie, coprar, distributed, filtered, stowage }
-import ./segment { Place }
+import ./place { Place }
 
 const lines = `[{"name": "msk", "codes": ["MSK"]}, {"name": "cma", "codes": ["CMA"]}]`
 

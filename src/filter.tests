@@ -1,6 +1,6 @@
 import ./damage { Damage }
 import ./helpers { baplie, coprar, filtered, in_any_order, load_list }
-import ./segment { Place }
+import ./place { Place }
 
 const ours = "LOC+147+1'FTX+AAA+++TEA'MEA+WT++KGM:10'EQD+CN+MSKU1+22G1'NAD+CA+MSK'"
 const theirs = "LOC+147+2'FTX+AAA+++GOLD'MEA+WT++KGM:700'EQD+CN+CMAU1+45G1'NAD+CA+CMA'"

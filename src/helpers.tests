@@ -1,10 +1,11 @@
 import ./container { LineCode }
+import ./delimiters { Delimiters }
 import ./distributor { Distributor }
 import ./filter { Filter }
 import ./layout { Layout }
 import ./pattern { Pattern }
 import ./roster
-import ./segment { Delimiters, Segment }
+import ./segment { Segment }
 import ./splitter { Splitter }
 import ./warning { Warning }
 

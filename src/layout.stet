@@ -1,9 +1,10 @@
 // The layout: which segments make up each group and container, and which of them may be written.
 // README.md describes each field.
 import json { Json }
+import ./delimiters { Delimiters, is_alphanumeric }
 import ./factor { Factor }
 import ./pattern { Name, Pattern }
-import ./segment { Delimiters, Position, is_alphanumeric }
+import ./segment { Position }
 
 // A pattern that picks out whole segments. A * would suggest that it trims them, so it has none.
 pub type Selector = Pattern

@@ -2,8 +2,9 @@
 //
 // A pattern's codes decide which segments it matches. A pattern can also rewrite a segment, and
 // then it's a list of what may be written: a value that it doesn't mention is left out.
+import ./delimiters { Delimiters, is_alphanumeric }
 import ./escape { escapes_next, marks_in, piece_of, pieces_join, unescaped }
-import ./segment { Delimiters, Position, Segment, is_alphanumeric, value_in }
+import ./segment { Position, Segment, value_in }
 
 part proofs/pattern
 

@@ -9,7 +9,8 @@ import ./damage { Damage }
 import ./layout { Group, Layout }
 import ./passage { Passage, Trailer }
 import ./pattern { Pattern, first_match }
-import ./segment { Place, Segment, bytes_of }
+import ./place { Place }
+import ./segment { Segment, bytes_of }
 import ./splitter { Splitter }
 
 // What a segment is, given where it comes: part of a container, or else a passage by itself.

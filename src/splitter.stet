@@ -1,7 +1,9 @@
 // Splits input into segments a byte at a time, so that it doesn't matter how the input arrives.
 import ./damage { Damage }
+import ./delimiters { Delimiters }
 import ./escape { escapes_next, marks_in }
-import ./segment { Delimiters, Place, Segment, bytes_of }
+import ./place { Place }
+import ./segment { Segment, bytes_of }
 
 const byte_order_mark: [u8] = "\u{FEFF}".bytes
 const advice_size = 9  // UNA, and six characters.

@@ -1,6 +1,6 @@
 // What's said on standard error about input that isn't refused.
 import ./container { Doubt }
-import ./segment { Place }
+import ./place { Place }
 
 // Something that the operator should know, and that the share doesn't show.
 pub data Warning { place: Place, concern: Concern }

@@ -1,5 +1,6 @@
 // Builds the output. It holds each group's header back until a container beneath it is written, and
 // counts what it writes, so that trailers are made from the output and never from the input.
+import ./delimiters { plain_text_is_one_value }
 import ./layout
 import ./pattern { Name, Pattern }
 import ./segment { Segment }
@@ -231,7 +232,7 @@ fn trailer(rules: layout.Container, pattern: Pattern, source: Segment, tally: Ta
   }
 
   prove every _, text in totals { source.delimiters.is_one_value(text.bytes) } by {
-    segment.plain_text_is_one_value(source.delimiters, text.bytes)
+    plain_text_is_one_value(source.delimiters, text.bytes)
   }
 
   pattern.rewrite(source, totals)
