@@ -49,14 +49,10 @@ fn escaped(text: [u8], delimiters: Delimiters) -> List<u8>? {
       and unescaped(value, delimiters.release) == text
   }
 
+  marks = delimiters.marks()
   var value = List<u8>()
   for byte in text {
-    if [delimiters.component, delimiters.element, delimiters.terminator].has(byte)
-        or delimiters.release == byte
-        or delimiters.repetition == byte {
-      value.push(try delimiters.release)
-    }
-
+    if marks.has(byte) { value.push(try delimiters.release) }
     value.push(byte)
   }
 

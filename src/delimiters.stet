@@ -54,14 +54,23 @@ pub proof fn plain_text_is_one_value(delimiters: Delimiters, text: [u8]) {
 
 pub spec fn is_alphanumeric(byte: u8) -> Bool { byte is '0'..='9' | 'A'..='Z' | 'a'..='z' }
 
+// The bytes that a value has to escape.
+pub fn Delimiters.marks(self) -> List<u8> {
+  claim every byte: u8 { result.has(byte) == @has(byte) }
+
+  var marks: List<u8> = [@component, @element, @terminator]
+  if @release is some(release) { marks.push(release) }
+  if @repetition is some(repetition) { marks.push(repetition) }
+  marks
+}
+
 // True if no delimiter can be mistaken for another, or for part of a code or a number. That lets
 // the filter write codes and totals without escaping them.
 pub fn Delimiters.are_usable(self) -> Bool {
   claim if result { @are_distinct() }
 
-  var marks: List<u8> = [@component, @element, @decimal, @terminator]
-  if @release is some(release) { marks.push(release) }
-  if @repetition is some(repetition) { marks.push(repetition) }
+  var marks = @marks()
+  marks.push(@decimal)
 
   @decimal is '.' | ','
     and Set.of(marks).size == marks.size
