@@ -1,5 +1,5 @@
 // Cuts and reads bytes that still have their escapes. escape.stet says what the answers have to be.
-import ./escape { escapes_next, marks_in, piece_of, pieces_join, unescaped }
+import ./escape { escapes_next, marks_in, piece_of, unescaped }
 
 pub fn without_escapes(raw: [u8], release: u8?) -> List<u8> {
   claim result == unescaped(raw, release)
@@ -37,30 +37,54 @@ pub fn is_spelled(raw: [u8], release: u8?, text: [u8]) -> Bool {
   at == raw.size
 }
 
-// Cuts `bytes` at each separator that isn't escaped, and returns one of the pieces.
-pub fn piece(bytes: [u8], separator: u8, release: u8?, index: Size) -> [u8] {
-  claim result == piece_of(bytes, separator, release, index)
+// Returns what's before the first separator that isn't escaped, and what's after it if there is
+// one.
+inline fn cut(bytes: [u8], separator: u8, release: u8?) -> ([u8], [u8]?) {
+  claim result.0 == piece_of(bytes, separator, release, 0)
+  claim (result.1 is none) == (marks_in(bytes, separator, release) == 0)
+  claim if result.1 is some(rest) { are_pieces_from(rest, bytes, separator, release, 1) }
 
-  var start = 0, passed = 0, is_escaped = false
+  var is_escaped = false
   for at, byte in bytes {
     invariant is_escaped == escapes_next(bytes[..at], release)
-    invariant passed == marks_in(bytes[..at], separator, release) and passed <= index
-    invariant 0 <= start <= at
-      and piece_of(bytes[..at], separator, release, passed) == bytes[start..at]
+    invariant marks_in(bytes[..at], separator, release) == 0
 
     if is_escaped {
       is_escaped = false
     } else if release == byte {
       is_escaped = true
     } else if byte == separator {
-      proof pieces_join(bytes[..at + 1], bytes[at + 1..], separator, release, index)
-      if passed == index { return bytes[start..at] }
-      passed += 1
-      start = at + 1
+      proof escape.pieces_follow(bytes[..at], bytes[at + 1..], separator, release)
+      prove bytes == bytes[..at] + [separator] + bytes[at + 1..]
+      return (bytes[..at], bytes[at + 1..])
     }
   }
 
-  if passed == index { bytes[start..] } else { bytes[..0] }
+  (bytes, none)
+}
+
+// True if `rest` has exactly the pieces of `bytes` from number `start` on.
+spec fn are_pieces_from(rest: [u8], bytes: [u8], separator: u8, release: u8?, start: Int) -> Bool {
+  marks_in(rest, separator, release) == marks_in(bytes, separator, release) - start
+    and every index: Int {
+      index < 0
+        or piece_of(rest, separator, release, index)
+          == piece_of(bytes, separator, release, start + index)
+    }
+}
+
+// Cuts `bytes` at each separator that isn't escaped, and returns one of the pieces.
+pub fn piece(bytes: [u8], separator: u8, release: u8?, index: Size) -> [u8] {
+  claim result == piece_of(bytes, separator, release, index)
+
+  var rest = bytes
+  for passed in 0..index {
+    invariant are_pieces_from(rest, bytes, separator, release, passed)
+
+    rest = cut(rest, separator, release).1 else return bytes[..0]
+  }
+
+  cut(rest, separator, release).0
 }
 
 // Returns all of those pieces, in one pass.
@@ -68,29 +92,15 @@ pub fn pieces(bytes: [u8], separator: u8, release: u8?) -> List<[u8]> {
   claim result.size == marks_in(bytes, separator, release) + 1
   claim every index, found in result { found == piece_of(bytes, separator, release, index) }
 
-  var passed = List<[u8]>(), start = 0, is_escaped = false
-  for at, byte in bytes {
-    invariant is_escaped == escapes_next(bytes[..at], release)
-    invariant passed.size == marks_in(bytes[..at], separator, release)
-    invariant every index, found in passed {
-      found == piece_of(bytes[..at], separator, release, index)
-    }
+  var passed = List<[u8]>(), rest = bytes
+  loop {
+    invariant are_pieces_from(rest, bytes, separator, release, passed.size)
+    invariant every index, found in passed { found == piece_of(bytes, separator, release, index) }
 
-    invariant 0 <= start <= at
-      and piece_of(bytes[..at], separator, release, passed.size) == bytes[start..at]
-
-    if is_escaped {
-      is_escaped = false
-    } else if release == byte {
-      is_escaped = true
-    } else if byte == separator {
-      passed.push(bytes[start..at])
-      start = at + 1
-    }
+    (first, after) = cut(rest, separator, release)
+    passed.push(first)
+    rest = after else return passed
   }
-
-  passed.push(bytes[start..])
-  passed
 }
 
 // Replaces one of those pieces, and adds separators if there are too few to reach it.
