@@ -1,5 +1,6 @@
 // Decides whose a container is, and what a line may see of it.
 import ./layout
+import ./owner { fits_owner, matches_owner, repeated_at, repeated_values, repetitions_in }
 import ./pattern { first_fit, first_match }
 import ./segment { Segment }
 
@@ -25,19 +26,19 @@ pub spec fn is_clearly_ours(
 }
 
 pub spec fn names_an_owner(rules: layout.Container, segment: Segment) -> Bool {
-  any owner in rules.owner { owner.fits_repeated(:line, segment) }
+  any owner in rules.owner { fits_owner(owner, segment) }
 }
 
 spec fn names_only_us(rules: layout.Container, codes: [LineCode], segment: Segment) -> Bool {
   every owner in rules.owner {
-    if owner.fits_repeated(:line, segment) { finds_only_us(owner, codes, segment) }
+    if fits_owner(owner, segment) { finds_only_us(owner, codes, segment) }
   }
 }
 
 spec fn finds_only_us(owner: layout.Owner, codes: [LineCode], segment: Segment) -> Bool {
   line = owner.part_named(:line) else return false
-  every index in 0..segment.repetitions_in(line.position.element) {
-    is_our_code(codes, segment.repeated_at(line.position, index))
+  every index in 0..repetitions_in(segment, line.position.element) {
+    is_our_code(codes, repeated_at(segment, line.position, index))
   }
 }
 
@@ -75,8 +76,8 @@ pub fn owners_of(rules: layout.Container, segments: [Segment]) -> List<List<u8>>
   var owners = List<List<u8>>()
   for segment in segments {
     for owner in rules.owner {
-      if owner.matches_repeated(:line, segment) {
-        owners.append(segment.repeated_values(owner.position_of(:line)))
+      if matches_owner(owner, segment) {
+        owners.append(repeated_values(segment, owner.position_of(:line)))
       }
     }
   }

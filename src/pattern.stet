@@ -103,20 +103,6 @@ pub spec fn Pattern.part_named(self, name: Name) -> Part? {
   @parts.first_where(part => part.value == :named(name))
 }
 
-// Like `fits`, but a code that shares an element with `name` may be in any repetition of it.
-// Otherwise a second owner could hide both, since NAD+CA+MSK:172*CMA:172 doesn't fit
-// NAD+CA+{line}:172.
-pub spec fn Pattern.fits_repeated(self, name: Name, segment: Segment) -> Bool {
-  named = @part_named(name) else return @fits(segment)
-  every part in @parts {
-    if part.value is :code(code) {
-      segment.says(part.position, code.bytes)
-        or (part.position.element == named.position.element
-          and segment.ever_says(part.position, code.bytes))
-    }
-  }
-}
-
 // What a segment has where the pattern has `name`, with its escapes.
 pub spec fn Pattern.value_of(self, name: Name, segment: Segment) -> [u8] {
   if @part_named(name) is some(part) { segment.value_at(part.position) } else { [] }
@@ -174,18 +160,6 @@ pub fn Pattern.matches(self, segment: Segment) -> Bool {
   claim result == @fits(segment)
 
   @parts.all(part => part.value is not :code(code) or segment.value_is(part.position, code))
-}
-
-pub fn Pattern.matches_repeated(self, name: Name, segment: Segment) -> Bool {
-  claim result == @fits_repeated(name, segment)
-
-  element = @position_of(name).element
-  @parts.all(part => {
-    part.value is not :code(code)
-      or segment.value_is(part.position, code)
-      or (part.position.element == element
-        and segment.repeated_values(part.position).any(value => value == code.bytes))
-  })
 }
 
 // True if this matches every segment that `other` does.

@@ -7,6 +7,7 @@ import ./audit { Audit }
 import ./container { names_an_owner }
 import ./damage { Damage }
 import ./layout { Group, Layout }
+import ./owner { matches_owner }
 import ./passage { Passage, Trailer }
 import ./pattern { Pattern, first_match }
 import ./place { Place }
@@ -172,7 +173,7 @@ fn Reader.check_order(edit self, segment: Segment) {
   rules = @layout.container
   allowed = rules.after_owner else return
   if @container.is_empty() or not @is_after_owner {
-    @is_after_owner = rules.owner.any(owner => owner.matches_repeated(:line, segment))
+    @is_after_owner = rules.owner.any(owner => matches_owner(owner, segment))
   } else if not is_listed(allowed, segment) {
     fail Damage { place: segment.place, reason: :after_owner }
   }

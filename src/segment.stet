@@ -1,5 +1,5 @@
 // One delimited segment, such as NAD+CA+MSK:172:20', kept exactly as it arrived.
-import ./cutting { is_spelled, piece, pieces, with_piece, without_escapes }
+import ./cutting { is_spelled, piece, with_piece, without_escapes }
 import ./delimiters { Delimiters }
 import ./escape { escapes_next, marks_in, piece_is_whole, piece_of, unescaped }
 import ./place { Place }
@@ -48,31 +48,6 @@ pub spec fn Segment.value_at(self, position: Position) -> [u8] {
   value_in(@body, @delimiters, position)
 }
 
-// How many repetitions an element has. Even an empty one has one.
-pub spec fn Segment.repetitions_in(self, element: Size) -> Int {
-  mark = @delimiters.repetition else return 1
-  release = @delimiters.release
-  marks_in(piece_of(@body, @delimiters.element, release, element), mark, release) + 1
-}
-
-// The value at a position in one repetition of its element, without its escapes.
-pub spec fn Segment.repeated_at(self, position: Position, index: Int) -> [u8] {
-  release = @delimiters.release
-  element = piece_of(@body, @delimiters.element, release, position.element)
-  repetition = if @delimiters.repetition is some(mark) {
-    piece_of(element, mark, release, index)
-  } else {
-    element
-  }
-
-  unescaped(piece_of(repetition, @delimiters.component, release, position.component), release)
-}
-
-// True if the value at a position stands for exactly `text` in any repetition of its element.
-pub spec fn Segment.ever_says(self, position: Position, text: [u8]) -> Bool {
-  any index in 0..@repetitions_in(position.element) { @repeated_at(position, index) == text }
-}
-
 pub proof fn value_is_one_value(segment: Segment, position: Position) {
   require segment.is_whole()
 
@@ -104,19 +79,6 @@ pub fn Segment.value(self, position: Position) -> List<u8> {
   claim result == unescaped(@value_at(position), @delimiters.release)
 
   without_escapes(@raw_value(position), @delimiters.release)
-}
-
-// Returns the value at a position in each repetition of its element, with its escapes removed.
-pub fn Segment.repeated_values(self, position: Position) -> List<List<u8>> {
-  claim result.size == @repetitions_in(position.element)
-  claim every index, value in result { value == @repeated_at(position, index) }
-
-  mark = @delimiters.repetition else return [@value(position)]
-  release = @delimiters.release
-  element = piece(@body, @delimiters.element, release, position.element)
-  pieces(element, mark, release).map(repetition => {
-    without_escapes(piece(repetition, @delimiters.component, release, position.component), release)
-  })
 }
 
 // True if a value is exactly `text`, once its escapes are removed.
