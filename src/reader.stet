@@ -1,7 +1,7 @@
 // Follows the input through the layout's groups, and cuts it into passages. Nothing here depends on
 // whose share is wanted.
 import ./account {
-  Stage, depth_after, ends_in_container, input_of, may_follow, stage_after, text_of,
+  Stage, depth_after, ends_in_container, input_of, may_follow, segments_of, stage_after, text_of,
 }
 import ./audit { Audit }
 import ./container { names_an_owner }
@@ -17,14 +17,24 @@ import ./splitter { Splitter }
 // What a segment is, given where it comes: part of a container, or else a passage by itself.
 type Step = open_container(Segment) | add_to_container(Segment) | pass(Passage)
 
+// What has arrived of a container. Each one gets a new record, so nothing carries over.
+type OpenContainer {
+  segments: List<Segment> = [],  // This is empty between containers.
+  has_owner: Bool = false,       // This is kept only if the layout has after_owner.
+}
+
+spec fn OpenContainer.knows_its_owner(self, rules: layout.Container) -> Bool {
+  rules.after_owner is none
+    or @has_owner == any segment in @segments { names_an_owner(rules, segment) }
+}
+
 pub type Reader {
   pub readonly layout: read Layout,
   splitter: Splitter,
   stage: Stage = :body,
   audit: Audit,
   last_place: Place = Place {},
-  container: List<Segment> = [],  // This is empty unless a container is open.
-  is_after_owner: Bool = false,  // Of the open container. It's kept only if the layout needs it.
+  container: OpenContainer = OpenContainer {},
   pub readonly passages: ProofOnly<List<Passage>> = proof_only([]),  // All that it has returned.
 }
 
@@ -38,22 +48,22 @@ pub spec fn Reader.is_ready(self) -> Bool {
 }
 
 spec fn Reader.is_in_step(self) -> Bool {
-  if @container.is_empty() {
-    return @stage == stage_after(@passages) and not ends_in_container(@passages)
+  if @container.segments.is_empty() {
+    return not @container.has_owner
+      and @stage == stage_after(@passages)
+      and not ends_in_container(@passages)
   }
 
   @stage is :body
-    and account.is_one_box(@layout, @container)
-    and (@layout.container.after_owner is none
-      or @is_after_owner
-        == any segment in @container { names_an_owner(@layout.container, segment) })
+    and account.is_one_box(@layout, @container.segments)
+    and @container.knows_its_owner(@layout.container)
     and depth_after(@passages) == @layout.groups.size
     and stage_after(@passages) is not :totals
 }
 
 // The bytes that have been fed in: the passages, the open container, and the held segment.
 pub spec fn Reader.input(self) -> [u8] {
-  text_of(input_of(@passages) + @container) + bytes_of(@splitter.held)
+  text_of(input_of(@passages) + @container.segments) + bytes_of(@splitter.held)
 }
 
 // True if the reader has gone on from `before` by these passages, each of which has its place.
@@ -77,7 +87,7 @@ pub spec fn Reader.has_whole_segment(self) -> Bool { @splitter.is_complete() }
 pub spec fn Reader.is_finished(self) -> Bool {
   not @passages.is_empty()
     and depth_after(@passages) == 0
-    and @container.is_empty()
+    and @container.segments.is_empty()
     and bytes_of(@splitter.held).is_empty()
 }
 
@@ -145,43 +155,51 @@ fn Reader.accept(edit self, take segment: Segment) -> List<Passage> {
   }
 
   claim if succeeds { @input() == (old self).input() + bytes_of(old segment) }
-  claim if succeeds { not (result.is_empty() and @container.is_empty()) }
+  claim if succeeds { not (result.is_empty() and @container.segments.is_empty()) }
 
   @last_place = segment.place
-  step = step_for(@layout, @depth(), @stage, not @container.is_empty(), segment)
+  in_container = not @container.segments.is_empty()
+  step = step_for(@layout, @depth(), @stage, in_container, segment)
   var passages = List<Passage>()
-  if step is not :add_to_container(_) and not @container.is_empty() {
-    @pass(:container(replace(edit @container, [])), edit passages)
+  if in_container and step is not :add_to_container(_) {
+    closed = replace(edit @container, OpenContainer {})
+    @pass(:container(take closed.segments), edit passages)
   }
 
   match take step {
     :open_container(held) | :add_to_container(held) => {
       @stage = :body
-      @check_order(held)
-      @container.push(held)
+      @container.add(@layout.container, held)
     }
     :pass(passage) => @pass(passage, edit passages)
   }
 
+  prove input_of(@passages) + @container.segments
+    == input_of(old @passages) + old @container.segments + [old segment]
   if @depth() == 0 { @splitter.expect_batch(@layout.delimiters) }
   passages
 }
 
-// Refuses a container's next segment if it follows an owner, and the layout doesn't allow that. It
-// may be the next box's cargo, or a remark about the whole voyage.
-fn Reader.check_order(edit self, segment: Segment) {
-  rules = @layout.container
-  allowed = rules.after_owner else return
-  if @container.is_empty() or not @is_after_owner {
-    @is_after_owner = rules.owner.any(owner => matches_owner(owner, segment))
-  } else if not is_listed(allowed, segment) {
-    fail Damage { place: segment.place, reason: :after_owner }
+// Adds the container's next segment, but refuses one that follows an owner if the layout doesn't
+// allow that. It may be the next box's cargo, or a remark about the whole voyage.
+fn OpenContainer.add(edit self, rules: layout.Container, take segment: Segment) {
+  if rules.after_owner is some(allowed) {
+    if not @has_owner {
+      @has_owner = rules.owner.any(owner => matches_owner(owner, segment))
+    } else if not is_listed(allowed, segment) {
+      fail Damage { place: segment.place, reason: :after_owner }
+    }
   }
+
+  @segments.push(segment)
 }
 
 // Adds a passage to those that will be returned, unless the audit refuses it.
 fn Reader.pass(edit self, take passage: Passage, edit passages: List<Passage>) {
   proved require @audit.is_of(@passages)
+  claim if succeeds {
+    input_of(@passages) == input_of(old @passages) + segments_of(old passage)
+  }
 
   @audit.add(@layout, edit passage, @passages)
   @stage = match passage {
