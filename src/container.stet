@@ -7,10 +7,11 @@ import ./segment { Segment }
 // One of the codes by which the messages name the line. A blank one would claim unowned boxes.
 pub type LineCode = Text where not it.is_blank(), "can't be blank"
 
-pub table Doubt | message: Str {
-  no_owner      | "it names no owner"
-  mixed_owners  | "it names more than one owner"
-  several_boxes | "it repeats a segment that a box has only once"
+// Why it's unclear whose a box is. The report gives the word, and a warning gives the message.
+pub table Doubt | word: Str      | message: Str {
+  no_owner      | "no-owner"     | "it names no owner"
+  mixed_owners  | "mixed-owners" | "it names more than one owner"
+  repeats       | "repeats"      | "it repeats a segment that a box has only once"
 }
 
 pub type Ownership = ours | theirs | unclear(Doubt)
@@ -59,7 +60,7 @@ pub fn ownership(rules: layout.Container, codes: [LineCode], segments: [Segment]
 
   // If a container's opening segment is lost, its cargo runs on from the container before it.
   if rules.once.any(once => segments.count(segment => once.matches(segment)) > 1) {
-    return :unclear(:several_boxes)
+    return :unclear(:repeats)
   }
 
   :ours

@@ -28,8 +28,7 @@ test "ownership is unclear without an owner, with two, or with two boxes run tog
   expect owner_of("LOC+147+1'" + each("", "NAD+CZ+MSK'", "NAD+CA'")) == :unclear(:no_owner)
   expect owner_of("LOC+147+1'NAD+CA+MSK'NAD+CA+{each("CMA", "")}'") == :unclear(:mixed_owners)
   expect owner_of("LOC+147+1'NAD+CA+CMA'NAD+CA+MSK'") == :unclear(:mixed_owners)
-  expect owner_of("LOC+147+1'EQD+CN+A'NAD+CA+MSK'FTX+AAA+++GOLD'EQD+CN+B'")
-    == :unclear(:several_boxes)
+  expect owner_of("LOC+147+1'EQD+CN+A'NAD+CA+MSK'FTX+AAA+++GOLD'EQD+CN+B'") == :unclear(:repeats)
 }
 
 test "each repetition names an owner, even if it's empty" {

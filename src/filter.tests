@@ -106,7 +106,7 @@ test "a box that has run into ours takes ours with it, and the operator is told"
   result = filtered(batch("{ours}FTX+AAA+++GOLD'EQD+CN+CMAU1+45G1'"), in_any_order(baplie()))
   expect result.output == "UNB+A'UNH+7'LOC+147+1'EQD+CN++22G1'EQD+CN++45G1'UNT+5+7'UNZ+1+B'"
   expect result.warnings
-    == [Warning { place: Place { segment: 3 }, concern: :unclear_owner(:several_boxes) }]
+    == [Warning { place: Place { segment: 3 }, concern: :unclear_owner(:repeats) }]
 }
 
 test "a count that's too low, empty or unreadable is refused, whoever's the boxes are" {

@@ -125,7 +125,8 @@ fn warn(warning: Warning) {
   io.print_error("carrier-share: {warning.place.describe()}: {warning.concern.message()}")
 }
 
-fn report(exit_code: u8, message: Str) -> u8 {
+// Prints an error, and returns its exit code.
+fn complain(exit_code: u8, message: Str) -> u8 {
   io.report(exit_code, "carrier-share: {system.unquoted_line(message)}")
 }
 
@@ -133,12 +134,12 @@ fn main() -> u8 {
   options = cli.read<Options>("carrier-share") catch e { return cli.report(e) }
   run(options) catch failure {
     return match failure {
-      Damage(damage) => report(1, "{damage.place.describe()}: {damage.reason.message()}")
-      layout.Invalid(invalid) => report(2, "the layout is invalid: {invalid.message}")
-      roster.Invalid(invalid) => report(2, "the roster is invalid: {invalid.message}")
-      OverwritesInput(_) => report(2, "--out names one of the input files")
-      io.Error(problem) => report(2, "{problem}")
-      error.Error(problem) => report(2, "can't save the folder: {problem.detail()}")
+      Damage(damage) => complain(1, "{damage.place.describe()}: {damage.reason.message()}")
+      layout.Invalid(invalid) => complain(2, "the layout is invalid: {invalid.message}")
+      roster.Invalid(invalid) => complain(2, "the roster is invalid: {invalid.message}")
+      OverwritesInput(_) => complain(2, "--out names one of the input files")
+      io.Error(problem) => complain(2, "{problem}")
+      error.Error(problem) => complain(2, "can't save the folder: {problem.detail()}")
     }
   }
 

@@ -2,11 +2,12 @@
 import ./container { is_clearly_ours, owners_of }
 import ./layout
 import ./passage { Passage }
-import ./roster { Line, Reason, Roster, is_printable }
+import ./roster { Line, Roster, is_printable }
 import ./segment { Segment }
 
-// A box that no line got whole. `details` has a tab before each of its labels and owners.
-pub data Stray { first_segment: Int, reason: Reason, details: Text }
+// A box that no line got whole. `details` has its reason, and then a tab before each of its labels
+// and owners.
+pub data Stray { first_segment: Int, details: Text }
 
 pub type Report {
   pub readonly roster: read Roster,
@@ -62,23 +63,20 @@ pub fn Report.add(edit self, rules: layout.Container, passage: Passage) {
   :container(segments) = passage else return
   match @roster.fate(rules, segments) {
     :line(at) => @counts[at] += 1
-    :nobody(reason) => @strays.push(Stray {
-      first_segment: segments[0].place.segment,
-      reason,
-      details: details_of(rules, segments),
-    })
+    :unknown_line => @strays.push(stray_of(rules, segments, "unknown-line"))
+    :unclear(doubt) => @strays.push(stray_of(rules, segments, doubt.word))
   }
 }
 
-fn details_of(rules: layout.Container, segments: [Segment]) -> Text {
-  var details = ""
+fn stray_of(rules: layout.Container, segments: [Segment], reason: Str) -> Stray {
+  var details: Text = reason
   for label in rules.labels {
     labeled = segments.first_where(segment => label.matches(segment))
     details.add(field(if labeled is some(segment) { label.value(:label, segment) } else { [] }))
   }
 
   for owner in owners_of(rules, segments) { details.add(field(owner)) }
-  details
+  Stray { first_segment: segments[0].place.segment, details }
 }
 
 // A tab, and then the value.
@@ -98,9 +96,7 @@ pub fn Report.text(self) -> Text {
   var text = ""
   for at, line in @roster.lines { text.add("{line.name}\t{@counts[at]}\n") }
   text.add("(nobody)\t{@strays.size}\n")
-  for stray in @strays {
-    text.add("{stray.first_segment}\t{stray.reason.word}{stray.details}\n")
-  }
+  for stray in @strays { text.add("{stray.first_segment}\t{stray.details}\n") }
 
   text
 }

@@ -1,6 +1,6 @@
 // The roster: the lines among which a ship is shared, and which of them gets each box.
 import json { Json }
-import ./container { LineCode, is_clearly_ours }
+import ./container { Doubt, LineCode, is_clearly_ours }
 import ./layout { Layout }
 import ./segment { Segment }
 
@@ -63,16 +63,8 @@ pub fn parse(bytes: [u8], rules: Layout) -> Roster {
   Roster { lines }
 }
 
-// Why no line gets a box whole.
-pub table Reason | word: Str {
-  no_owner       | "no-owner"
-  unknown_line   | "unknown-line"
-  mixed_owners   | "mixed-owners"
-  repeats        | "repeats"
-}
-
 // A line is given by its place in the roster.
-pub type Fate = line(Size) | nobody(Reason)
+pub type Fate = line(Size) | unknown_line | unclear(Doubt)
 
 pub fn Roster.fate(self, rules: layout.Container, segments: [Segment]) -> Fate {
   claim if result is :line(at) { at < @lines.size }
@@ -81,16 +73,14 @@ pub fn Roster.fate(self, rules: layout.Container, segments: [Segment]) -> Fate {
   }
 
   // No two lines share a code, so all that find the box unclear find it so for the same reason.
-  var reason = Reason.unknown_line
+  var fate = Fate.unknown_line
   for at, line in @lines {
     match container.ownership(rules, line.codes, segments) {
       :ours => return :line(at)
       :theirs => {}
-      :unclear(:no_owner) => reason = :no_owner
-      :unclear(:mixed_owners) => reason = :mixed_owners
-      :unclear(:several_boxes) => reason = :repeats
+      :unclear(doubt) => fate = :unclear(doubt)
     }
   }
 
-  :nobody(reason)
+  fate
 }

@@ -66,16 +66,16 @@ test "a box goes to the line that has all of its owners" {
 }
 
 test "a box that no line has alone is nobody's, for the first reason that's true" {
-  (owners, reason) = each(
-    ("", Reason.no_owner),
-    ("NAD+CA'NAD+CA+:172'", Reason.no_owner),
-    ("NAD+CA+HLC'NAD+CA+ONE'", Reason.unknown_line),
-    ("NAD+CA'NAD+CA+cma'", Reason.unknown_line),
-    ("NAD+CA+ '", Reason.unknown_line),
-    ("NAD+CA+MSK'NAD+CA+CMA'", Reason.mixed_owners),
-    ("NAD+CA+HLC'NAD+CA+CMA'", Reason.mixed_owners),
-    ("NAD+CA+MSK'NAD+CA'", Reason.mixed_owners),
+  (owners, fate) = each(
+    ("", Fate.unclear(:no_owner)),
+    ("NAD+CA'NAD+CA+:172'", Fate.unclear(:no_owner)),
+    ("NAD+CA+HLC'NAD+CA+ONE'", Fate.unknown_line),
+    ("NAD+CA'NAD+CA+cma'", Fate.unknown_line),
+    ("NAD+CA+ '", Fate.unknown_line),
+    ("NAD+CA+MSK'NAD+CA+CMA'", Fate.unclear(:mixed_owners)),
+    ("NAD+CA+HLC'NAD+CA+CMA'", Fate.unclear(:mixed_owners)),
+    ("NAD+CA+MSK'NAD+CA'", Fate.unclear(:mixed_owners)),
   )
-  expect fate_of("LOC+147+1'{"EQD'".repeat(each(0..=2))}{owners}") == :nobody(reason)
-  expect fate_of("LOC+147+1'EQD'EQD'NAD+CA+{each("MSK", "CMA")}'") == :nobody(:repeats)
+  expect fate_of("LOC+147+1'{"EQD'".repeat(each(0..=2))}{owners}") == fate
+  expect fate_of("LOC+147+1'EQD'EQD'NAD+CA+{each("MSK", "CMA")}'") == :unclear(:repeats)
 }
