@@ -203,7 +203,7 @@ Only tested, by examples, by a model on generated messages in five layouts, and 
   counts were right
 - which total weights draw a warning
 - that a loss from one group into another is refused, if their references differ
-- that a total has no needless zeros, and a rewritten segment no needless separators
+- that a total has no needless zeros
 - that the command gives the filter the right layout, codes and input, writes what it returns, sets
   the exit code, and saves `--out` whole or not at all, and never over the input, unless that comes
   through a pipe

@@ -4,6 +4,8 @@ import ./owner { fits_owner, matches_owner, repeated_at, repeated_values, repeti
 import ./pattern { first_fit, first_match }
 import ./segment { Segment }
 
+part proofs/container
+
 // One of the codes by which the messages name the line. A blank one would claim unowned boxes.
 pub type LineCode = Text where not it.is_blank(), "can't be blank"
 
@@ -88,13 +90,8 @@ pub fn owners_of(rules: layout.Container, segments: [Segment]) -> List<List<u8>>
 
 fn is_one_of(codes: [LineCode], owner: [u8]) -> Bool { codes.any(code => code.bytes == owner) }
 
-spec fn is_reduction(written: Segment, slot: layout.Slot, segments: [Segment]) -> Bool {
-  any source in segments {
-    any kept in slot.keeps { kept.fits(source) and written == kept.rewrite(source) }
-  }
-}
-
-// True if `shown` is exactly what the line may see of a container: all of it, its slot, or nothing.
+// The rule for a container. It's true if `shown` is exactly what the line may see: all of it, its
+// slot, or nothing.
 pub spec fn is_share(
   rules: layout.Container,
   codes: [LineCode],
@@ -123,62 +120,12 @@ spec fn is_slot(slot: layout.Slot, segments: [Segment], shown: [Segment]) -> Boo
     and is_slot(slot, earlier, shown[..shown.size - 1])
 }
 
-// True if `written` is part of our own box, or has only what the layout's slot keeps of a segment.
-pub spec fn may_show(
-  rules: layout.Container,
-  codes: [LineCode],
-  segments: [Segment],
-  written: Segment,
-) -> Bool {
-  if is_clearly_ours(rules, codes, segments) { return segments.has(written) }
-  rules.slot is some(slot) and is_slot_segment(slot, segments, written)
-}
-
-spec fn is_slot_segment(slot: layout.Slot, segments: [Segment], written: Segment) -> Bool {
-  any source in segments {
-    any kept in slot.keeps { kept.fits(source) and kept.is_rewrite(written, source) }
-  }
-}
-
-pub proof fn share_shows_no_more(
-  rules: layout.Container,
-  codes: [LineCode],
-  segments: [Segment],
-  shown: [Segment],
-) {
-  require is_share(rules, codes, segments, shown)
-
-  claim every written in shown { may_show(rules, codes, segments, written) }
-
-  if rules.slot is some(slot) and is_slot(slot, segments, shown) {
-    slot_shows_no_more(slot, segments, shown)
-  }
-}
-
-proof fn slot_shows_no_more(slot: layout.Slot, segments: [Segment], shown: [Segment]) {
-  require is_slot(slot, segments, shown)
-
-  claim every written in shown { is_slot_segment(slot, segments, written) }
-
-  source = segments.last() else return
-  kept = if first_fit(slot.keeps, source) is none { shown } else { shown[..shown.size - 1] }
-  slot_shows_no_more(slot, segments[..segments.size - 1], kept)
-}
-
 // What's written of a container. It has no segments if the container is dropped.
 pub data Share { ownership: Ownership, segments: List<Segment> }
 
 pub fn share(rules: layout.Container, codes: [LineCode], take segments: List<Segment>) -> Share {
   proved require every segment in segments { segment.is_whole() }
   claim is_share(rules, codes, old segments, result.segments)
-  claim if is_clearly_ours(rules, codes, old segments) { result.segments == old segments }
-
-  // Of any other box, nothing is written but what the layout's slot keeps.
-  claim if not is_clearly_ours(rules, codes, old segments) {
-    every written in result.segments {
-      rules.slot is some(slot) and is_reduction(written, slot, old segments)
-    }
-  }
 
   verdict = ownership(rules, codes, segments)
   if verdict is :ours { return Share { ownership: verdict, segments } }
@@ -200,7 +147,6 @@ fn is_stowed(slot: layout.Slot, segments: [Segment]) -> Bool {
 fn reduce(slot: layout.Slot, segments: [Segment]) -> List<Segment> {
   proved require every segment in segments { segment.is_whole() }
   claim is_slot(slot, segments, result)
-  claim every written in result { is_reduction(written, slot, segments) }
 
   var reduced = List<Segment>()
   for segment in segments {

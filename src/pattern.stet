@@ -3,7 +3,7 @@
 // A pattern's codes decide which segments it matches. A pattern can also rewrite a segment, and
 // then it's a list of what may be written: a value that it doesn't mention is left out.
 import ./delimiters { Delimiters, is_alphanumeric }
-import ./escape { escapes_next, marks_in, piece_of, pieces_join, unescaped }
+import ./escape { ends_in_mark, escapes_next, marks_in, piece_of, pieces_join, unescaped }
 import ./segment { Position, Segment, value_in }
 
 part proofs/pattern
@@ -182,13 +182,15 @@ pub fn first_match(patterns: [Pattern], segment: Segment) -> read Pattern? {
 
 // True if `written` is one segment that reads back as the pattern's codes and the values of
 // `source` that it marks with *, escapes and all, and that has nothing where the pattern has
-// nothing.
+// nothing. With no needless separators, those values leave no choice of its bytes.
 pub spec fn Pattern.is_rewrite(self, written: Segment, source: Segment) -> Bool {
   opaque
   written.is_whole()
     and written.lead.is_empty()
     and written.ending == source.ending
     and written.delimiters == source.delimiters
+    and written.place == source.place
+    and needs_every_separator(written.body, written.delimiters)
     and (every part in @parts {
       match part.value {
         :code(code) => written.value_at(part.position) == code.bytes
@@ -199,6 +201,17 @@ pub spec fn Pattern.is_rewrite(self, written: Segment, source: Segment) -> Bool 
     and every position: Position {
       written.value_at(position).is_empty() or any part in @parts { part.position == position }
     }
+}
+
+// True unless the body ends in an empty element, or an element ends in an empty component.
+spec fn needs_every_separator(body: [u8], delimiters: Delimiters) -> Bool {
+  not ends_in_mark(body, delimiters.element, delimiters.release) and every index: Int {
+    not ends_in_mark(element_of(body, delimiters, index), delimiters.component, delimiters.release)
+  }
+}
+
+spec fn element_of(body: [u8], delimiters: Delimiters, index: Int) -> [u8] {
+  piece_of(body, delimiters.element, delimiters.release, index)
 }
 
 // Makes a segment of the pattern's codes, the values of `source` that it marks with *, and the
@@ -263,6 +276,7 @@ fn Pattern.join(self, values: [List<u8>], delimiters: Delimiters) -> List<u8> {
   proved require delimiters.are_distinct() and values.size == @parts.size
   proved require every value in values { delimiters.is_one_value(value) }
   claim holds_only(result, delimiters, @parts, values)
+  claim needs_every_separator(result, delimiters)
   claim marks_in(result, delimiters.terminator, delimiters.release) == 0
   claim not escapes_next(result, delimiters.release)
 
@@ -272,6 +286,7 @@ fn Pattern.join(self, values: [List<u8>], delimiters: Delimiters) -> List<u8> {
     invariant reaches(body, delimiters, reached.element, reached.component)
     invariant reached == Position {} or any i in 0..index { @parts[i].position == reached }
     invariant holds_only(body, delimiters, @parts[..index], values)
+    invariant needs_every_separator(body, delimiters)
 
     if values[index].is_empty() { continue }  // So no segment ends in separators.
     if part.position.element > reached.element {

@@ -3,7 +3,7 @@ part of pattern
 
 // True if the next byte added to the body would go in the value at this element and component.
 spec fn reaches(body: [u8], delimiters: Delimiters, element: Int, component: Int) -> Bool {
-  last = piece_of(body, delimiters.element, delimiters.release, element)
+  last = element_of(body, delimiters, element)
   not escapes_next(body, delimiters.release)
     and marks_in(body, delimiters.terminator, delimiters.release) == 0
     and marks_in(body, delimiters.element, delimiters.release) == element
@@ -19,6 +19,10 @@ proof fn add_elements(body: [u8], delimiters: Delimiters, at: Position, count: I
     value_in(longer, delimiters, position) == value_in(body, delimiters, position)
   }
 
+  claim every index: Int {
+    element_of(longer, delimiters, index) == element_of(body, delimiters, index)
+  }
+
   if count > 0 { add_elements(body, delimiters, at, count - 1) }
 }
 
@@ -29,6 +33,11 @@ proof fn add_components(body: [u8], delimiters: Delimiters, at: Position, count:
   claim reaches(longer, delimiters, at.element, at.component + count)
   claim every position: Position {
     value_in(longer, delimiters, position) == value_in(body, delimiters, position)
+  }
+
+  claim every index: Int {
+    index == at.element
+      or element_of(longer, delimiters, index) == element_of(body, delimiters, index)
   }
 
   if count > 0 {
@@ -46,12 +55,35 @@ proof fn add_value(body: [u8], delimiters: Delimiters, at: Position, value: [u8]
     value_in(body + value, delimiters, position)
       == value_in(body, delimiters, position) + if position == at { value } else { [] }
   } by {
-    last = piece_of(body, delimiters.element, delimiters.release, at.element)
+    last = element_of(body, delimiters, at.element)
     pieces_join(body, value, delimiters.element, delimiters.release, position.element)
     pieces_join(last, value, delimiters.component, delimiters.release, position.component)
   }
 
-  last = piece_of(body, delimiters.element, delimiters.release, at.element)
+  claim every index: Int {
+    index == at.element
+      or element_of(body + value, delimiters, index) == element_of(body, delimiters, index)
+  } by {
+    pieces_join(body, value, delimiters.element, delimiters.release, index)
+  }
+
+  claim if not value.is_empty() {
+    not ends_in_mark(body + value, delimiters.element, delimiters.release)
+      and not ends_in_mark(
+        element_of(body + value, delimiters, at.element),
+        delimiters.component,
+        delimiters.release,
+      )
+  } by {
+    escape.escapes_join(body, value[..value.size - 1], delimiters.release)
+    escape.escapes_join(
+      element_of(body, delimiters, at.element),
+      value[..value.size - 1],
+      delimiters.release,
+    )
+  }
+
+  last = element_of(body, delimiters, at.element)
   escape.piece_is_whole(body, delimiters.element, delimiters.release, at.element, 0)
   escape.escapes_join(body, value, delimiters.release)
   pieces_join(body, value, delimiters.terminator, delimiters.release, 0)
