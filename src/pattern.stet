@@ -108,11 +108,6 @@ pub spec fn Pattern.value_of(self, name: Name, segment: Segment) -> [u8] {
   if @part_named(name) is some(part) { segment.value_at(part.position) } else { [] }
 }
 
-// True if what's there stands for exactly `text`.
-pub spec fn Pattern.finds(self, name: Name, segment: Segment, text: [u8]) -> Bool {
-  @part_named(name) is some(part) and segment.says(part.position, text)
-}
-
 pub fn Pattern.has_name(self, name: Name) -> Bool {
   claim result == (@part_named(name) is not none)
 
@@ -135,12 +130,6 @@ pub fn Pattern.has_value(self, name: Name, segment: Segment) -> Bool {
   claim result == not @value_of(name, segment).is_empty()
 
   not @raw_value(name, segment).is_empty()
-}
-
-pub fn Pattern.value_is(self, name: Name, segment: Segment, text: [u8]) -> Bool {
-  claim result == @finds(name, segment, text)
-
-  segment.value_is(@position_of(name), text)
 }
 
 // Returns the segment with `value`, which has its escapes, where the pattern has `name`.

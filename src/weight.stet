@@ -5,7 +5,7 @@ import ./factor { Factor }
 import ./layout
 import ./number { is_number, worth_of }
 import ./pattern { Pattern }
-import ./segment { Segment }
+import ./segment { Position, Segment }
 
 const weight_places = 6
 const total_places = 14
@@ -34,30 +34,35 @@ pub fn Reading.total(self) -> Ticks {
   }
 }
 
-// The weight that a container's segments state: the sum of those that fit the first way it uses.
-spec fn stated_by(rules: layout.Container, segments: [Segment]) -> Int {
+// The weight that a container's segments state, by the first of the layout's ways that it uses.
+spec fn container_weight(rules: layout.Container, segments: [Segment]) -> Int {
   way = way_of(rules, segments) else return 0
-  stated_as(way, rules.units, segments)
+  weight_by_way(way, rules.units, segments)
 }
 
 spec fn way_of(rules: layout.Container, segments: [Segment]) -> layout.Weight? {
   rules.weight.first_where(pattern => segments.any(segment => pattern.fits(segment)))
 }
 
-spec fn stated_as(way: layout.Weight, units: Map<Text, Factor>, segments: [Segment]) -> Int {
-  segments.sum(segment => if way.fits(segment) { stated_in(way, units, segment) } else { 0 })
+// The sum of the segments that fit this way.
+spec fn weight_by_way(way: layout.Weight, units: Map<Text, Factor>, segments: [Segment]) -> Int {
+  segments.sum(segment => if way.fits(segment) { segment_weight(way, units, segment) } else { 0 })
 }
 
-spec fn stated_in(way: layout.Weight, units: Map<Text, Factor>, segment: Segment) -> Int {
+// One segment's number, times its unit's size.
+spec fn segment_weight(way: layout.Weight, units: Map<Text, Factor>, segment: Segment) -> Int {
   opaque
   worth_of(way.value_of(:weight, segment), segment.delimiters.decimal, 6)
     * (factor_of(way, units, segment) else 0)
 }
 
 spec fn factor_of(way: layout.Weight, units: Map<Text, Factor>, segment: Segment) -> Int? {
-  if way.part_named(:unit) is none { return 100_000_000 }
-  unit = units.entry_list().first_where(entry => way.finds(:unit, segment, entry.key.bytes))
-    else return none
+  unit = way.part_named(:unit) else return 100_000_000
+  size_named(units, segment, unit.position)
+}
+
+spec fn size_named(units: Map<Text, Factor>, segment: Segment, position: Position) -> Int? {
+  unit = try units.entry_list().first_where(entry => segment.says(position, entry.key.bytes))
   unit.value.worth()
 }
 
@@ -69,14 +74,14 @@ spec fn is_readable(way: layout.Weight, units: Map<Text, Factor>, segment: Segme
   is_number(amount, segment.delimiters.decimal, 6)
     and worth_of(amount, segment.delimiters.decimal, 6) <= Int.max_value()
     and factor_of(way, units, segment) is not none
-    and stated_in(way, units, segment) <= Int.max_value() * 100_000_000
+    and segment_weight(way, units, segment) <= Int.max_value() * 100_000_000
 }
 
 // True if the reading is the weight that the segments state, or points to one that can't be read.
 pub spec fn is_reading_of(reading: Reading, rules: layout.Container, segments: [Segment]) -> Bool {
   opaque
   match reading {
-    :exact(ticks) => ticks == stated_by(rules, segments)
+    :exact(ticks) => ticks == container_weight(rules, segments)
       and every segment in segments { not spoils(rules, segments, segment) }
     :unreadable(damage) => any segment in segments {
       spoils(rules, segments, segment) and segment.place == damage.place
@@ -101,7 +106,7 @@ pub fn of_container(rules: layout.Container, segments: [Segment]) -> Reading {
   prove identical(way_of(rules, segments), some(way))
   var total: Ticks = 0
   for at, segment in segments {
-    invariant total == stated_as(way, rules.units, segments[..at])
+    invariant total == weight_by_way(way, rules.units, segments[..at])
 
     if not way.matches(segment) { continue }
     total += of_segment(way, rules.units, segment) catch damage { return :unreadable(damage) }
@@ -111,39 +116,54 @@ pub fn of_container(rules: layout.Container, segments: [Segment]) -> Reading {
 }
 
 fn of_segment(way: layout.Weight, units: Map<Text, Factor>, segment: Segment) -> Ticks {
-  claim if succeeds { result == stated_in(way, units, segment) and result >= 0 }
-  claim succeeds == is_readable(way, units, segment)
-
-  unreadable = Damage { place: segment.place, reason: :bad_weight }
-  amount = parse(way.raw_value(:weight, segment), segment.delimiters.decimal) else fail unreadable
-  if not way.has_name(:unit) { return i128(amount) * factor.scale }
-
-  size = unit_size(way, units, segment)
-    else fail Damage { place: segment.place, reason: :unknown_unit }
-  size.times(amount) else fail unreadable
-}
-
-fn unit_size(pattern: Pattern, units: Map<Text, Factor>, segment: Segment) -> read Factor? {
-  for unit, size in units {
-    if pattern.value_is(:unit, segment, unit) { return size }
+  claim if succeeds {
+    result == segment_weight(way, units, segment) and result >= 0
   }
 
-  none
+  claim succeeds == is_readable(way, units, segment)
+
+  unit = if way.has_name(:unit) { way.position_of(:unit) } else { none }
+  convert(units, segment, way.position_of(:weight), unit)
 }
 
 // Returns each of a trailer's total weights that can be read. Unlike a box, it may leave its unit
 // empty.
 pub fn of_trailer(pattern: Pattern, units: Map<Text, Factor>, trailer: Segment) -> List<Ticks> {
   has_unit = pattern.has_name(:unit) and pattern.has_value(:unit, trailer)
+  unit = if has_unit { pattern.position_of(:unit) } else { none }
   pattern.parts.filter_map(part => {
     if part.value != :named(:weight) { return none }
-    amount = try parse(trailer.raw_value(part.position), trailer.delimiters.decimal)
-    if has_unit {
-      (try unit_size(pattern, units, trailer)).times(amount)
-    } else {
-      i128(amount) * factor.scale
-    }
+    convert(units, trailer, part.position, unit) catch Damage { .. } { return none }
   })
+}
+
+// Reads the number at one position in the unit that's named at another, or with no such position,
+// in the unit of size 1.
+fn convert(
+  units: Map<Text, Factor>,
+  segment: Segment,
+  amount_at: Position,
+  unit_at: Position?,
+) -> Ticks {
+  unreadable = Damage { place: segment.place, reason: :bad_weight }
+  amount = parse(segment.raw_value(amount_at), segment.delimiters.decimal) else fail unreadable
+  position = unit_at else return i128(amount) * factor.scale
+  size = unit_size(units, segment, position)
+    else fail Damage { place: segment.place, reason: :unknown_unit }
+  size.times(amount) else fail unreadable
+}
+
+fn unit_size(units: Map<Text, Factor>, segment: Segment, position: Position) -> read Factor? {
+  claim match result {
+    some(size) => size_named(units, segment, position) == size.worth()
+    none => size_named(units, segment, position) is none
+  }
+
+  for unit, size in units {
+    if segment.value_is(position, unit) { return size }
+  }
+
+  none
 }
 
 // A number that can be read in one unit can be read in any smaller one, as in pounds for kilograms.
