@@ -95,7 +95,6 @@ pub fn pieces(bytes: [u8], separator: u8, release: u8?) -> List<[u8]> {
   var passed = List<[u8]>(), rest = bytes
   loop {
     invariant are_pieces_from(rest, bytes, separator, release, passed.size)
-    invariant every index, found in passed { found == piece_of(bytes, separator, release, index) }
 
     (first, after) = cut(rest, separator, release)
     passed.push(first)

@@ -274,8 +274,9 @@ fn Pattern.join(self, values: [List<u8>], delimiters: Delimiters) -> List<u8> {
     // The body ends inside the value at `reached`, so the next bytes can't change an earlier one.
     invariant reaches(body, delimiters, reached.element, reached.component)
     invariant reached == Position {} or any i in 0..index { @parts[i].position == reached }
+
+    // So it holds the values of the parts so far, and nothing else.
     invariant holds_only(body, delimiters, @parts[..index], values)
-    invariant needs_every_separator(body, delimiters)
 
     if values[index].is_empty() { continue }  // So no segment ends in separators.
     if part.position.element > reached.element {

@@ -85,7 +85,6 @@ proof fn add_value(body: [u8], delimiters: Delimiters, at: Position, value: [u8]
 
   last = element_of(body, delimiters, at.element)
   escape.piece_is_whole(body, delimiters.element, delimiters.release, at.element, 0)
-  escape.escapes_join(body, value, delimiters.release)
   pieces_join(body, value, delimiters.terminator, delimiters.release, 0)
   pieces_join(body, value, delimiters.element, delimiters.release, at.element)
   pieces_join(last, value, delimiters.component, delimiters.release, 0)
