@@ -274,7 +274,7 @@ separator like any delimiter. Everywhere else it's ordinary text.
 One line's share of a 24,000-box ship takes less than a tenth of a second and a few megabytes. A
 batch's share takes about twice its size in memory until it's written.
 
-A roster of eight lines takes a little over half as long as eight runs. **All of its files are held in
+A roster of eight lines takes about half as long as eight runs. **All of its files are held in
 memory until the input ends,** which is about 10 MB for that ship.
 
 ## Damage that can go unseen
